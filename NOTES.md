@@ -1,0 +1,14 @@
+# Notes
+
+## Open questions
+- **What is hard to cut?** The spec gives no figures, so the ones here are a hobbyist's rules of thumb for a hand cutter and a grinder.
+- **What if no line helps?** Dividing a sharp point only leaves a sharper one. The program then says so, and offers nothing.
+
+## Rules that must always hold
+1. Every enclosed region is exactly one piece, and no two pieces have the same number.
+2. A line that ends in open glass is flagged, and an end that I snapped to other lead isn't.
+3. A piece that my edit didn't touch keeps its number and its color.
+4. An edge that two pieces share counts once toward the lead, even if I drew it twice.
+5. A template is smaller than its piece by half of the lead's width all round, so the glass fits.
+6. A piece that's hard to cut is marked, and a line that I'm offered divides it and makes it easier.
+7. My saved window comes back as I left it, and a file that can't be read is never overwritten.
