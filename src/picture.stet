@@ -1,0 +1,31 @@
+// Draws the window, and the cursor over it.
+import extra/tui
+import ./app { App }
+import ./canvas { Canvas }
+import ./geometry { Point }
+import ./viewport { Viewport }
+
+const lead_ink: tui.Color = :usual
+const cursor_style = tui.Style { bold: true, reverse: true }
+
+pub fn draw(edit screen: tui.Frame, app: App) {
+  if screen.columns == 0 or screen.rows == 0 { return }
+
+  viewport = Viewport.new(screen.columns, screen.rows, app.frame, app.zoom, app.cursor)
+  var canvas = Canvas.new(viewport)
+  for side in app.frame.sides() { canvas.stroke(side, lead_ink) }
+  canvas.show(edit screen)
+
+  put_centered(edit screen, viewport, app.cursor, "+", cursor_style)
+}
+
+fn put_centered(
+  edit screen: tui.Frame,
+  viewport: Viewport,
+  spot: Point,
+  text: Str,
+  style: tui.Style,
+) {
+  (column, row) = viewport.cell_at(spot)
+  screen.put(column - (tui.display_width(text) - 1) / 2, row, text, style)
+}
