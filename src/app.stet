@@ -1,6 +1,7 @@
 // The state of the interface, and what the user can do to it. It uses neither the screen nor files.
-import ./design { Frame }
 import ./geometry { Point, point }
+import ./line { Bend, Line }
+import ./panel { Panel }
 import ./viewport { Zoom }
 
 // How far apart the cursor's stops are.
@@ -11,15 +12,27 @@ pub table Grid | spacing: F64 | next: Grid {
   finest       | 1.0          | :coarse
 }
 
-pub data App { frame: Frame, cursor: Point = point(0.0, 0.0), grid: Grid = :normal, zoom: Zoom = 0 }
+// A line that has been started, and whose other end follows the cursor.
+pub data Draft { from: Point, bend: Bend = 0 }
 
-pub fn App.new(frame: Frame) -> App { App { frame } }
+pub type Mode = pointing | drawing(Draft)
+
+pub data App {
+  panel: Frozen<Panel>,  // The interface copies an App for every key.
+  cursor: Point = point(0.0, 0.0),
+  grid: Grid = :normal,
+  zoom: Zoom = 0,
+  mode: Mode = :pointing,
+  notice: Text = "",  // What came of the last key.
+}
+
+pub fn App.new(take panel: Panel) -> App { App { panel: Frozen.of(panel) } }
 
 // Moves the cursor by that many stops of the grid, as far as the frame allows.
 pub fn App.move_cursor(edit self, right: Int, down: Int) {
   x = grid_stop(@cursor.x, right, @grid.spacing)
   y = grid_stop(@cursor.y, down, @grid.spacing)
-  @cursor = @frame.nearest(point(x, y))
+  @cursor = @panel.design.frame.nearest(point(x, y))
 }
 
 // From between two stops, the first step goes only as far as the next of them.
@@ -31,4 +44,35 @@ fn grid_stop(from: F64, steps: Int, spacing: F64) -> F64 {
 
 pub fn App.zoom_by(edit self, levels: Int) {
   if Zoom.of(@zoom + levels) is some(zoom) { @zoom = zoom }
+}
+
+// The line that would be drawn if it ended now.
+pub fn App.draft_line(self) -> Line? {
+  :drawing(draft) = @mode else return none
+  Line { from: draft.from, to: @cursor, bend: draft.bend }
+}
+
+pub fn App.start_line(edit self) { @mode = :drawing(Draft { from: @cursor }) }
+
+// Bends the draft, as far as a half circle.
+pub fn App.bend_by(edit self, change: Int) {
+  if edit @mode is :drawing(draft) { draft.bend = (draft.bend + change).clamp(-100, 100) }
+}
+
+// A line that's refused stays a draft, to be corrected.
+pub fn App.finish_line(edit self) {
+  line = @draft_line() else return
+  @change_lines(@panel.design.lines + [line])
+}
+
+pub fn App.cancel(edit self) { @mode = :pointing }
+
+fn App.change_lines(edit self, lines: [Line]) {
+  changed = @panel.with_lines(lines) catch reason {
+    @notice = "{reason.message}"
+    return
+  }
+
+  @panel = Frozen.of(changed)
+  @mode = :pointing
 }

@@ -1,5 +1,6 @@
 // What the user has decided about a window. Everything else is worked out from this.
-import ./geometry { Point, Segment, point }
+import ./geometry { Point, Segment, distance, point }
+import ./line { Line }
 
 pub type Side = Int where 10 <= it <= 10_000
 
@@ -15,3 +16,23 @@ pub fn Frame.sides(self) -> List<Segment> {
 
 // The point in the frame that's nearest to `spot`.
 pub fn Frame.nearest(self, spot: Point) -> Point { spot.max(point(0.0, 0.0)).min(@far_corner()) }
+
+// Rounding may put an arc that only touches the frame this far outside it.
+const frame_slack = 0.01
+const shortest_line = 0.5
+
+pub table BadLine | message: Literal {
+  too_short       | "A line needs two different ends."
+  leaves_frame    | "A line can't leave the frame."
+}
+
+// Why the line can't be drawn in this frame, or none if it can.
+pub fn Frame.refusal(self, line: Line) -> BadLine? {
+  if not (@holds(line.from) and @holds(line.to)) { return :leaves_frame }
+  if distance(line.from, line.to) < shortest_line { return :too_short }
+  if line.points().all(corner => @holds(corner)) { none } else { :leaves_frame }
+}
+
+fn Frame.holds(self, spot: Point) -> Bool { distance(spot, @nearest(spot)) <= frame_slack }
+
+pub data Design { frame: Frame, lines: List<Line> = [] }

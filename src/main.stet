@@ -7,7 +7,8 @@ import screen_io { ScreenIo }
 import terminal
 import extra/term_ui as ui
 import ./app { App }
-import ./design { Frame, Side }
+import ./design { Design, Frame, Side }
+import ./panel { Panel }
 import ./view
 
 // Makes a pattern for a stained glass window.
@@ -36,7 +37,8 @@ fn run_on_screen(edit app: App) -> ui.Ending {
 
 fn main() -> u8 {
   options = cli.read<Options>("leadlight") catch e { return cli.report(e) }
-  var app = App.new(Frame { width: options.width, height: options.height })
+  frame = Frame { width: options.width, height: options.height }
+  var app = App.new(Panel.new(Design { frame }) catch _ { panic("there's no line to refuse") })
   ending = run_on_screen(edit app) catch e {
     return io.report(1, "leadlight: can't use the terminal: {e}")
   }

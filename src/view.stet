@@ -1,10 +1,11 @@
 // What the screen shows, and what each key does.
 import extra/term_ui as ui
 import extra/tui
-import ./app { App }
+import ./app { App, Mode }
 import ./picture
 
 const sidebar_width = 28
+const bold = tui.Style { bold: true }
 const stride = 5  // How many stops the cursor moves with Shift.
 
 table Direction | arrow: tui.Key | letter: Char | capital: Char | right: Int | down: Int {
@@ -16,13 +17,26 @@ table Direction | arrow: tui.Key | letter: Char | capital: Char | right: Int | d
 
 // This runs again after every key or timer, so it changes the state only inside a handler.
 pub fn show(edit app: App) {
+  // A notice lasts until the next key, which is then handled as usual.
+  ui.intercept_keys(_ => {
+    app.notice = ""
+    false
+  })
+
   handle_cursor_keys(edit app)
+  match app.mode {
+    :pointing => handle_pointing_keys(edit app)
+    :drawing(_) => handle_drawing_keys(edit app)
+  }
+
   if ui.is_pressed(:char('q')) { ui.quit() }
 
   ui.row(height: :fill, gap: 1, () => {
     ui.canvas((edit screen) => picture.draw(edit screen, app))
     ui.column(width: :fixed(sidebar_width), () => show_sidebar(app))
   })
+
+  show_status(app)
 }
 
 fn handle_cursor_keys(edit app: App) {
@@ -41,9 +55,41 @@ fn handle_cursor_keys(edit app: App) {
   if ui.is_pressed(:char('-')) { app.zoom_by(-1) }
 }
 
+fn is_confirmed() -> Bool { ui.is_pressed(:char(' ')) or ui.is_pressed(:enter) }
+
+fn handle_pointing_keys(edit app: App) {
+  if is_confirmed() { app.start_line() }
+}
+
+fn handle_drawing_keys(edit app: App) {
+  if ui.is_pressed(:char('[')) { app.bend_by(-10) }
+  if ui.is_pressed(:char(']')) { app.bend_by(10) }
+  if ui.is_pressed(:char('{')) { app.bend_by(-1) }
+  if ui.is_pressed(:char('}')) { app.bend_by(1) }
+  if is_confirmed() { app.finish_line() }
+  if ui.is_pressed(:escape) { app.cancel() }
+}
+
+table hint(mode: Mode) -> Str {
+  :pointing   => "Arrows move  Space draw  q quit"
+  :drawing(_) => "Arrows move the end  [ ] bend  \{ } bend a little  Space finish  Esc cancel"
+}
+
+fn show_status(app: App) {
+  if app.notice.is_empty() {
+    ui.label(hint(app.mode), style: tui.Style { dim: true })
+  } else {
+    ui.text(app.notice, style: bold)
+  }
+}
+
 fn show_sidebar(app: App) {
-  ui.label("Window {app.frame.width} × {app.frame.height} mm", style: tui.Style { bold: true })
+  frame = app.panel.design.frame
+  ui.label("Window {frame.width} × {frame.height} mm", style: bold)
   ui.separator()
   ui.label("At {app.cursor.x.round()}, {app.cursor.y.round()}")
   ui.label("Grid {app.grid.spacing} mm, zoom ×{1 << app.zoom}")
+  if app.draft_line() is some(line) {
+    ui.label("Line {line.length().round()} mm, bend {line.bend}")
+  }
 }

@@ -1,8 +1,12 @@
 // A Session runs the view with no terminal.
-import ./design { Frame }
+import ./design { Design, Frame }
 import ./geometry { point }
+import ./line { Line }
+import ./panel { Panel }
 
-const frame = Frame { width: 300, height: 400 }
+fn new_app() -> App {
+  App.new(Panel.new(Design { frame: Frame { width: 300, height: 400 } }))
+}
 
 fn press(edit app: App, keys: Str, size: (Int, Int) = (80, 24)) -> tui.Frame {
   var session = ui.Session.new(size)
@@ -11,13 +15,13 @@ fn press(edit app: App, keys: Str, size: (Int, Int) = (80, 24)) -> tui.Frame {
 }
 
 fn app_after(keys: Str) -> App {
-  var app = App.new(frame)
+  var app = new_app()
   _ = press(edit app, keys)
   app
 }
 
 fn screen_after(keys: Str) -> Text {
-  var app = App.new(frame)
+  var app = new_app()
   press(edit app, keys).text()
 }
 
@@ -43,6 +47,24 @@ test "zooming stops at both ends" {
 }
 
 test "a screen of any size can be drawn" (columns: u8, rows: u8) {
-  var app = App.new(frame)
+  var app = new_app()
   _ = press(edit app, "LJ+", (Int(columns), Int(rows)))
+}
+
+fn lines_after(keys: Str) -> List<Line> { app_after(keys).panel.design.lines }
+
+test "Space starts and finishes a line, brackets bend it, and Esc drops it" {
+  (from, to) = (point(50.0, 50.0), point(150.0, 50.0))
+  expect lines_after("LJ LL ") == [Line { from, to }]
+  expect lines_after("LJ L]]L\{\r") == [Line { from, to, bend: 19 }]
+  expect lines_after("LJ LL[[[[[[[[[[[[ ") == [Line { from, to, bend: -100 }]
+  expect lines_after("LJ LL\x1b ").is_empty()
+  expect screen_after("LJ LL").contains("Line 100 mm, bend 0")
+}
+
+test "a line that's refused can be corrected" {
+  expect screen_after("L  ").contains("two different ends")
+  expect screen_after("L LL[ ").contains("can't leave the frame")
+  expect not screen_after("L LL[ ]").contains("can't leave the frame")
+  expect lines_after("L LL[ ]] ").size == 1
 }

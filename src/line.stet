@@ -1,0 +1,42 @@
+// A lead line as the user drew it, which is straight or an arc of a circle.
+import ./geometry { Point, Segment, distance }
+
+// How far a line bows to the right of the way that it was drawn. 100 is a half circle, and a
+// negative bend bows to the left.
+pub type Bend = Int where -100 <= it <= 100
+
+pub data Line { from: Point, to: Point, bend: Bend = 0 }
+
+// How far a line's segments may stray from its true arc.
+pub const flatness = 0.04
+
+// The corners of a path that follows the line. An arc's apex is always one of them, so that an arch
+// which touches the frame still does.
+pub fn Line.points(self) -> List<Point> {
+  chord = distance(@from, @to)
+  if @bend == 0 or chord < flatness { return [@from, @to] }
+
+  half_angle = 2.0 * (F64(@bend) / 100.0).atan()
+  radius = chord / 2.0 / half_angle.sin()  // This has the bend's sign.
+  along = (@to - @from).scale(1.0 / chord)
+  center = @from.mix(@to, 0.5) - along.perpendicular().scale(radius * half_angle.cos())
+
+  widest_step = (8.0 * flatness / radius.abs()).sqrt()
+  steps = (half_angle.abs() / widest_step).ceil().to_int() else panic("an arc has a finite size")
+  var points: List<Point> = [@from]
+  for step in 1 - steps..steps {
+    angle = half_angle * F64(step) / F64(steps)
+    direction = along.scale(angle.sin()) + along.perpendicular().scale(angle.cos())
+    points.push(center + direction.scale(radius))
+  }
+
+  points.push(@to)
+  points
+}
+
+pub fn Line.segments(self) -> List<Segment> {
+  points = @points()
+  List.filled_by(points.size - 1, i => Segment { from: points[i], to: points[i + 1] })
+}
+
+pub fn Line.length(self) -> F64 { @segments().sum(segment => segment.length()) }
