@@ -12,3 +12,7 @@
 5. A template is smaller than its piece by half of the lead's width all round, so the glass fits.
 6. A piece that's hard to cut is marked, and a line that I'm offered divides it and makes it easier.
 7. My saved window comes back as I left it, and a file that can't be read is never overwritten.
+
+## Other rules
+- Lines that come within 0.1 mm of each other have met, and where they run that close they're one strip of lead. So two lines that close to a very sharp tip in open glass can count as one loose end.
+- A line can't leave the frame, or be shorter than 0.5 mm. A frame's sides are from 10 mm to 10 m.

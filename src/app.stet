@@ -1,7 +1,7 @@
 // The state of the interface, and what the user can do to it. It uses neither the screen nor files.
 import ./geometry { Point, point }
 import ./line { Bend, Line }
-import ./panel { Panel }
+import ./panel { Panel, Snap }
 import ./viewport { Zoom }
 
 // How far apart the cursor's stops are.
@@ -46,13 +46,17 @@ pub fn App.zoom_by(edit self, levels: Int) {
   if Zoom.of(@zoom + levels) is some(zoom) { @zoom = zoom }
 }
 
+// Where a line would start or end. It reaches over half way across a square of the grid, so that
+// there's a stop within reach of every point.
+pub fn App.aim(self) -> Snap { @panel.snap(@cursor, @grid.spacing * 0.75) }
+
 // The line that would be drawn if it ended now.
 pub fn App.draft_line(self) -> Line? {
   :drawing(draft) = @mode else return none
-  Line { from: draft.from, to: @cursor, bend: draft.bend }
+  Line { from: draft.from, to: @aim().at, bend: draft.bend }
 }
 
-pub fn App.start_line(edit self) { @mode = :drawing(Draft { from: @cursor }) }
+pub fn App.start_line(edit self) { @mode = :drawing(Draft { from: @aim().at }) }
 
 // Bends the draft, as far as a half circle.
 pub fn App.bend_by(edit self, change: Int) {

@@ -12,6 +12,52 @@ pub data Segment { from: Point, to: Point }
 
 pub fn Segment.length(self) -> F64 { distance(@from, @to) }
 
+pub fn Segment.nearest(self, spot: Point) -> Point {
+  along = @to - @from
+  reach = (spot - @from).dot(along)
+  if reach <= 0.0 { return @from }
+  if reach >= along.length_squared() { return @to }
+  @from + along.scale(reach / along.length_squared())
+}
+
+pub fn Segment.distance_to(self, spot: Point) -> F64 { distance(@nearest(spot), spot) }
+
+// Where the two pass through each other. Segments that only touch don't cross.
+pub fn Segment.crossing(self, other: Segment) -> Point? {
+  if not @bounds().overlaps(other.bounds()) { return none }
+
+  (start, end) = (other.side_of(@from), other.side_of(@to))
+  if start * end >= 0.0 or @side_of(other.from) * @side_of(other.to) >= 0.0 { return none }
+  @from.mix(@to, start / (start - end))
+}
+
+// This is positive to the segment's right, and grows with the distance from it.
+fn Segment.side_of(self, spot: Point) -> F64 { (@to - @from).cross(spot - @from) }
+
+pub fn nearest_on_any(segments: [Segment], spot: Point) -> Point? {
+  segments.min_by(segment => segment.distance_to(spot)).map(segment => segment.nearest(spot))
+}
+
+// This is infinite if there are no segments.
+pub fn distance_to_any(segments: [Segment], spot: Point) -> F64 {
+  distance(nearest_on_any(segments, spot) else return F64.infinity(), spot)
+}
+
+pub data Bounds { low: Point, high: Point }
+
+pub fn Segment.bounds(self) -> Bounds { Bounds { low: @from.min(@to), high: @from.max(@to) } }
+
+pub fn Bounds.grown(self, margin: F64) -> Bounds {
+  Bounds { low: @low - point(margin, margin), high: @high + point(margin, margin) }
+}
+
+pub fn Bounds.overlaps(self, other: Bounds) -> Bool {
+  @low.x <= other.high.x
+    and other.low.x <= @high.x
+    and @low.y <= other.high.y
+    and other.low.y <= @high.y
+}
+
 // The sides of the closed ring through these corners.
 pub fn sides(ring: [Point]) -> List<Segment> {
   List.filled_by(ring.size, i => Segment { from: ring[i], to: ring[(i + 1) % ring.size] })

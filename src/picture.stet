@@ -4,11 +4,19 @@ import ./app { App }
 import ./canvas { Canvas }
 import ./geometry { Point }
 import ./line { Line }
+import ./panel { Target }
 import ./viewport { Viewport }
 
 const lead_ink: tui.Color = :usual
 const draft_ink: tui.Color = :numbered(21)
 const cursor_style = tui.Style { bold: true, reverse: true }
+const alarm_style = tui.Style { color: :numbered(231), background: :numbered(160), bold: true }
+
+table cursor_mark(target: Target) -> Str {
+  :joint => "@"
+  :lead  => "o"
+  :glass => "+"
+}
 
 pub fn draw(edit screen: tui.Frame, app: App) {
   if screen.columns == 0 or screen.rows == 0 { return }
@@ -16,12 +24,14 @@ pub fn draw(edit screen: tui.Frame, app: App) {
   design = app.panel.design
   viewport = Viewport.new(screen.columns, screen.rows, design.frame, app.zoom, app.cursor)
   var canvas = Canvas.new(viewport)
-  for side in design.frame.sides() { canvas.stroke(side, lead_ink) }
-  for line in design.lines { stroke_line(edit canvas, line, lead_ink) }
+  for segment in app.panel.mesh.segments() { canvas.stroke(segment, lead_ink) }
   if app.draft_line() is some(line) { stroke_line(edit canvas, line, draft_ink) }
   canvas.show(edit screen)
 
-  put_centered(edit screen, viewport, app.cursor, "+", cursor_style)
+  for end in app.panel.loose_ends { put_centered(edit screen, viewport, end, "?", alarm_style) }
+
+  aim = app.aim()
+  put_centered(edit screen, viewport, aim.at, cursor_mark(aim.onto), cursor_style)
 }
 
 fn stroke_line(edit canvas: Canvas, line: Line, ink: tui.Color) {

@@ -6,6 +6,7 @@ import ./picture
 
 const sidebar_width = 28
 const bold = tui.Style { bold: true }
+const red = tui.Style { color: :red, bold: true }
 const stride = 5  // How many stops the cursor moves with Shift.
 
 table Direction | arrow: tui.Key | letter: Char | capital: Char | right: Int | down: Int {
@@ -86,8 +87,14 @@ fn show_status(app: App) {
 fn show_sidebar(app: App) {
   frame = app.panel.design.frame
   ui.label("Window {frame.width} × {frame.height} mm", style: bold)
+  loose_count = app.panel.loose_ends.size
+  if loose_count > 0 {
+    ui.label("? {loose_count.with_noun("loose end", "loose ends")}", style: red)
+  }
+
   ui.separator()
-  ui.label("At {app.cursor.x.round()}, {app.cursor.y.round()}")
+  aim = app.aim()
+  ui.label("At {aim.at.x.round()}, {aim.at.y.round()} {aim.onto.words}")
   ui.label("Grid {app.grid.spacing} mm, zoom ×{1 << app.zoom}")
   if app.draft_line() is some(line) {
     ui.label("Line {line.length().round()} mm, bend {line.bend}")

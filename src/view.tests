@@ -68,3 +68,11 @@ test "a line that's refused can be corrected" {
   expect not screen_after("L LL[ ]").contains("can't leave the frame")
   expect lines_after("L LL[ ]] ").size == 1
 }
+
+test "a line's ends snap to other lead, and one in open glass is flagged" {
+  // The first line ends at 53, 50, which the second reaches from a stop at 50, 50.
+  loose = "J Lgglll gg"
+  expect screen_after("{loose}h").contains("At 53, 50 on a joint")
+  expect screen_after("{loose}J").contains("? 1 loose end")
+  expect app_after("{loose}h K ").panel.loose_ends.is_empty()
+}

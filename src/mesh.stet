@@ -1,0 +1,143 @@
+// Welds loose segments into a network whose edges meet only at their ends.
+//
+// Points within the tolerance become one node, and an edge that passes that near to a node is
+// routed through it. So lines that run together end up sharing their edges, and every node is left
+// well clear of every other edge. That clearance is why the modules that read a mesh can trust
+// floating-point tests of which side a point is on.
+import ./geometry { Point, Segment, distance }
+
+// An edge between two nodes. It can only be written one way round.
+pub data Edge { low: Size, high: Size } where low < high
+
+pub type Mesh { pub readonly nodes: List<Point>, pub readonly edges: List<Edge> }
+  // No two edges join the same two nodes.
+  claim every i in 0..@edges.size {
+    every j in 0..i { @edges[i] != @edges[j] }
+  }
+
+// Routing an edge can make a new crossing, but only in a knot of nodes, so a few rounds are enough.
+const max_rounds = 100
+
+// Where points are welded, the earliest keeps its position.
+pub fn Mesh.new(segments: [Segment], tolerance: F64) -> Mesh {
+  var ends = Welder { tolerance }, edges = Set<Edge>()
+  for segment in segments {
+    if edge_between(ends.add(segment.from), ends.add(segment.to)) is some(edge) { edges.add(edge) }
+  }
+
+  var nodes = take ends.points
+  for _ in 0..max_rounds {
+    edges = route_through_nodes(edges.keys(), nodes, tolerance)
+
+    var crossings = Welder { tolerance }
+    for crossing in find_crossings(edges.keys(), nodes) { _ = crossings.add(crossing) }
+    if crossings.points.is_empty() { return Mesh { nodes, edges: edges.keys() } }
+    nodes.extend(crossings.points)
+  }
+
+  panic("the lines didn't settle into a mesh")
+}
+
+fn edge_between(a: Size, b: Size) -> Edge? {
+  if a == b { none } else { Edge { low: min(a, b), high: max(a, b) } }
+}
+
+fn Edge.segment(self, nodes: [Point]) -> Segment { Segment { from: nodes[@low], to: nodes[@high] } }
+
+pub fn Mesh.segments(self) -> List<Segment> { @edges.map(edge => edge.segment(@nodes)) }
+
+// The nodes at which the number of edges that meet is one that `wanted` accepts.
+pub fn Mesh.nodes_by_degree(self, wanted: fn(Int) -> Bool) -> List<Point> {
+  var degrees = List.filled(@nodes.size, 0)
+  for edge in @edges {
+    degrees[edge.low] += 1
+    degrees[edge.high] += 1
+  }
+
+  var found = List<Point>()
+  for node, degree in degrees {
+    if wanted(degree) { found.push(@nodes[node]) }
+  }
+
+  found
+}
+
+// Collects points that are at least `tolerance` apart, filed by squares of that size.
+type Welder {
+  tolerance: F64,
+  points: List<Point> = [],
+  squares: Map<(Int, Int), List<Size>> = Map(),
+}
+
+// Returns the index of the earliest point that's near `spot`, after adding it if there's none.
+fn Welder.add(edit self, spot: Point) -> Size {
+  (x, y) = (@square_of(spot.x), @square_of(spot.y))
+  var earliest = @points.size
+  for column in x - 1..=x + 1 {
+    for row in y - 1..=y + 1 {
+      for index in @squares.get((column, row)) else continue {
+        if distance(@points[index], spot) < @tolerance { earliest = min(earliest, index) }
+      }
+    }
+  }
+
+  if earliest == @points.size {
+    @points.push(spot)
+    @squares.get_or_insert((x, y), []).push(earliest)
+  }
+
+  earliest
+}
+
+fn Welder.square_of(self, coordinate: F64) -> Int {
+  (coordinate / @tolerance).floor().to_int() else panic("a coordinate is finite")
+}
+
+// Splits edges at the nodes beside them, until none has one. The parts of an edge are always
+// shorter than it was, so this ends.
+fn route_through_nodes(take pending: List<Edge>, nodes: [Point], tolerance: F64) -> Set<Edge> {
+  by_x = List.filled_by(nodes.size, i => Size(i)).sorted_by(node => nodes[node].x)
+  var routed = Set<Edge>()
+  while pending.pop() is some(edge) {
+    if node_beside(edge.segment(nodes), nodes, by_x, tolerance) is some(node) {
+      for end in [edge.low, edge.high] {
+        pending.push(edge_between(end, node) else panic("an edge's end isn't beside it"))
+      }
+    } else {
+      routed.add(edge)
+    }
+  }
+
+  routed
+}
+
+// The nearest node that's within `tolerance` of the segment and between its ends.
+fn node_beside(segment: Segment, nodes: [Point], by_x: [Size], tolerance: F64) -> Size? {
+  bounds = segment.bounds().grown(tolerance)
+  var nearest: Size? = none, gap = tolerance
+  for node in by_x[by_x.partition_point(each => nodes[each].x < bounds.low.x)..] {
+    spot = nodes[node]
+    if spot.x > bounds.high.x { break }
+
+    is_between = (segment.from - spot).dot(segment.to - spot) < 0.0
+    if is_between and segment.distance_to(spot) < gap {
+      (nearest, gap) = (node, segment.distance_to(spot))
+    }
+  }
+
+  nearest
+}
+
+fn find_crossings(edges: [Edge], nodes: [Point]) -> List<Point> {
+  segments = edges.map(edge => edge.segment(nodes)).sorted_by(each => each.bounds().low.x)
+  var crossings = List<Point>()
+  for index, segment in segments {
+    right = segment.bounds().high.x
+    for other in segments[index + 1..] {
+      if other.bounds().low.x > right { break }
+      if segment.crossing(other) is some(spot) { crossings.push(spot) }
+    }
+  }
+
+  crossings
+}
