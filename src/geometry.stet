@@ -47,6 +47,14 @@ pub data Bounds { low: Point, high: Point }
 
 pub fn Segment.bounds(self) -> Bounds { Bounds { low: @from.min(@to), high: @from.max(@to) } }
 
+pub fn Bounds.around(points: [Point]) -> Bounds {
+  require points.size > 0
+
+  var low = points[0], high = points[0]
+  for each in points { (low, high) = (low.min(each), high.max(each)) }
+  Bounds { low, high }
+}
+
 pub fn Bounds.grown(self, margin: F64) -> Bounds {
   Bounds { low: @low - point(margin, margin), high: @high + point(margin, margin) }
 }

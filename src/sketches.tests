@@ -9,6 +9,15 @@ pub fn drawn(x1: Int, y1: Int, x2: Int, y2: Int, bend: Bend = 0) -> Line {
   Line { from: point(F64(x1), F64(y1)), to: point(F64(x2), F64(y2)), bend }
 }
 
+pub fn box(left: Int, top: Int, right: Int, bottom: Int) -> List<Line> {
+  [
+    drawn(left, top, right, top),
+    drawn(right, top, right, bottom),
+    drawn(right, bottom, left, bottom),
+    drawn(left, bottom, left, top),
+  ]
+}
+
 pub fn design_of(lines: [Line]) -> Design { Design { frame: square, lines: copy lines } }
 
 // Generated lines have few stops and bends, so that they often meet, touch and overlap. A nudge

@@ -1,0 +1,76 @@
+// A flat shape, which may have holes.
+import ./geometry { Bounds, Point, Segment, point }
+
+// The corners of a closed path.
+pub type Ring = List<Point>
+
+// This is positive if the ring runs clockwise on the screen.
+pub fn signed_area(ring: [Point]) -> F64 {
+  geometry.sides(ring).sum(side => (side.from - ring[0]).cross(side.to - ring[0])) / 2.0
+}
+
+// Every ring has the shape on its right. The first is the outline, and the rest are holes.
+pub type Shape {
+  pub readonly rings: List<Ring>,
+  pub readonly sides: List<Segment>,
+  pub readonly bounds: Bounds,
+  pub readonly area: F64,
+}
+
+pub fn Shape.new(rings: [Ring]) -> Shape {
+  require rings.size > 0
+
+  Shape {
+    rings: copy rings,
+    sides: rings.flat_map(ring => geometry.sides(ring)),
+    bounds: Bounds.around(rings[0]),
+    area: rings.sum(ring => signed_area(ring)),
+  }
+}
+
+// Of two shapes that share a side, only one contains a point on it.
+pub fn Shape.contains(self, spot: Point) -> Bool {
+  @bounds.overlaps(Bounds { low: spot, high: spot })
+    and @spans(spot.y).any(((left, right)) => left <= spot.x < right)
+}
+
+// The stretches of the level line at `y` that are inside the shape, from left to right.
+pub fn Shape.spans(self, y: F64) -> List<(F64, F64)> {
+  var crossings = List<F64>()
+  for side in @sides {
+    // A shared side has to give the same answer whichever way it runs.
+    (top, bottom) = if side.from.y < side.to.y {
+      (side.from, side.to)
+    } else {
+      (side.to, side.from)
+    }
+
+    if top.y <= y < bottom.y {
+      crossings.push(top.x + (bottom.x - top.x) * (y - top.y) / (bottom.y - top.y))
+    }
+  }
+
+  crossings.sort_by(x => x)
+  List.filled_by(crossings.size / 2, i => (crossings[2 * i], crossings[2 * i + 1]))
+}
+
+// How far `spot` is from the nearest side.
+pub fn Shape.clearance(self, spot: Point) -> F64 { geometry.distance_to_any(@sides, spot) }
+
+// The heights at which to look for a middle. Of two that are as good, the earlier is chosen.
+const probe_heights = [0.5, 0.4, 0.6, 0.3, 0.7, 0.2, 0.8, 0.1, 0.9]
+
+// A point inside the shape, in a roomy part of it.
+pub fn Shape.middle(self) -> Point {
+  var best: Point? = none, most_room = -1.0
+  for height in probe_heights {
+    y = @bounds.low.mix(@bounds.high, height).y
+    for (left, right) in @spans(y) {
+      spot = point((left + right) / 2.0, y)
+      room = @clearance(spot)
+      if room > most_room * 1.05 { (best, most_room) = (spot, room) }
+    }
+  }
+
+  best else panic("a shape has some height")
+}
