@@ -36,3 +36,8 @@ pub fn Frame.refusal(self, line: Line) -> BadLine? {
 fn Frame.holds(self, spot: Point) -> Bool { distance(spot, @nearest(spot)) <= frame_slack }
 
 pub data Design { frame: Frame, lines: List<Line> = [] }
+
+// The frame's sides and then the lines, as they were drawn.
+pub fn Design.segments(self) -> List<Segment> {
+  @frame.sides() + @lines.flat_map(line => line.segments())
+}

@@ -12,6 +12,15 @@ pub data Segment { from: Point, to: Point }
 
 pub fn Segment.length(self) -> F64 { distance(@from, @to) }
 
+// The segment in equal parts that are no longer than `longest`.
+pub fn Segment.parts(self, longest: F64) -> List<Segment> {
+  count = (@length() / longest).ceil().to_int_clamped(1)
+  List.filled_by(count, i => Segment {
+    from: @from.mix(@to, F64(i) / F64(count)),
+    to: if i == count - 1 { @to } else { @from.mix(@to, F64(i + 1) / F64(count)) },
+  })
+}
+
 pub fn Segment.nearest(self, spot: Point) -> Point {
   along = @to - @from
   reach = (spot - @from).dot(along)

@@ -97,35 +97,41 @@ fn Welder.square_of(self, coordinate: F64) -> Int {
 // shorter than it was, so this ends.
 fn route_through_nodes(take pending: List<Edge>, nodes: [Point], tolerance: F64) -> Set<Edge> {
   by_x = List.filled_by(nodes.size, i => Size(i)).sorted_by(node => nodes[node].x)
-  var routed = Set<Edge>()
+  var routed = Set<Edge>(), seen = Set<Edge>()
   while pending.pop() is some(edge) {
-    if node_beside(edge.segment(nodes), nodes, by_x, tolerance) is some(node) {
-      for end in [edge.low, edge.high] {
-        pending.push(edge_between(end, node) else panic("an edge's end isn't beside it"))
-      }
-    } else {
+    if seen.has(edge) { continue }
+    seen.add(edge)
+
+    stops = nodes_beside(edge.segment(nodes), nodes, by_x, tolerance)
+    if stops.is_empty() {
       routed.add(edge)
+      continue
+    }
+
+    var from = edge.low
+    for to in stops + [edge.high] {
+      pending.push(edge_between(from, to) else panic("an edge's end isn't beside it"))
+      from = to
     }
   }
 
   routed
 }
 
-// The nearest node that's within `tolerance` of the segment and between its ends.
-fn node_beside(segment: Segment, nodes: [Point], by_x: [Size], tolerance: F64) -> Size? {
+// The nodes that are within `tolerance` of the segment and between its ends, in order along it. An
+// edge goes through them all, so that bending toward one can't pull it away from another.
+fn nodes_beside(segment: Segment, nodes: [Point], by_x: [Size], tolerance: F64) -> List<Size> {
   bounds = segment.bounds().grown(tolerance)
-  var nearest: Size? = none, gap = tolerance
+  var found = List<Size>()
   for node in by_x[by_x.partition_point(each => nodes[each].x < bounds.low.x)..] {
     spot = nodes[node]
     if spot.x > bounds.high.x { break }
 
     is_between = (segment.from - spot).dot(segment.to - spot) < 0.0
-    if is_between and segment.distance_to(spot) < gap {
-      (nearest, gap) = (node, segment.distance_to(spot))
-    }
+    if is_between and segment.distance_to(spot) < tolerance { found.push(node) }
   }
 
-  nearest
+  found.sorted_by(node => (nodes[node] - segment.from).dot(segment.to - segment.from))
 }
 
 fn find_crossings(edges: [Edge], nodes: [Point]) -> List<Point> {

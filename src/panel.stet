@@ -8,6 +8,9 @@ import ./mesh { Mesh }
 // touch are joined wherever their segments happen to fall.
 pub const weld_distance = 0.1
 
+// A weld bends the edge that it's on. Short edges keep that from opening or closing a gap far away.
+const longest_edge = 5.0
+
 pub type Panel {
   pub readonly design: Design,
   pub readonly mesh: Mesh,
@@ -22,9 +25,8 @@ pub fn Panel.new(design: Design) -> Panel {
     if design.frame.refusal(line) is some(reason) { fail reason }
   }
 
-  border = design.frame.sides()
-  mesh = Mesh.new(border + design.lines.flat_map(line => line.segments()), weld_distance)
-  joints = border.map(side => side.from)
+  mesh = Mesh.new(design.segments().flat_map(segment => segment.parts(longest_edge)), weld_distance)
+  joints = design.frame.sides().map(side => side.from)
     + design.lines.flat_map(line => [line.from, line.to])
     + mesh.nodes_by_degree(degree => degree > 2)
 
@@ -50,7 +52,7 @@ pub fn Panel.snap(self, spot: Point, reach: F64) -> Snap {
     return Snap { at: @design.frame.nearest(joint), onto: :joint }
   }
 
-  lead = geometry.nearest_on_any(@mesh.segments(), spot) else panic("a frame has sides")
+  lead = geometry.nearest_on_any(@design.segments(), spot) else panic("a frame has sides")
   if distance(lead, spot) <= reach { return Snap { at: @design.frame.nearest(lead), onto: :lead } }
 
   Snap { at: spot, onto: :glass }

@@ -55,3 +55,12 @@ test "a sharp tip that only just pokes past a line is welded into one loose end"
 
   expect panel.loose_ends == [tip]
 }
+
+test "a weld doesn't open or close a gap elsewhere on the same line" {
+  across = drawn(0, 50, 100, 50)
+  welded = Line { from: point(20.0, 0.0), to: point(20.0, 49.91) }
+  missed = Line { from: point(40.0, 0.0), to: point(40.0, 49.88) }
+  opposite = Line { from: point(22.0, 100.0), to: point(22.0, 50.08) }
+  expect panel_of([across, welded, missed]).loose_ends == [missed.to]
+  expect panel_of([across, welded, opposite]).loose_ends.is_empty()
+}
