@@ -15,4 +15,6 @@
 
 ## Other rules
 - Lines that come within 0.1 mm of each other have met, and where they run that close they're one strip of lead. So two lines that close to a very sharp tip in open glass can count as one loose end.
+- Where lines meet in that way, they may shift by 0.1 mm for up to 5 mm around. A piece whose gap that opens or closes counts as touched.
+- When a piece is divided, all of its parts keep its color, and the part that has its middle keeps its number. When pieces merge, the largest one's number and color win. A new piece takes the lowest free number, so there may be gaps.
 - A line can't leave the frame, or be shorter than 0.5 mm. A frame's sides are from 10 mm to 10 m.

@@ -1,5 +1,6 @@
 // What the user has decided about a window. Everything else is worked out from this.
 import ./geometry { Point, Segment, distance, point }
+import ./labels { Label }
 import ./line { Line }
 
 pub type Side = Int where 10 <= it <= 10_000
@@ -35,7 +36,12 @@ pub fn Frame.refusal(self, line: Line) -> BadLine? {
 
 fn Frame.holds(self, spot: Point) -> Bool { distance(spot, @nearest(spot)) <= frame_slack }
 
-pub data Design { frame: Frame, lines: List<Line> = [] }
+// A piece's label, pinned to a point inside it. Whichever region that point is in after an edit has
+// a claim to the label.
+pub data Pin { label: Label, at: Point }
+
+// The pins are in order of their pieces' sizes, so when pieces merge, the largest one's label wins.
+pub data Design { frame: Frame, lines: List<Line> = [], pins: List<Pin> = [] }
 
 // The frame's sides and then the lines, as they were drawn.
 pub fn Design.segments(self) -> List<Segment> {

@@ -1,8 +1,12 @@
 // A design, with all that follows from it.
-import ./design { Design }
+import ./color { Color }
+import ./design { Design, Pin }
 import ./geometry { Point, distance }
+import ./labels { Label, Leftover }
 import ./line { Line }
 import ./mesh { Mesh }
+import ./regions
+import ./shape { Shape }
 
 // Lines that come this close have met. It's more than twice a line's flatness, so that arcs which
 // touch are joined wherever their segments happen to fall.
@@ -11,16 +15,30 @@ pub const weld_distance = 0.1
 // A weld bends the edge that it's on. Short edges keep that from opening or closing a gap far away.
 const longest_edge = 5.0
 
+// `region` reaches to the middle of the lead around the piece.
+pub data Piece { label: Label, region: Shape, middle: Point }
+
 pub type Panel {
   pub readonly design: Design,
   pub readonly mesh: Mesh,
+  pub readonly pieces: List<Piece>,  // The largest is first, and each has a pin at the same index.
   pub readonly loose_ends: List<Point>,
   // The frame's corners, the ends of lines and the places where lines meet.
   joints: List<Point>,
 }
+  // No two pieces have the same number.
+  claim every i in 0..@pieces.size {
+    every j in 0..i { @pieces[i].label.number != @pieces[j].label.number }
+  }
 
 // Fails with a BadLine if one of the design's lines can't be drawn.
-pub fn Panel.new(design: Design) -> Panel {
+pub fn Panel.new(design: Design) -> Panel { build(design, []) }
+
+pub fn Panel.with_lines(self, lines: [Line]) -> Panel {
+  build(Design { ..@design, lines: copy lines }, @pieces)
+}
+
+fn build(design: Design, earlier: [Piece]) -> Panel {
   for line in design.lines {
     if design.frame.refusal(line) is some(reason) { fail reason }
   }
@@ -30,11 +48,48 @@ pub fn Panel.new(design: Design) -> Panel {
     + design.lines.flat_map(line => [line.from, line.to])
     + mesh.nodes_by_degree(degree => degree > 2)
 
-  Panel { design, mesh, loose_ends: mesh.nodes_by_degree(degree => degree == 1), joints }
+  pieces = label_regions(regions.find(mesh).sorted_by(region => -region.area), design.pins, earlier)
+  pins = pieces.map(piece => Pin { label: piece.label, at: piece.middle })
+  loose_ends = mesh.nodes_by_degree(degree => degree == 1)
+  Panel { design: Design { ..design, pins }, mesh, pieces, loose_ends, joints }
 }
 
-pub fn Panel.with_lines(self, lines: [Line]) -> Panel {
-  Panel.new(Design { ..@design, lines: copy lines })
+// A new piece has the color of the earlier one that it was cut from.
+fn label_regions(found: [Shape], pins: [Pin], earlier: [Piece]) -> List<Piece> {
+  middles = found.map(region => region.middle())
+  colors: List<Color> = middles.map(middle => {
+    earlier.first_where(piece => piece.region.contains(middle))?.label.color else Color.clear
+  })
+
+  leftovers = pins.map(pin => Leftover {
+    label: pin.label,
+    region: found.find_where(region => region.contains(pin.at)),
+  })
+
+  assigned = labels.assign(leftovers, colors)
+  List.filled_by(found.size, i => Piece {
+    label: assigned[i],
+    region: found[i],
+    middle: middles[i],
+  })
+}
+
+// The index of the piece at `spot`. On the border, that's the nearest piece.
+pub fn Panel.piece_at(self, spot: Point) -> Size {
+  @pieces.find_where(piece => piece.region.contains(spot))
+    else @pieces.find_min_by(piece => piece.region.clearance(spot))
+    else panic("a frame encloses a piece")
+}
+
+pub fn Panel.paint(edit self, index: Size, color: Color) {
+  require index < @pieces.size
+
+  claim @pieces.size == old @pieces.size
+  claim @pieces[index].label == Label { number: (old @pieces)[index].label.number, color }
+  claim every i in 0..@pieces.size { i == index or @pieces[i].label == (old @pieces)[i].label }
+
+  @pieces[index].label.color = color
+  @design.pins[index].label.color = color
 }
 
 pub table Target | words: Literal {

@@ -1,5 +1,5 @@
 import ./geometry { point }
-import ./sketches { Sketch, Spot, design_of, drawn, lines_of }
+import ./sketches { Sketch, Spot, box, design_of, drawn, lines_of }
 
 fn panel_of(lines: [Line]) -> Panel { Panel.new(design_of(lines)) }
 
@@ -63,4 +63,81 @@ test "a weld doesn't open or close a gap elsewhere on the same line" {
   opposite = Line { from: point(22.0, 100.0), to: point(22.0, 50.08) }
   expect panel_of([across, welded, missed]).loose_ends == [missed.to]
   expect panel_of([across, welded, opposite]).loose_ends.is_empty()
+}
+
+fn Panel.label_at(self, x: Int, y: Int) -> Label { @pieces[@piece_at(point(F64(x), F64(y)))].label }
+
+test "both halves of a piece keep its color, and a merged piece has the larger one's label" {
+  var panel = panel_of([drawn(0, 30, 100, 30)])
+  panel.paint(panel.piece_at(point(50.0, 60.0)), :blue)
+  panel = panel.with_lines(panel.design.lines + [drawn(20, 30, 20, 100)])
+  expect panel.label_at(50, 10) == Label { number: 2, color: :clear }
+  expect panel.label_at(60, 60) == Label { number: 1, color: :blue }
+  expect panel.label_at(10, 60) == Label { number: 3, color: :blue }
+
+  merged = panel.with_lines([])
+  expect merged.pieces.map(piece => piece.label) == [Label { number: 1, color: :blue }]
+}
+
+test "an island keeps its label when the piece around it is divided" {
+  before = panel_of(box(40, 40, 60, 60))
+  after = before.with_lines(before.design.lines + [drawn(0, 50, 40, 50), drawn(60, 50, 100, 50)])
+  expect after.pieces.size == 3 and after.label_at(50, 50) == before.label_at(50, 50)
+}
+
+type Edit = draw(sketches.Stroke) | erase(u8) | paint(u8, Color)
+type Edits = List<Edit> where it.size <= 12
+
+// A piece is untouched if the line stays out of reach of a weld, or if it's a new line that only
+// ends on the outside of the piece, where there's no gap for it to close.
+fn is_untouched(piece: Piece, line: Line, is_erased: Bool, before: Panel) -> Bool {
+  spots =
+    line.segments().flat_map(segment => segment.parts(0.25)).map(part => part.from) + [line.to]
+  gap_to_piece =
+    spots.map(spot => if piece.region.contains(spot) { 0.0 } else { piece.region.clearance(spot) })
+  if gap_to_piece.all(gap => gap > longest_edge + 0.5) { return true }
+  if is_erased or piece.region.clearance(piece.middle) < 1.0 { return false }
+
+  for index, spot in spots {
+    if gap_to_piece[index] > 0.5 { continue }
+
+    end = [line.from, line.to].first_where(each => distance(each, spot) < 1.0) else return false
+    if before.has_gap_at(end) { return false }
+  }
+
+  true
+}
+
+fn Panel.has_gap_at(self, spot: Point) -> Bool {
+  paths = [@design.frame.sides()] + @design.lines.map(line => line.segments())
+  @loose_ends.any(end => distance(end, spot) < longest_edge)
+    or paths.any(path => 0.01 < geometry.distance_to_any(path, spot) < 1.0)
+}
+
+test "pieces that an edit doesn't touch keep their numbers and colors" (edits: Edits) {
+  var panel = panel_of([drawn(0, 50, 100, 50), drawn(50, 0, 50, 100)])
+  for change in edits {
+    before = copy panel
+    var lines = copy panel.design.lines
+    edited = match change {
+      :draw(stroke) => {
+        lines.push(lines_of([stroke]).first() else continue)
+        lines[lines.size - 1]
+      }
+      :erase(choice) => if lines.is_empty() { continue } else { lines.remove(choice % lines.size) }
+      :paint(choice, color) => {
+        panel.paint(choice % panel.pieces.size, color)
+        continue
+      }
+    }
+
+    panel = panel.with_lines(lines)
+    for piece in before.pieces {
+      if not is_untouched(piece, edited, change is :erase(_), before) { continue }
+
+      kept = panel.pieces.first_where(each => each.label == piece.label)
+      expect kept is some(same) and same.region.area.is_near(piece.region.area, 10.0)
+      expect kept is some(same) and same.region.contains(piece.middle)
+    }
+  }
 }
