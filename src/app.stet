@@ -1,7 +1,8 @@
 // The state of the interface, and what the user can do to it. It uses neither the screen nor files.
+import ./color { Color }
 import ./geometry { Point, point }
 import ./line { Bend, Line }
-import ./panel { Panel, Snap }
+import ./panel { Panel, Piece, Snap }
 import ./viewport { Zoom }
 
 // How far apart the cursor's stops are.
@@ -49,6 +50,13 @@ pub fn App.zoom_by(edit self, levels: Int) {
 // Where a line would start or end. It reaches over half way across a square of the grid, so that
 // there's a stop within reach of every point.
 pub fn App.aim(self) -> Snap { @panel.snap(@cursor, @grid.spacing * 0.75) }
+
+pub fn App.piece(self) -> read Piece { @panel.pieces[@panel.piece_at(@cursor)] }
+
+pub fn App.paint(edit self, color: Color) {
+  index = @panel.piece_at(@cursor)
+  @panel.edit_value(panel => panel.paint(index, color))
+}
 
 // The line that would be drawn if it ended now.
 pub fn App.draft_line(self) -> Line? {

@@ -1,10 +1,12 @@
 // A picture of braille dots over colored cells.
 import extra/tui
-import ./geometry { Point, Segment }
+import ./geometry { Bounds, Point, Segment }
+import ./shape { Shape }
 import ./viewport { Viewport, dots_across, dots_down }
 
-// A cell has one color for all of its dots, so the last to be drawn decides it.
-data Cell { dots: u8 = 0, ink: tui.Color = :usual, background: tui.Color = :usual }
+// A cell has one color for all of its dots, so the last to be drawn decides it. Dots hide its
+// character.
+data Cell { dots: u8 = 0, character: Char = ' ', style: tui.Style = tui.Style {} }
 
 pub type Canvas { pub readonly viewport: Viewport, cells: List<Cell> }
 
@@ -24,7 +26,7 @@ fn Canvas.plot(edit self, spot: Point, ink: tui.Color) {
 
   edit cell = @cells[row * @viewport.columns + column]
   cell.dots |= dot_bits[y.floor_mod(dots_down)][x.floor_mod(dots_across)]
-  cell.ink = ink
+  cell.style.color = ink
 }
 
 pub fn Canvas.stroke(edit self, segment: Segment, ink: tui.Color) {
@@ -35,11 +37,41 @@ pub fn Canvas.stroke(edit self, segment: Segment, ink: tui.Color) {
   }
 }
 
+// Colors the cells whose middles are in the shape. A middle that's outside `limits` counts as being
+// on their edge, so that the cells which the border runs through are colored too.
+pub fn Canvas.fill(edit self, shape: Shape, limits: Bounds, background: tui.Color) {
+  (left, top) = @viewport.cell_at(shape.bounds.low)
+  (right, bottom) = @viewport.cell_at(shape.bounds.high)
+  for row in max(top, 0)..min(bottom + 1, @viewport.rows) {
+    spans = shape.spans(@viewport.middle_of(0, row).y.clamp(limits.low.y, limits.high.y))
+    for column in max(left, 0)..min(right + 1, @viewport.columns) {
+      x = @viewport.middle_of(column, row).x.clamp(limits.low.x, limits.high.x)
+      if spans.any(((from, to)) => from <= x < to) {
+        @cells[row * @viewport.columns + column].style.background = background
+      }
+    }
+  }
+}
+
+// Writes text that's centered on `spot`, in place of the dots there. Without a background of its
+// own, it keeps the cells'.
+pub fn Canvas.write(edit self, spot: Point, text: Str, style: tui.Style) {
+  (middle, row) = @viewport.cell_at(spot)
+  characters = text.char_list()
+  for index, character in characters {
+    column = middle - (characters.size - 1) / 2 + index
+    if not @viewport.shows(column, row) { continue }
+
+    edit cell = @cells[row * @viewport.columns + column]
+    background = if style.background is :usual { cell.style.background } else { style.background }
+    cell = Cell { character, style: tui.Style { ..style, background } }
+  }
+}
+
 pub fn Canvas.show(self, edit screen: tui.Frame) {
   for index, cell in @cells {
     braille = Char.of(blank_braille + cell.dots) else panic("every braille pattern is a character")
-    text = if cell.dots == 0 { " " } else { "{braille}" }
-    style = tui.Style { color: cell.ink, background: cell.background }
-    screen.put(index % @viewport.columns, index / @viewport.columns, text, style)
+    character = if cell.dots == 0 { cell.character } else { braille }
+    screen.put(index % @viewport.columns, index / @viewport.columns, "{character}", cell.style)
   }
 }

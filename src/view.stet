@@ -2,6 +2,8 @@
 import extra/term_ui as ui
 import extra/tui
 import ./app { App, Mode }
+import ./color { Color }
+import ./panel { Panel, Piece }
 import ./picture
 
 const sidebar_width = 28
@@ -58,8 +60,13 @@ fn handle_cursor_keys(edit app: App) {
 
 fn is_confirmed() -> Bool { ui.is_pressed(:char(' ')) or ui.is_pressed(:enter) }
 
+fn digit_for(color: Color) -> Char { Char("0123456789"[Int(color)]) }
+
 fn handle_pointing_keys(edit app: App) {
   if is_confirmed() { app.start_line() }
+  for color in Color.all {
+    if ui.is_pressed(:char(digit_for(color))) { app.paint(color) }
+  }
 }
 
 fn handle_drawing_keys(edit app: App) {
@@ -72,7 +79,7 @@ fn handle_drawing_keys(edit app: App) {
 }
 
 table hint(mode: Mode) -> Str {
-  :pointing   => "Arrows move  Space draw  q quit"
+  :pointing   => "Arrows move  Space draw  0-9 color  q quit"
   :drawing(_) => "Arrows move the end  [ ] bend  \{ } bend a little  Space finish  Esc cancel"
 }
 
@@ -85,18 +92,49 @@ fn show_status(app: App) {
 }
 
 fn show_sidebar(app: App) {
-  frame = app.panel.design.frame
+  show_totals(app.panel.value)
+  ui.separator()
+  show_cursor(app)
+  ui.separator()
+  show_piece(app.piece())
+  ui.spacer()
+  show_palette()
+}
+
+fn show_totals(window: Panel) {
+  frame = window.design.frame
   ui.label("Window {frame.width} × {frame.height} mm", style: bold)
-  loose_count = app.panel.loose_ends.size
+  ui.label(window.pieces.size.with_noun("piece", "pieces"))
+
+  loose_count = window.loose_ends.size
   if loose_count > 0 {
     ui.label("? {loose_count.with_noun("loose end", "loose ends")}", style: red)
   }
+}
 
-  ui.separator()
+fn show_cursor(app: App) {
   aim = app.aim()
   ui.label("At {aim.at.x.round()}, {aim.at.y.round()} {aim.onto.words}")
   ui.label("Grid {app.grid.spacing} mm, zoom ×{1 << app.zoom}")
   if app.draft_line() is some(line) {
     ui.label("Line {line.length().round()} mm, bend {line.bend}")
+  }
+}
+
+fn show_piece(piece: Piece) {
+  ui.label("Piece {piece.label.number}, {piece.label.color.name}", style: bold)
+}
+
+fn show_palette() {
+  for colors in Color.all.chunks(3) {
+    ui.row(() => {
+      for color in colors {
+        ui.label(
+          "{digit_for(color)} {color.name}",
+          style: picture.glass_style(color),
+          width: :fixed(9),
+        )
+      }
+    })
   }
 }

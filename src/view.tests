@@ -2,7 +2,6 @@
 import ./design { Design, Frame }
 import ./geometry { point }
 import ./line { Line }
-import ./panel { Panel }
 
 fn new_app() -> App {
   App.new(Panel.new(Design { frame: Frame { width: 300, height: 400 } }))
@@ -75,4 +74,32 @@ test "a line's ends snap to other lead, and one in open glass is flagged" {
   expect screen_after("{loose}h").contains("At 53, 50 on a joint")
   expect screen_after("{loose}J").contains("? 1 loose end")
   expect app_after("{loose}h K ").panel.loose_ends.is_empty()
+}
+
+// Counts the cells of the picture, which is left of the sidebar, whose style `is_wanted`.
+fn count_cells(screen: tui.Frame, is_wanted: fn(tui.Style) -> Bool) -> Int {
+  var count = 0
+  for row in screen.runs() {
+    var column = 0
+    for run in row {
+      for _ in run.text.chars {
+        if column < screen.columns - sidebar_width and is_wanted(run.style) { count += 1 }
+        column += 1
+      }
+    }
+  }
+
+  count
+}
+
+test "a digit colors the piece under the cursor, and no other" {
+  var app = new_app()
+  screen = press(edit app, "JJ LLLLLL HJ7KK3")
+  expect screen.text().contains("2 pieces") and screen.text().contains("Piece 2, yellow")
+  expect app.panel.pieces.map(piece => piece.label.color) == [Color.blue, Color.yellow]
+
+  // The line is a quarter of the way down.
+  blue = count_cells(screen, style => style.background == picture.glass_style(:blue).background)
+  yellow = count_cells(screen, style => style.background == picture.glass_style(:yellow).background)
+  expect (F64(blue) / F64(yellow)).is_near(3.0, 0.4)
 }

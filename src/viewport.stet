@@ -47,6 +47,11 @@ pub fn Viewport.cell_at(self, spot: Point) -> (Int, Int) {
   (x.floor_div(dots_across), y.floor_div(dots_down))
 }
 
+pub fn Viewport.middle_of(self, column: Int, row: Int) -> Point {
+  corner = point(F64(column * dots_across), F64(row * dots_down))
+  @origin + (corner + point(F64(dots_across - 1), F64(dots_down - 1)).scale(0.5)).scale(@dot_size)
+}
+
 pub fn Viewport.shows(self, column: Int, row: Int) -> Bool {
   0 <= column < @columns and 0 <= row < @rows
 }
