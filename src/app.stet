@@ -1,6 +1,7 @@
 // The state of the interface, and what the user can do to it. It uses neither the screen nor files.
 import ./color { Color }
-import ./geometry { Point, point }
+import ./design { Design }
+import ./geometry { Point, distance, point }
 import ./line { Bend, Line }
 import ./panel { Panel, Piece, Snap }
 import ./viewport { Zoom }
@@ -13,8 +14,9 @@ pub table Grid | spacing: F64 | next: Grid {
   finest       | 1.0          | :coarse
 }
 
-// A line that has been started, and whose other end follows the cursor.
-pub data Draft { from: Point, bend: Bend = 0 }
+// A line that has been started, and whose other end follows the cursor. If it was picked up, it
+// `replaces` the line at that index.
+pub data Draft { from: Point, bend: Bend = 0, replaces: Size? = none }
 
 pub type Mode = pointing | drawing(Draft)
 
@@ -24,6 +26,8 @@ pub data App {
   grid: Grid = :normal,
   zoom: Zoom = 0,
   mode: Mode = :pointing,
+  past: List<Frozen<Design>> = [],
+  undone: List<Frozen<Design>> = [],
   notice: Text = "",  // What came of the last key.
 }
 
@@ -47,14 +51,26 @@ pub fn App.zoom_by(edit self, levels: Int) {
   if Zoom.of(@zoom + levels) is some(zoom) { @zoom = zoom }
 }
 
-// Where a line would start or end. It reaches over half way across a square of the grid, so that
-// there's a stop within reach of every point.
-pub fn App.aim(self) -> Snap { @panel.snap(@cursor, @grid.spacing * 0.75) }
+// The cursor reaches over half way across a square of the grid, so that there's a stop within reach
+// of every point.
+fn App.reach(self) -> F64 { @grid.spacing * 0.75 }
+
+// Where a line would start or end.
+pub fn App.aim(self) -> Snap {
+  @panel.snap(
+    @cursor,
+    @reach(),
+    without: if @mode is :drawing(draft) { draft.replaces } else { none },
+  )
+}
 
 pub fn App.piece(self) -> read Piece { @panel.pieces[@panel.piece_at(@cursor)] }
 
 pub fn App.paint(edit self, color: Color) {
   index = @panel.piece_at(@cursor)
+  if @panel.pieces[index].label.color == color { return }
+
+  @remember()
   @panel.edit_value(panel => panel.paint(index, color))
 }
 
@@ -74,7 +90,49 @@ pub fn App.bend_by(edit self, change: Int) {
 // A line that's refused stays a draft, to be corrected.
 pub fn App.finish_line(edit self) {
   line = @draft_line() else return
-  @change_lines(@panel.design.lines + [line])
+  var lines = copy @panel.design.lines
+  if @mode is :drawing(draft) and draft.replaces is some(index) {
+    lines[index] = line
+  } else {
+    lines.push(line)
+  }
+
+  @change_lines(lines)
+}
+
+// The index of the line that the cursor is on. Of two that are as near, it's the later.
+fn App.pointed_line(edit self) -> Size? {
+  var found: Size? = none, nearest = @reach()
+  for index, line in @panel.design.lines {
+    gap = geometry.distance_to_any(line.segments(), @cursor)
+    if gap < nearest + 1e-6 { (found, nearest) = (index, gap) }
+  }
+
+  if found is none {
+    @notice = "There's no line here. The frame itself can't be changed."
+  }
+
+  found
+}
+
+pub fn App.erase_line(edit self) {
+  index = @pointed_line() else return
+  lines = @panel.design.lines
+  @change_lines(lines[..index] + lines[index + 1..])
+}
+
+// Makes a draft of the line at the cursor, held by its nearer end.
+pub fn App.pick_up_line(edit self) {
+  index = @pointed_line() else return
+  drawn = @panel.design.lines[index]
+  line = if distance(@cursor, drawn.from) < distance(@cursor, drawn.to) {
+    drawn.reversed()
+  } else {
+    drawn
+  }
+
+  @cursor = @panel.design.frame.nearest(line.to)
+  @mode = :drawing(Draft { from: line.from, bend: line.bend, replaces: index })
 }
 
 pub fn App.cancel(edit self) { @mode = :pointing }
@@ -85,6 +143,34 @@ fn App.change_lines(edit self, lines: [Line]) {
     return
   }
 
+  @remember()
   @panel = Frozen.of(changed)
   @mode = :pointing
+}
+
+fn App.remember(edit self) {
+  @past.push(Frozen.of(@panel.design))
+  @undone.clear()
+}
+
+pub fn App.undo(edit self) {
+  if @past.pop() is some(design) {
+    @undone.push(@swap_design(design.value))
+  } else {
+    @notice = "There's nothing to undo."
+  }
+}
+
+pub fn App.redo(edit self) {
+  if @undone.pop() is some(design) {
+    @past.push(@swap_design(design.value))
+  } else {
+    @notice = "There's nothing to redo."
+  }
+}
+
+// Returns the design that was showing.
+fn App.swap_design(edit self, design: Design) -> Frozen<Design> {
+  restored = Panel.new(design) catch _ { panic("a design in the history was accepted before") }
+  Frozen.of(replace(edit @panel, Frozen.of(restored)).design)
 }

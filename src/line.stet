@@ -40,3 +40,5 @@ pub fn Line.segments(self) -> List<Segment> {
 }
 
 pub fn Line.length(self) -> F64 { @segments().sum(segment => segment.length()) }
+
+pub fn Line.reversed(self) -> Line { Line { from: @to, to: @from, bend: -@bend } }

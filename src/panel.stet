@@ -23,8 +23,6 @@ pub type Panel {
   pub readonly mesh: Mesh,
   pub readonly pieces: List<Piece>,  // The largest is first, and each has a pin at the same index.
   pub readonly loose_ends: List<Point>,
-  // The frame's corners, the ends of lines and the places where lines meet.
-  joints: List<Point>,
 }
   // No two pieces have the same number.
   claim every i in 0..@pieces.size {
@@ -44,14 +42,10 @@ fn build(design: Design, earlier: [Piece]) -> Panel {
   }
 
   mesh = Mesh.new(design.segments().flat_map(segment => segment.parts(longest_edge)), weld_distance)
-  joints = design.frame.sides().map(side => side.from)
-    + design.lines.flat_map(line => [line.from, line.to])
-    + mesh.nodes_by_degree(degree => degree > 2)
-
   pieces = label_regions(regions.find(mesh).sorted_by(region => -region.area), design.pins, earlier)
   pins = pieces.map(piece => Pin { label: piece.label, at: piece.middle })
   loose_ends = mesh.nodes_by_degree(degree => degree == 1)
-  Panel { design: Design { ..design, pins }, mesh, pieces, loose_ends, joints }
+  Panel { design: Design { ..design, pins }, mesh, pieces, loose_ends }
 }
 
 // A new piece has the color of the earlier one that it was cut from.
@@ -100,15 +94,23 @@ pub table Target | words: Literal {
 
 pub data Snap { at: Point, onto: Target }
 
-// Where a line's end goes if it's put down at `spot`.
-pub fn Panel.snap(self, spot: Point, reach: F64) -> Snap {
-  joint = @joints.min_by(each => distance(each, spot)) else panic("a frame has corners")
-  if distance(joint, spot) <= reach {
+// Where a line's end goes if it's put down at `spot`. A line that's being moved can't snap to where
+// it was, so `without` is its index.
+pub fn Panel.snap(self, spot: Point, reach: F64, without: Size? = none) -> Snap {
+  var others = Design { frame: @design.frame, lines: @design.lines }
+  if without is some(index) { others.lines.remove(index) }
+
+  nearby = others.segments().filter(segment => segment.distance_to(spot) <= reach)
+  lead = geometry.nearest_on_any(nearby, spot) else return Snap { at: spot, onto: :glass }
+
+  meetings = @mesh.nodes_by_degree(degree => degree > 2)
+  joints = others.frame.sides().map(side => side.from)
+    + others.lines.flat_map(line => [line.from, line.to])
+    + meetings.filter(node => geometry.distance_to_any(nearby, node) < weld_distance)
+
+  if joints.min_by(each => distance(each, spot)) is some(joint) and distance(joint, spot) <= reach {
     return Snap { at: @design.frame.nearest(joint), onto: :joint }
   }
 
-  lead = geometry.nearest_on_any(@design.segments(), spot) else panic("a frame has sides")
-  if distance(lead, spot) <= reach { return Snap { at: @design.frame.nearest(lead), onto: :lead } }
-
-  Snap { at: spot, onto: :glass }
+  Snap { at: @design.frame.nearest(lead), onto: :lead }
 }

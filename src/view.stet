@@ -64,6 +64,10 @@ fn digit_for(color: Color) -> Char { Char("0123456789"[Int(color)]) }
 
 fn handle_pointing_keys(edit app: App) {
   if is_confirmed() { app.start_line() }
+  if ui.is_pressed(:char('m')) { app.pick_up_line() }
+  if ui.is_pressed(:char('x')) or ui.is_pressed(:delete) { app.erase_line() }
+  if ui.is_pressed(:char('u')) { app.undo() }
+  if ui.is_pressed(:char('r')) { app.redo() }
   for color in Color.all {
     if ui.is_pressed(:char(digit_for(color))) { app.paint(color) }
   }
@@ -79,7 +83,7 @@ fn handle_drawing_keys(edit app: App) {
 }
 
 table hint(mode: Mode) -> Str {
-  :pointing   => "Arrows move  Space draw  0-9 color  q quit"
+  :pointing   => "Arrows move  Space draw  x erase  0-9 color  u undo  q quit"
   :drawing(_) => "Arrows move the end  [ ] bend  \{ } bend a little  Space finish  Esc cancel"
 }
 

@@ -103,3 +103,42 @@ test "a digit colors the piece under the cursor, and no other" {
   yellow = count_cells(screen, style => style.background == picture.glass_style(:yellow).background)
   expect (F64(blue) / F64(yellow)).is_near(3.0, 0.4)
 }
+
+// Two lines that cross at 150, 100. The cursor ends at the bottom of the upright one.
+const cross = "JJ LLLLLL HHHKK JJJJJJJJ "
+
+test "x erases the line at the cursor" {
+  expect lines_after("{cross}Kx") == lines_after(cross)[..1]
+  expect lines_after("{cross}KKKKKKHx") == lines_after(cross)[1..]
+  expect screen_after("{cross}Hx").contains("There's no line here")
+}
+
+test "m picks a line up by its nearer end, and keeps its shape" {
+  arc = Line { from: point(50.0, 50.0), to: point(150.0, 50.0), bend: 20 }
+  expect lines_after("LJ LL]] mh ") == [Line { ..arc, to: point(140.0, 50.0) }]
+  expect lines_after("LJ LL]] HHm ") == [arc.reversed()]
+  expect lines_after("LJ LL]] mJ\x1b") == [arc]
+  expect screen_after("LJ LL]] m").contains("in open glass")
+}
+
+test "undo and redo go through every change, with its numbers and colors" {
+  changes = [cross, "KH3", "LL7", "Hx", "KKKKKHmK "]
+  var app = new_app(), history: List<Design> = []
+  for keys in changes {
+    _ = press(edit app, keys)
+    history.push(app.panel.design)
+  }
+
+  for design in reverse history[..history.size - 1] {
+    _ = press(edit app, "u")
+    expect app.panel.design == design
+  }
+
+  for design in history[1..] {
+    _ = press(edit app, "r")
+    expect app.panel.design == design
+  }
+
+  expect press(edit app, "u1r").text().contains("nothing to redo")
+  expect screen_after("0u").contains("nothing to undo")
+}
