@@ -41,4 +41,9 @@ pub fn Line.segments(self) -> List<Segment> {
 
 pub fn Line.length(self) -> F64 { @segments().sum(segment => segment.length()) }
 
+// The point half way along the line.
+pub fn Line.apex(self) -> Point {
+  @from.mix(@to, 0.5) + (@to - @from).perpendicular().scale(F64(@bend) / 200.0)
+}
+
 pub fn Line.reversed(self) -> Line { Line { from: @to, to: @from, bend: -@bend } }

@@ -106,6 +106,7 @@ pub fn Panel.snap(self, spot: Point, reach: F64, without: Size? = none) -> Snap 
   meetings = @mesh.nodes_by_degree(degree => degree > 2)
   joints = others.frame.sides().map(side => side.from)
     + others.lines.flat_map(line => [line.from, line.to])
+    + others.lines.filter(line => line.bend != 0).map(line => line.apex())
     + meetings.filter(node => geometry.distance_to_any(nearby, node) < weld_distance)
 
   if joints.min_by(each => distance(each, spot)) is some(joint) and distance(joint, spot) <= reach {

@@ -141,3 +141,8 @@ test "pieces that an edit doesn't touch keep their numbers and colors" (edits: E
     }
   }
 }
+
+test "the top of an arch can be snapped to, though it runs along the frame there" {
+  panel = panel_of([drawn(0, 50, 100, 50, bend: -100)])
+  expect panel.snap(point(51.0, 0.0), 7.5) == Snap { at: point(50.0, 0.0), onto: :joint }
+}

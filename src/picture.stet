@@ -4,7 +4,6 @@ import ./app { App }
 import ./canvas { Canvas }
 import ./color { Color }
 import ./geometry { Bounds, point }
-import ./line { Line }
 import ./panel { Panel, Piece, Target }
 import ./viewport { Viewport }
 
@@ -33,11 +32,19 @@ pub fn draw(edit screen: tui.Frame, app: App) {
   frame = app.panel.design.frame
   var canvas = Canvas.new(Viewport.new(screen.columns, screen.rows, frame, app.zoom, app.cursor))
   draw_window(edit canvas, app.panel.value)
-  if app.draft_line() is some(line) { stroke_line(edit canvas, line, blue) }
+  highlighted = if app.draft_line() is some(line) {
+    line.segments()
+  } else {
+    app.piece().region.sides
+  }
+
+  for segment in highlighted { canvas.stroke(segment, blue) }
 
   for piece in app.panel.pieces { draw_number(edit canvas, piece) }
   for end in app.panel.loose_ends { canvas.write(end, "?", alarm_style) }
 
+  // The cursor chooses the piece, so it's shown even when its aim has snapped to another cell.
+  canvas.write(app.cursor, "+", tui.Style { color: black })
   aim = app.aim()
   canvas.write(aim.at, cursor_mark(aim.onto), cursor_style)
   canvas.show(edit screen)
@@ -57,8 +64,4 @@ fn draw_number(edit canvas: Canvas, piece: Piece) {
   text = "{piece.label.number}"
   room = piece.region.clearance(piece.middle) / canvas.viewport.dot_size
   if room >= F64(text.size) + 1.0 { canvas.write(piece.middle, text, tui.Style { color: black }) }
-}
-
-fn stroke_line(edit canvas: Canvas, line: Line, ink: tui.Color) {
-  for segment in line.segments() { canvas.stroke(segment, ink) }
 }
