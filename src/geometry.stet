@@ -8,9 +8,24 @@ pub fn point(x: F64, y: F64) -> Point { Vec2 { x, y } }
 
 pub fn distance(a: Point, b: Point) -> F64 { (b - a).length() }
 
+// Turns a direction to the right by that many radians.
+pub fn rotated(direction: Point, angle: F64) -> Point {
+  direction.rotate(point(angle.cos(), angle.sin()))
+}
+
 pub data Segment { from: Point, to: Point }
 
 pub fn Segment.length(self) -> F64 { distance(@from, @to) }
+
+pub fn Segment.direction(self) -> Point {
+  (@to - @from).normalize() else panic("a segment has a length")
+}
+
+// How many radians a path turns to the right from one segment to the next.
+pub fn turn(first: Segment, second: Segment) -> F64 {
+  (before, after) = (first.to - first.from, second.to - second.from)
+  before.cross(after).atan2(before.dot(after))
+}
 
 // The segment in equal parts that are no longer than `longest`.
 pub fn Segment.parts(self, longest: F64) -> List<Segment> {

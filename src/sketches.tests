@@ -2,6 +2,8 @@
 import ./design { Design, Frame }
 import ./geometry { Point, point }
 import ./line { Bend, Line }
+import ./panel { Panel }
+import ./shape { Shape }
 
 pub const square = Frame { width: 100, height: 100 }
 
@@ -19,6 +21,14 @@ pub fn box(left: Int, top: Int, right: Int, bottom: Int) -> List<Line> {
 }
 
 pub fn design_of(lines: [Line]) -> Design { Design { frame: square, lines: copy lines } }
+
+pub fn regions_of(lines: [Line]) -> List<Shape> {
+  Panel.new(design_of(lines)).pieces.map(piece => piece.region)
+}
+
+pub fn polygon(corners: [(Int, Int)]) -> Shape {
+  Shape.new([corners.map(((x, y)) => point(F64(x), F64(y)))])
+}
 
 // Generated lines have few stops and bends, so that they often meet, touch and overlap. A nudge
 // makes them just miss, by about as much as is welded.
