@@ -1,7 +1,7 @@
 # Notes
 
 ## Open questions
-- **What is hard to cut?** The spec gives no figures, so the ones here are a hobbyist's rules of thumb for a hand cutter and a grinder.
+- **What is hard to cut?** The spec gives no figures, so the ones here are a hobbyist's rules of thumb for a hand cutter and a grinder. README.md lists them, and they're at the top of src/flaws.stet.
 - **What if no line helps?** Dividing a sharp point only leaves a sharper one. The program then says so, and offers nothing.
 
 ## Rules that must always hold

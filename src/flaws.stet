@@ -1,0 +1,167 @@
+// Works out the glass for a region, and what would make it hard to cut.
+import ./geometry { Point }
+import ./shape { Shape }
+import ./shrink { shrink }
+
+// Rules of thumb for a hand cutter and a grinder. Angles are in degrees.
+const narrowest_glass = 6.0
+const sharpest_point = 25.0
+const sharpest_inward_corner = 25.0
+const deepest_inward_curve = 100.0
+
+pub table Kind  | words: Literal            | is_scrap: Bool {
+  no_glass      | "too small to hold glass" | true
+  sliver        | "sharp or narrow sliver"  | true
+  thin_neck     | "thin neck"               | false
+  inward_corner | "inward corner"           | false
+  inward_curve  | "deep inward curve"       | false
+  hole          | "has a hole in it"        | false
+}
+
+// `weight` says how bad it is, for comparing ways to divide a piece. An ordinary flaw weighs 1.
+pub data Flaw { kind: Kind, at: Point, weight: F64 = 1.0 }
+
+// The glass is in several parts, or none, only if there's a flaw.
+pub data Cut { glass: List<Shape>, flaws: List<Flaw> }
+
+pub fn inspect(region: Shape, lead_width: F64) -> Cut {
+  glass = shrink(region, lead_width / 2.0)
+  if glass.is_empty() {
+    return Cut { glass, flaws: [Flaw { kind: :no_glass, at: region.middle() }] }
+  }
+
+  // A core is where the middle of a disk can go that's as wide as the narrowest glass.
+  cores = shrink(region, (lead_width + narrowest_glass) / 2.0)
+  var flaws = necks(region, cores)
+  for part in glass {
+    own_cores = cores.filter(core => part.contains(core.rings[0][0]))
+    if own_cores.is_empty() {
+      flaws.push(Flaw { kind: :sliver, at: part.middle() })
+      continue
+    }
+
+    flaws.append(slivers(part.rings[0], own_cores))
+    for index, ring in part.rings {
+      if index > 0 { flaws.push(Flaw { kind: :hole, at: ring[0] }) }
+      flaws.append(inward_flaws(ring))
+    }
+  }
+
+  Cut { glass, flaws }
+}
+
+// The disk can't get from one core to another, so there's a neck half way between them.
+fn necks(region: Shape, cores: [Shape]) -> List<Flaw> {
+  var found = List<Flaw>()
+  for index in 1..cores.size {
+    between = region.sides.min_by(side => {
+      max(cores[index].clearance(side.from), distance_to_cores(cores[..index], side.from))
+    })
+
+    found.push(Flaw { kind: :thin_neck, at: (between else panic("a region has sides")).from })
+  }
+
+  found
+}
+
+fn distance_to_cores(cores: [Shape], spot: Point) -> F64 {
+  cores.map(core => core.clearance(spot)).min_by(gap => gap) else panic("there's a core")
+}
+
+// A sliver reaches farther from the cores than the sharpest allowed point does. That goes for a
+// blunt tail too. The sides of a long neck are as far, but the outline doesn't double back there.
+fn slivers(outline: [Point], cores: [Shape]) -> List<Flaw> {
+  reach = narrowest_glass / 2.0 / (sharpest_point / 2.0).to_radians().sin()
+  gaps = outline.map(corner => distance_to_cores(cores, corner))
+  sides = geometry.sides(outline)
+  runs(gaps.map(gap => gap > reach)).filter_map(run => {
+    (entering, leaving) = (sides[(run[0] - 1).floor_mod(sides.size)], sides[run[run.size - 1]])
+    if entering.direction().dot(leaving.direction()) >= 0.0 { return none }
+
+    tip = try run.max_by(index => gaps[index])
+    Flaw { kind: :sliver, at: outline[tip] }
+  })
+}
+
+// The indexes of each unbroken run of true values in a list that wraps round.
+fn runs(flags: [Bool]) -> List<List<Int>> {
+  start = flags.find(false) else 0
+  indexes = List.filled_by(flags.size, i => (start + i) % flags.size)
+  indexes.split_where(i => not flags[i]).filter(run => not run.is_empty()).map(run => copy run)
+}
+
+// How many degrees an edge of the glass turns inward at a point. It's negative for an outward turn.
+data Turn { at: Point, inward: F64 }
+
+// Sampling at even steps smooths out the tiny sides that a weld can leave.
+fn turns_by_millimeter(ring: [Point]) -> List<Turn> {
+  sides = geometry.sides(ring)
+  perimeter = sides.sum(side => side.length())
+  count = perimeter.round().to_int_clamped(8)
+
+  var samples = List<Point>(), walked = 0.0
+  for side in sides {
+    while samples.size < count {
+      along = perimeter * F64(samples.size) / F64(count) - walked
+      if along >= side.length() { break }
+      samples.push(side.from + side.direction().scale(along))
+    }
+
+    walked += side.length()
+  }
+
+  steps = geometry.sides(samples)
+  List.filled_by(steps.size, i => Turn {
+    at: steps[i].to,
+    inward: -geometry.turn(steps[i], steps[(i + 1) % steps.size]).to_degrees(),
+  })
+}
+
+fn inward_flaws(ring: [Point]) -> List<Flaw> {
+  var turns = turns_by_millimeter(ring), found = List<Flaw>()
+
+  // The margin rounds a corner off, which spreads its turn over three samples.
+  var is_corner = List.filled(turns.size, false)
+  for first in 0..turns.size {
+    window = [0, 1, 2].map(offset => (first + offset) % turns.size)
+    if window.sum(i => turns[i].inward) > sharpest_inward_corner {
+      for i in window { is_corner[i] = true }
+    }
+  }
+
+  for run in runs(is_corner) {
+    inward = run.filter(i => turns[i].inward > 0.0)
+    sharpest = inward.max_by(i => turns[i].inward) else panic("a corner turns inward")
+    weight = inward.sum(i => turns[i].inward) / 90.0
+    found.push(Flaw { kind: :inward_corner, at: turns[sharpest].at, weight })
+    for i in inward { turns[i].inward = 0.0 }  // It isn't counted again as a curve.
+  }
+
+  found + deep_curves(turns)
+}
+
+// A curve is over once the edge has turned back out by this many degrees.
+const curve_end = 20.0
+
+fn deep_curves(turns: [Turn]) -> List<Flaw> {
+  // Starting at the sharpest outward turn keeps a curve from being split by the end of the list.
+  start = turns.find_min_by(each => each.inward) else return []
+  var found = List<Flaw>(), curve = List<Turn>(), total = 0.0, deepest = 0.0
+  for index, each in turns[start..] + turns[..start] {
+    total += each.inward
+    deepest = max(deepest, total)
+    curve.push(Turn { at: each.at, inward: total })
+    if total > max(deepest - curve_end, 0.0) and index < turns.size - 1 { continue }
+
+    if deepest > deepest_inward_curve
+        and curve.first_where(so_far => so_far.inward >= deepest / 2.0) is some(half_way) {
+      weight = 0.25 + (deepest - deepest_inward_curve) / 90.0
+      found.push(Flaw { kind: :inward_curve, at: half_way.at, weight })
+    }
+
+    curve.clear()
+    (total, deepest) = (0.0, 0.0)
+  }
+
+  found
+}

@@ -1,0 +1,79 @@
+import ./geometry { distance, point }
+import ./line { Line }
+import ./sketches { Sketch, box, drawn, lines_of, polygon, regions_of }
+
+const lead_width = 1.6
+
+fn kinds(region: Shape) -> List<Kind> { inspect(region, lead_width).flaws.map(flaw => flaw.kind) }
+
+fn largest(lines: [Line]) -> Shape { regions_of(lines)[0] }
+
+fn is_only_flaw(region: Shape, kind: Kind, near: Point) -> Bool {
+  inspect(region, lead_width).flaws is [flaw]
+    and flaw.kind == kind
+    and distance(flaw.at, near) < 8.0
+}
+
+test "squares, disks, triangles and quarter circles are easy" {
+  expect kinds(polygon([(0, 0), (8, 0), (8, 8), (0, 8)])).is_empty()
+  expect kinds(polygon([(0, 0), (100, 0), (0, 50)])).is_empty()
+  expect kinds(regions_of([drawn(20, 50, 80, 50, 100), drawn(80, 50, 20, 50, 100)])[1]).is_empty()
+  expect regions_of([drawn(0, 60, 60, 0, bend: 41)]).all(region => kinds(region).is_empty())
+}
+
+test "a half circle is too deep to cut out, but easy to cut round" {
+  [outside, inside] = regions_of([drawn(20, 0, 80, 0, bend: 100)]) else panic("two regions")
+  expect is_only_flaw(outside, :inward_curve, point(50.0, 30.0))
+  expect kinds(inside).is_empty()
+}
+
+test "a curve is deep from 100°, and a wave's curves are judged one at a time" {
+  expect kinds(largest([drawn(10, 0, 90, 0, bend: 44)])).is_empty()              // 95°
+  expect kinds(largest([drawn(10, 0, 90, 0, bend: 50)])) == [Kind.inward_curve]  // 106°
+
+  wave = [drawn(0, 30, 33, 30, 40), drawn(33, 30, 66, 30, -40), drawn(66, 30, 100, 30, 40)]
+  expect regions_of(wave).all(region => kinds(region).is_empty())
+}
+
+test "an inward corner is a flaw unless it's slight" {
+  ell = polygon([(0, 0), (80, 0), (80, 40), (40, 40), (40, 80), (0, 80)])
+  expect is_only_flaw(ell, :inward_corner, point(40.0, 40.0))
+  expect kinds(polygon([(0, 0), (50, 13), (100, 0), (100, 60), (0, 60)])) == [Kind.inward_corner]
+  expect kinds(polygon([(0, 0), (50, 9), (100, 0), (100, 60), (0, 60)])).is_empty()
+}
+
+// The region between two arcs that are `gap` apart in the middle of the frame.
+fn waist(gap: Int) -> Shape {
+  found = regions_of([drawn(0, 30, 100, 30, 30), drawn(0, 60 + gap, 100, 60 + gap, -30)])
+  found.first_where(region => region.contains(point(1.0, 45.0))) else panic("it's between them")
+}
+
+test "a neck is thin under 6 mm of glass" {
+  expect kinds(waist(8)).is_empty()
+  expect is_only_flaw(waist(7), :thin_neck, point(50.0, 48.0))
+  expect kinds(waist(1)).has(:thin_neck) and inspect(waist(1), lead_width).glass.size == 2
+}
+
+test "a point is a sliver under 25°, and so is a strip or a tail under 6 mm" {
+  expect is_only_flaw(polygon([(0, 0), (100, 0), (0, 44)]), :sliver, point(98.0, 0.0))
+  expect kinds(polygon([(0, 0), (100, 0), (0, 49)])).is_empty()
+  expect kinds(polygon([(0, 0), (100, 0), (100, 7), (0, 7)])) == [Kind.sliver]
+  expect kinds(polygon([(0, 0), (100, 0), (100, 4), (0, 14)])) == [Kind.sliver]
+  expect kinds(polygon([(0, 0), (100, 0), (100, 1), (0, 1)])) == [Kind.no_glass]
+}
+
+test "glass can't go all round an island" { expect kinds(largest(box(40, 40, 60, 60))).has(:hole) }
+
+test "a piece with no flaw has one template, in one part, with no hole" (sketch: Sketch) {
+  for region in regions_of(lines_of(sketch)) {
+    cut = inspect(region, lead_width)
+    expect cut.flaws.all(flaw => flaw.weight > 0.0)
+    if cut.flaws.is_empty() { expect cut.glass is [only] and only.rings.size == 1 }
+  }
+}
+
+test "a slight corner on a tight curve is weighed as a whole" {
+  around_lens = largest([drawn(25, 50, 25, 25, -100), drawn(25, 25, 25, 50, -75)])
+  corners = inspect(around_lens, lead_width).flaws.filter(flaw => flaw.kind is :inward_corner)
+  expect corners.size == 2 and corners.all(flaw => flaw.weight > 0.25)
+}
