@@ -25,6 +25,7 @@ pub data App {
   cursor: Point = point(0.0, 0.0),
   grid: Grid = :normal,
   zoom: Zoom = 0,
+  shows_marks: Bool = true,  // Without them, the window looks as it will when it's made.
   mode: Mode = :pointing,
   past: List<Frozen<Design>> = [],
   undone: List<Frozen<Design>> = [],
@@ -65,6 +66,17 @@ pub fn App.aim(self) -> Snap {
 }
 
 pub fn App.piece(self) -> read Piece { @panel.pieces[@panel.piece_at(@cursor)] }
+
+// Moves the cursor to the next loose end or hard piece, and from the last to the first.
+pub fn App.go_to_next_trouble(edit self) {
+  hard = @panel.pieces.filter(piece => piece.is_hard()).sorted_by(piece => piece.label.number)
+  spots = @panel.loose_ends + hard.map(piece => piece.middle)
+  if spots.is_empty() {
+    @notice = "There are no loose ends, and no piece is hard to cut."
+  } else {
+    @cursor = spots[((spots.find(@cursor) else -1) + 1) % spots.size]
+  }
+}
 
 pub fn App.paint(edit self, color: Color) {
   index = @panel.piece_at(@cursor)

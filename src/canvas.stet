@@ -37,9 +37,9 @@ pub fn Canvas.stroke(edit self, segment: Segment, ink: tui.Color) {
   }
 }
 
-// Colors the cells whose middles are in the shape. A middle that's outside `limits` counts as being
-// on their edge, so that the cells which the border runs through are colored too.
-pub fn Canvas.fill(edit self, shape: Shape, limits: Bounds, background: tui.Color) {
+// Fills the cells whose middles are in the shape. A middle that's outside `limits` counts as being
+// on their edge, so that the cells which the border runs through are filled too.
+pub fn Canvas.fill(edit self, shape: Shape, limits: Bounds, character: Char, style: tui.Style) {
   (left, top) = @viewport.cell_at(shape.bounds.low)
   (right, bottom) = @viewport.cell_at(shape.bounds.high)
   for row in max(top, 0)..min(bottom + 1, @viewport.rows) {
@@ -47,7 +47,7 @@ pub fn Canvas.fill(edit self, shape: Shape, limits: Bounds, background: tui.Colo
     for column in max(left, 0)..min(right + 1, @viewport.columns) {
       x = @viewport.middle_of(column, row).x.clamp(limits.low.x, limits.high.x)
       if spans.any(((from, to)) => from <= x < to) {
-        @cells[row * @viewport.columns + column].style.background = background
+        @cells[row * @viewport.columns + column] = Cell { character, style }
       }
     }
   }

@@ -40,8 +40,18 @@ fn Frame.holds(self, spot: Point) -> Bool { distance(spot, @nearest(spot)) <= fr
 // a claim to the label.
 pub data Pin { label: Label, at: Point }
 
+// The width of the lead between two pieces of glass, which a catalog calls its heart.
+pub type LeadWidth = F64 where 0.1 <= it <= 10.0
+
+pub const usual_lead_width: LeadWidth = 1.6
+
 // The pins are in order of their pieces' sizes, so when pieces merge, the largest one's label wins.
-pub data Design { frame: Frame, lines: List<Line> = [], pins: List<Pin> = [] }
+pub data Design {
+  frame: Frame,
+  lead_width: LeadWidth = usual_lead_width,
+  lines: List<Line> = [],
+  pins: List<Pin> = [],
+}
 
 // The frame's sides and then the lines, as they were drawn.
 pub fn Design.segments(self) -> List<Segment> {

@@ -9,13 +9,13 @@ const sharpest_point = 25.0
 const sharpest_inward_corner = 25.0
 const deepest_inward_curve = 100.0
 
-pub table Kind  | words: Literal            | is_scrap: Bool {
-  no_glass      | "too small to hold glass" | true
-  sliver        | "sharp or narrow sliver"  | true
-  thin_neck     | "thin neck"               | false
-  inward_corner | "inward corner"           | false
-  inward_curve  | "deep inward curve"       | false
-  hole          | "has a hole in it"        | false
+pub table Kind  | words: Literal {
+  no_glass      | "too small to hold glass"
+  sliver        | "sharp or narrow sliver"
+  thin_neck     | "thin neck"
+  inward_corner | "inward corner"
+  inward_curve  | "deep inward curve"
+  hole          | "has a hole in it"
 }
 
 // `weight` says how bad it is, for comparing ways to divide a piece. An ordinary flaw weighs 1.
@@ -23,6 +23,11 @@ pub data Flaw { kind: Kind, at: Point, weight: F64 = 1.0 }
 
 // The glass is in several parts, or none, only if there's a flaw.
 pub data Cut { glass: List<Shape>, flaws: List<Flaw> }
+
+// Each kind of flaw that it has, once.
+pub fn Cut.kinds(self) -> List<Kind> {
+  Kind.all.filter(kind => @flaws.any(flaw => flaw.kind == kind))
+}
 
 pub fn inspect(region: Shape, lead_width: F64) -> Cut {
   glass = shrink(region, lead_width / 2.0)

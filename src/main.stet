@@ -7,14 +7,15 @@ import screen_io { ScreenIo }
 import terminal
 import extra/term_ui as ui
 import ./app { App }
-import ./design { Design, Frame, Side }
+import ./design { Design, Frame, LeadWidth, Side }
 import ./panel { Panel }
 import ./view
 
 // Makes a pattern for a stained glass window.
 data Options is cli.Cli {
-  width: Side = 300,   // the frame's width in mm
-  height: Side = 400,  // the frame's height in mm
+  width: Side = 300,                          // the frame's width in mm
+  height: Side = 400,                         // the frame's height in mm
+  lead: LeadWidth = design.usual_lead_width,  // the width in mm of the lead between two pieces
 }
 
 // How long the program has to finish after a signal such as SIGTERM.
@@ -38,7 +39,10 @@ fn run_on_screen(edit app: App) -> ui.Ending {
 fn main() -> u8 {
   options = cli.read<Options>("leadlight") catch e { return cli.report(e) }
   frame = Frame { width: options.width, height: options.height }
-  var app = App.new(Panel.new(Design { frame }) catch _ { panic("there's no line to refuse") })
+  var app = App.new(Panel.new(Design { frame, lead_width: options.lead }) catch _ {
+    panic("there's no line to refuse")
+  })
+
   ending = run_on_screen(edit app) catch e {
     return io.report(1, "leadlight: can't use the terminal: {e}")
   }

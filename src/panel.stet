@@ -1,6 +1,7 @@
 // A design, with all that follows from it.
 import ./color { Color }
 import ./design { Design, Pin }
+import ./flaws { Cut }
 import ./geometry { Point, distance }
 import ./labels { Label, Leftover }
 import ./line { Line }
@@ -16,7 +17,9 @@ pub const weld_distance = 0.1
 const longest_edge = 5.0
 
 // `region` reaches to the middle of the lead around the piece.
-pub data Piece { label: Label, region: Shape, middle: Point }
+pub data Piece { label: Label, region: Shape, middle: Point, cut: Cut }
+
+pub fn Piece.is_hard(self) -> Bool { not @cut.flaws.is_empty() }
 
 pub type Panel {
   pub readonly design: Design,
@@ -42,20 +45,20 @@ fn build(design: Design, earlier: [Piece]) -> Panel {
   }
 
   mesh = Mesh.new(design.segments().flat_map(segment => segment.parts(longest_edge)), weld_distance)
-  pieces = label_regions(regions.find(mesh).sorted_by(region => -region.area), design.pins, earlier)
+  pieces = label_regions(regions.find(mesh).sorted_by(region => -region.area), design, earlier)
   pins = pieces.map(piece => Pin { label: piece.label, at: piece.middle })
   loose_ends = mesh.nodes_by_degree(degree => degree == 1)
   Panel { design: Design { ..design, pins }, mesh, pieces, loose_ends }
 }
 
 // A new piece has the color of the earlier one that it was cut from.
-fn label_regions(found: [Shape], pins: [Pin], earlier: [Piece]) -> List<Piece> {
+fn label_regions(found: [Shape], design: Design, earlier: [Piece]) -> List<Piece> {
   middles = found.map(region => region.middle())
   colors: List<Color> = middles.map(middle => {
     earlier.first_where(piece => piece.region.contains(middle))?.label.color else Color.clear
   })
 
-  leftovers = pins.map(pin => Leftover {
+  leftovers = design.pins.map(pin => Leftover {
     label: pin.label,
     region: found.find_where(region => region.contains(pin.at)),
   })
@@ -65,6 +68,7 @@ fn label_regions(found: [Shape], pins: [Pin], earlier: [Piece]) -> List<Piece> {
     label: assigned[i],
     region: found[i],
     middle: middles[i],
+    cut: flaws.inspect(found[i], design.lead_width),
   })
 }
 

@@ -3,7 +3,7 @@ import extra/tui
 import ./app { App }
 import ./canvas { Canvas }
 import ./color { Color }
-import ./geometry { Bounds, point }
+import ./geometry { Bounds, Segment, point }
 import ./panel { Panel, Piece, Target }
 import ./viewport { Viewport }
 
@@ -12,6 +12,9 @@ const black: tui.Color = :numbered(16)
 const white: tui.Color = :numbered(231)
 const red: tui.Color = :numbered(160)
 const blue: tui.Color = :numbered(21)
+
+// A diagonal stroke. It leaves a piece's own color showing, and works on a terminal with no colors.
+const hatching: Char = '\u{2571}'
 
 const cursor_style = tui.Style { color: white, background: black, bold: true }
 const alarm_style = tui.Style { color: white, background: red, bold: true }
@@ -31,17 +34,9 @@ pub fn draw(edit screen: tui.Frame, app: App) {
 
   frame = app.panel.design.frame
   var canvas = Canvas.new(Viewport.new(screen.columns, screen.rows, frame, app.zoom, app.cursor))
-  draw_window(edit canvas, app.panel.value)
-  highlighted = if app.draft_line() is some(line) {
-    line.segments()
-  } else {
-    app.piece().region.sides
-  }
-
-  for segment in highlighted { canvas.stroke(segment, blue) }
-
-  for piece in app.panel.pieces { draw_number(edit canvas, piece) }
-  for end in app.panel.loose_ends { canvas.write(end, "?", alarm_style) }
+  draw_window(edit canvas, app.panel.value, app.shows_marks)
+  if app.shows_marks { draw_marks(edit canvas, app) }
+  if app.draft_line() is some(line) { draw_path(edit canvas, line.segments(), blue) }
 
   // The cursor chooses the piece, so it's shown even when its aim has snapped to another cell.
   canvas.write(app.cursor, "+", tui.Style { color: black })
@@ -50,18 +45,43 @@ pub fn draw(edit screen: tui.Frame, app: App) {
   canvas.show(edit screen)
 }
 
-fn draw_window(edit canvas: Canvas, window: Panel) {
+fn draw_window(edit canvas: Canvas, window: Panel, shows_marks: Bool) {
   inside = Bounds { low: point(0.0, 0.0), high: window.design.frame.far_corner() }.grown(-0.5)
   for piece in window.pieces {
-    canvas.fill(piece.region, inside, glass_style(piece.label.color).background)
+    glass = glass_style(piece.label.color)
+    if shows_marks and piece.is_hard() {
+      canvas.fill(piece.region, inside, hatching, tui.Style { ..glass, color: red })
+    } else {
+      canvas.fill(piece.region, inside, ' ', glass)
+    }
   }
 
-  for segment in window.mesh.segments() { canvas.stroke(segment, black) }
+  draw_path(edit canvas, window.mesh.segments(), black)
+}
+
+fn draw_marks(edit canvas: Canvas, app: App) {
+  if app.mode is :pointing { draw_path(edit canvas, app.piece().region.sides, blue) }
+  for piece in app.panel.pieces {
+    for flaw in piece.cut.flaws { canvas.write(flaw.at, "!", alarm_style) }
+  }
+
+  for piece in app.panel.pieces { draw_number(edit canvas, piece) }
+  for end in app.panel.loose_ends { canvas.write(end, "?", alarm_style) }
 }
 
 // A number that would hide the lead around its piece is left out until the user zooms in.
 fn draw_number(edit canvas: Canvas, piece: Piece) {
   text = "{piece.label.number}"
   room = piece.region.clearance(piece.middle) / canvas.viewport.dot_size
-  if room >= F64(text.size) + 1.0 { canvas.write(piece.middle, text, tui.Style { color: black }) }
+  if room < F64(text.size) + 0.5 { return }
+
+  canvas.write(
+    piece.middle,
+    text,
+    if piece.is_hard() { alarm_style } else { tui.Style { color: black } },
+  )
+}
+
+fn draw_path(edit canvas: Canvas, segments: [Segment], ink: tui.Color) {
+  for segment in segments { canvas.stroke(segment, ink) }
 }

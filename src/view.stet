@@ -32,6 +32,7 @@ pub fn show(edit app: App) {
     :drawing(_) => handle_drawing_keys(edit app)
   }
 
+  if ui.is_pressed(:char('v')) { app.shows_marks = not app.shows_marks }
   if ui.is_pressed(:char('q')) { ui.quit() }
 
   ui.row(height: :fill, gap: 1, () => {
@@ -66,6 +67,7 @@ fn handle_pointing_keys(edit app: App) {
   if is_confirmed() { app.start_line() }
   if ui.is_pressed(:char('m')) { app.pick_up_line() }
   if ui.is_pressed(:char('x')) or ui.is_pressed(:delete) { app.erase_line() }
+  if ui.is_pressed(:char('n')) { app.go_to_next_trouble() }
   if ui.is_pressed(:char('u')) { app.undo() }
   if ui.is_pressed(:char('r')) { app.redo() }
   for color in Color.all {
@@ -110,6 +112,9 @@ fn show_totals(window: Panel) {
   ui.label("Window {frame.width} × {frame.height} mm", style: bold)
   ui.label(window.pieces.size.with_noun("piece", "pieces"))
 
+  hard_count = window.pieces.count(piece => piece.is_hard())
+  if hard_count > 0 { ui.label("! {hard_count} hard to cut", style: red) }
+
   loose_count = window.loose_ends.size
   if loose_count > 0 {
     ui.label("? {loose_count.with_noun("loose end", "loose ends")}", style: red)
@@ -127,6 +132,12 @@ fn show_cursor(app: App) {
 
 fn show_piece(piece: Piece) {
   ui.label("Piece {piece.label.number}, {piece.label.color.name}", style: bold)
+  if piece.cut.glass.first() is some(glass) {
+    size = glass.bounds.high - glass.bounds.low
+    ui.label("Glass {size.x.to_fixed(1)} × {size.y.to_fixed(1)} mm")
+  }
+
+  for kind in piece.cut.kinds() { ui.label("! {kind.words}", style: red) }
 }
 
 fn show_palette() {

@@ -142,3 +142,33 @@ test "undo and redo go through every change, with its numbers and colors" {
   expect press(edit app, "u1r").text().contains("nothing to redo")
   expect screen_after("0u").contains("nothing to undo")
 }
+
+// A half circle that hangs from the top of the frame.
+const bite = "L LLLL]]]]]]]]]] "
+
+fn is_red(style: tui.Style) -> Bool {
+  style.color is :numbered(160) or style.background is :numbered(160)
+}
+
+test "a piece's glass is smaller than the piece by the lead" {
+  expect screen_after("").contains("Glass 298.4 × 398.4 mm")
+}
+
+test "a piece that's hard to cut is red, until the marks are turned off" {
+  var app = new_app()
+  expect count_cells(press(edit app, "JJ LLLLLL "), is_red) == 0
+
+  app = new_app()
+  screen = press(edit app, "{bite}JJJJ")
+  expect screen.text().contains("1 hard to cut") and screen.text().contains("! deep inward curve")
+  expect count_cells(screen, is_red) > 400
+  expect count_cells(press(edit app, "v"), is_red) == 0
+}
+
+test "n visits each loose end and hard piece in turn" {
+  loose = "{bite}JJJJJJJJ K HHK"
+  expect app_after("{loose}n").cursor == point(250.0, 350.0)
+  expect screen_after("{loose}nn").contains("deep inward curve")
+  expect app_after("{loose}nnn").cursor == point(250.0, 350.0)
+  expect screen_after("n").contains("no piece is hard to cut")
+}
