@@ -2,7 +2,7 @@
 
 ## Open questions
 - **What is hard to cut?** The spec gives no figures, so the ones here are a hobbyist's rules of thumb for a hand cutter and a grinder. README.md lists them, and they're at the top of src/flaws.stet.
-- **What if no line helps?** Dividing a sharp point only leaves a sharper one. The program then says so, and offers nothing.
+- **What if no line helps?** Cutting off a sharp point makes the rest of its piece easy, but no line can help the point itself. The program then says so, and offers nothing. A piece with a hole is offered two lines, since one wouldn't divide it.
 
 ## Rules that must always hold
 1. Every enclosed region is exactly one piece, and no two pieces have the same number.

@@ -3,6 +3,7 @@ import ./color { Color }
 import ./design { Design }
 import ./geometry { Point, distance, point }
 import ./line { Bend, Line }
+import ./offer { Offer }
 import ./panel { Panel, Piece, Snap }
 import ./viewport { Zoom }
 
@@ -18,7 +19,7 @@ pub table Grid | spacing: F64 | next: Grid {
 // `replaces` the line at that index.
 pub data Draft { from: Point, bend: Bend = 0, replaces: Size? = none }
 
-pub type Mode = pointing | drawing(Draft)
+pub type Mode = pointing | drawing(Draft) | offering(Offer)
 
 pub data App {
   panel: Frozen<Panel>,  // The interface copies an App for every key.
@@ -145,6 +146,22 @@ pub fn App.pick_up_line(edit self) {
 
   @cursor = @panel.design.frame.nearest(line.to)
   @mode = :drawing(Draft { from: line.from, bend: line.bend, replaces: index })
+}
+
+pub fn App.ask_for_offer(edit self) {
+  piece = @piece()
+  if not piece.is_hard() {
+    @notice = "Piece {piece.label.number} is already easy to cut. Press n to find one that isn't."
+  } else if offer.suggest(@panel.value, piece) is some(found) {
+    @mode = :offering(found)
+  } else {
+    @notice =
+      "No extra line helps piece {piece.label.number}. Try moving or erasing one of its lines."
+  }
+}
+
+pub fn App.accept_offer(edit self) {
+  if @mode is :offering(found) { @change_lines(@panel.design.lines + found.lines) }
 }
 
 pub fn App.cancel(edit self) { @mode = :pointing }

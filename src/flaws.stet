@@ -1,5 +1,5 @@
 // Works out the glass for a region, and what would make it hard to cut.
-import ./geometry { Point }
+import ./geometry { Point, Segment }
 import ./shape { Shape }
 import ./shrink { shrink }
 
@@ -19,7 +19,14 @@ pub table Kind  | words: Literal {
 }
 
 // `weight` says how bad it is, for comparing ways to divide a piece. An ordinary flaw weighs 1.
-pub data Flaw { kind: Kind, at: Point, weight: F64 = 1.0 }
+// A sliver is marked at its tip, and its `root` is where it could be cut off.
+pub data Flaw { kind: Kind, at: Point, weight: F64 = 1.0, root: Point? = none }
+
+// A neck is worse than the two tails that cutting it might leave, since it breaks the whole piece.
+const neck_weight = 2.5
+
+// A sliver by itself is better than one on a larger piece, since less is lost if it breaks.
+const lone_sliver_weight = 0.5
 
 // The glass is in several parts, or none, only if there's a flaw.
 pub data Cut { glass: List<Shape>, flaws: List<Flaw> }
@@ -28,6 +35,8 @@ pub data Cut { glass: List<Shape>, flaws: List<Flaw> }
 pub fn Cut.kinds(self) -> List<Kind> {
   Kind.all.filter(kind => @flaws.any(flaw => flaw.kind == kind))
 }
+
+pub fn Cut.weight(self) -> F64 { @flaws.sum(flaw => flaw.weight) }
 
 pub fn inspect(region: Shape, lead_width: F64) -> Cut {
   glass = shrink(region, lead_width / 2.0)
@@ -41,7 +50,7 @@ pub fn inspect(region: Shape, lead_width: F64) -> Cut {
   for part in glass {
     own_cores = cores.filter(core => part.contains(core.rings[0][0]))
     if own_cores.is_empty() {
-      flaws.push(Flaw { kind: :sliver, at: part.middle() })
+      flaws.push(Flaw { kind: :sliver, at: part.middle(), weight: lone_sliver_weight })
       continue
     }
 
@@ -63,7 +72,8 @@ fn necks(region: Shape, cores: [Shape]) -> List<Flaw> {
       max(cores[index].clearance(side.from), distance_to_cores(cores[..index], side.from))
     })
 
-    found.push(Flaw { kind: :thin_neck, at: (between else panic("a region has sides")).from })
+    at = (between else panic("a region has sides")).from
+    found.push(Flaw { kind: :thin_neck, at, weight: neck_weight })
   }
 
   found
@@ -83,8 +93,10 @@ fn slivers(outline: [Point], cores: [Shape]) -> List<Flaw> {
     (entering, leaving) = (sides[(run[0] - 1).floor_mod(sides.size)], sides[run[run.size - 1]])
     if entering.direction().dot(leaving.direction()) >= 0.0 { return none }
 
-    tip = try run.max_by(index => gaps[index])
-    Flaw { kind: :sliver, at: outline[tip] }
+    tip = outline[try run.max_by(index => gaps[index])]
+    core_end = try geometry.nearest_on_any(cores.flat_map(core => core.sides), tip)
+    root = core_end + Segment { from: core_end, to: tip }.direction().scale(narrowest_glass / 2.0)
+    Flaw { kind: :sliver, at: tip, root }
   })
 }
 

@@ -55,6 +55,15 @@ pub fn Segment.crossing(self, other: Segment) -> Point? {
   @from.mix(@to, start / (start - end))
 }
 
+// Where a ray meets the segment, even at one of its ends.
+pub fn Segment.hit_by_ray(self, start: Point, direction: Point) -> Point? {
+  (before, after) = (direction.cross(@from - start), direction.cross(@to - start))
+  if before * after > 0.0 or before == after { return none }
+
+  hit = @from.mix(@to, before / (before - after))
+  if direction.dot(hit - start) > 0.0 { hit } else { none }
+}
+
 // This is positive to the segment's right, and grows with the distance from it.
 fn Segment.side_of(self, spot: Point) -> F64 { (@to - @from).cross(spot - @from) }
 

@@ -34,9 +34,15 @@ pub fn draw(edit screen: tui.Frame, app: App) {
 
   frame = app.panel.design.frame
   var canvas = Canvas.new(Viewport.new(screen.columns, screen.rows, frame, app.zoom, app.cursor))
-  draw_window(edit canvas, app.panel.value, app.shows_marks)
-  if app.shows_marks { draw_marks(edit canvas, app) }
+
+  // An offered line would be hard to see among the marks.
+  shows_marks = app.shows_marks and app.mode is not :offering(_)
+  draw_window(edit canvas, app.panel.value, shows_marks)
+  if shows_marks { draw_marks(edit canvas, app) }
   if app.draft_line() is some(line) { draw_path(edit canvas, line.segments(), blue) }
+  if app.mode is :offering(offer) {
+    draw_path(edit canvas, offer.lines.flat_map(line => line.segments()), blue)
+  }
 
   // The cursor chooses the piece, so it's shown even when its aim has snapped to another cell.
   canvas.write(app.cursor, "+", tui.Style { color: black })

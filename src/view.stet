@@ -30,6 +30,7 @@ pub fn show(edit app: App) {
   match app.mode {
     :pointing => handle_pointing_keys(edit app)
     :drawing(_) => handle_drawing_keys(edit app)
+    :offering(_) => handle_offer_keys(edit app)
   }
 
   if ui.is_pressed(:char('v')) { app.shows_marks = not app.shows_marks }
@@ -68,6 +69,7 @@ fn handle_pointing_keys(edit app: App) {
   if ui.is_pressed(:char('m')) { app.pick_up_line() }
   if ui.is_pressed(:char('x')) or ui.is_pressed(:delete) { app.erase_line() }
   if ui.is_pressed(:char('n')) { app.go_to_next_trouble() }
+  if ui.is_pressed(:char('f')) { app.ask_for_offer() }
   if ui.is_pressed(:char('u')) { app.undo() }
   if ui.is_pressed(:char('r')) { app.redo() }
   for color in Color.all {
@@ -84,17 +86,23 @@ fn handle_drawing_keys(edit app: App) {
   if ui.is_pressed(:escape) { app.cancel() }
 }
 
-table hint(mode: Mode) -> Str {
-  :pointing   => "Arrows move  Space draw  x erase  0-9 color  u undo  q quit"
-  :drawing(_) => "Arrows move the end  [ ] bend  \{ } bend a little  Space finish  Esc cancel"
+fn handle_offer_keys(edit app: App) {
+  if is_confirmed() { app.accept_offer() }
+  if ui.is_pressed(:escape) { app.cancel() }
+}
+
+fn hint(mode: Mode) -> Text {
+  match mode {
+    :pointing => "Space draw  x erase  0-9 color  n next flaw  f fix  u undo  q quit"
+    :drawing(_) => "Arrows move the end  [ ] bend  \{ } bend a little  Space finish  Esc cancel"
+    :offering(offer) => {
+      "The blue lead would leave {offer.easy_parts} easy and {offer.hard_parts} hard.  Space accept  Esc decline"
+    }
+  }
 }
 
 fn show_status(app: App) {
-  if app.notice.is_empty() {
-    ui.label(hint(app.mode), style: tui.Style { dim: true })
-  } else {
-    ui.text(app.notice, style: bold)
-  }
+  if app.notice.is_empty() { ui.label(hint(app.mode)) } else { ui.text(app.notice, style: bold) }
 }
 
 fn show_sidebar(app: App) {

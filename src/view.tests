@@ -172,3 +172,12 @@ test "n visits each loose end and hard piece in turn" {
   expect app_after("{loose}nnn").cursor == point(250.0, 350.0)
   expect screen_after("n").contains("no piece is hard to cut")
 }
+
+test "f offers a line, which isn't drawn until it's accepted" {
+  expect screen_after("{bite}JJJJf").contains("would leave 2 easy and 0 hard")
+  expect lines_after("{bite}JJJJf\x1b").size == 1
+  expect not screen_after("{bite}JJJJf ").contains("hard to cut")
+  expect lines_after("{bite}JJJJf u").size == 1
+  expect screen_after("f").contains("already easy")
+  expect screen_after("gl JJh nf").contains("No extra line helps")
+}

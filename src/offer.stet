@@ -1,0 +1,106 @@
+// Finds an extra line that makes a hard piece easier to cut.
+//
+// It tries straight lines from the piece's flaws in every direction, on that piece alone. The best
+// are then drawn on the whole panel, and one is offered only if it helps there.
+import math { tau }
+import ./flaws
+import ./geometry { Point, Segment, distance, point }
+import ./line { Line }
+import ./mesh { Mesh }
+import ./panel { Panel, Piece, weld_distance }
+import ./regions
+import ./shape { Shape }
+
+// It takes two lines to divide a piece that has a hole, and otherwise one.
+pub data Offer { lines: List<Line>, easy_parts: Size, hard_parts: Size }
+
+const direction_count = 24
+const flaws_to_try = 4
+const snap_reach = 2.0
+
+// Weights that are closer than this are as good as each other.
+const weight_step = 0.05
+
+pub fn suggest(window: Panel, piece: Piece) -> Offer? {
+  claim if result is some(offer) { helps(window, offer) }
+
+  lead = window.mesh.segments().filter(each => is_inside(piece.region, each)) + piece.region.sides
+  trials = candidates(window, piece)
+    .filter_map(lines => try_lines(lines, lead, piece.region, window.design.lead_width))
+    .filter(trial => trial.weight < piece.cut.weight() - weight_step)
+    .sorted_by(
+      trial => ((trial.weight / weight_step).round(), trial.offer.lines.sum(line => line.length()))
+    )
+
+  for trial in trials {
+    if helps(window, trial.offer) { return trial.offer }
+  }
+
+  none
+}
+
+// Whether the offer makes just the parts that it promises, lessens the flaws and leaves no new end
+// loose. A trial can be wrong about that where a line grazes other lead.
+pub fn helps(window: Panel, offer: Offer) -> Bool {
+  after = window.with_lines(window.design.lines + offer.lines) catch _ { return false }
+  after.pieces.size == window.pieces.size - 1 + offer.easy_parts + offer.hard_parts
+    and after.loose_ends.size <= window.loose_ends.size
+    and total_weight(after) < total_weight(window)
+}
+
+fn total_weight(window: Panel) -> F64 { window.pieces.sum(piece => piece.cut.weight()) }
+
+fn is_inside(region: Shape, segment: Segment) -> Bool {
+  middle = segment.from.mix(segment.to, 0.5)
+  region.contains(middle) and region.clearance(middle) > weld_distance / 2.0
+}
+
+fn candidates(window: Panel, piece: Piece) -> List<List<Line>> {
+  var found = List<List<Line>>()
+  directions = List.filled_by(direction_count, i => {
+    geometry.rotated(point(1.0, 0.0), tau * F64(i) / F64(direction_count))
+  })
+
+  for flaw in piece.cut.flaws.sorted_by(each => -each.weight).first_items(flaws_to_try) {
+    start = geometry.nearest_on_any(piece.region.sides, flaw.root else flaw.at) else continue
+    for direction in directions {
+      if line_across(window, piece.region, start, direction) is some(line) { found.push([line]) }
+    }
+  }
+
+  for hole in piece.region.rings[1..].first_items(flaws_to_try) {
+    for direction in directions[..direction_count / 2] {
+      pair = [direction, direction.scale(-1.0)].filter_map(outward => {
+        line_across(window, piece.region, try hole.max_by(corner => corner.dot(outward)), outward)
+      })
+
+      if pair.size == 2 { found.push(pair) }
+    }
+  }
+
+  found
+}
+
+// The line from a point on the region's edge to the first lead that it meets, if that way is glass.
+fn line_across(window: Panel, region: Shape, start: Point, direction: Point) -> Line? {
+  from = window.snap(start, snap_reach).at
+  hits = region.sides.filter_map(side => side.hit_by_ray(from, direction))
+  end = try hits.filter(hit => distance(from, hit) > snap_reach).min_by(hit => distance(from, hit))
+  if not is_inside(region, Segment { from, to: end }) { return none }
+
+  Line { from, to: window.snap(end, snap_reach).at }
+}
+
+data Trial { offer: Offer, weight: F64 }
+
+// `lead` is all the lead that's in or around the region. Returns none if the lines don't divide it.
+fn try_lines(lines: [Line], lead: [Segment], region: Shape, lead_width: F64) -> Trial? {
+  mesh = Mesh.new(lead + lines.flat_map(line => line.segments()), weld_distance)
+  parts = regions.find(mesh).filter(part => region.contains(part.middle()))
+  if parts.size < 2 { return none }
+
+  cuts = parts.map(part => flaws.inspect(part, lead_width))
+  hard_parts = cuts.count(cut => not cut.flaws.is_empty())
+  offer = Offer { lines: copy lines, easy_parts: parts.size - hard_parts, hard_parts }
+  Trial { offer, weight: cuts.sum(cut => cut.weight()) }
+}

@@ -1,0 +1,80 @@
+import ./sketches { Sketch, box, design_of, drawn, lines_of }
+
+// Takes the offer for the piece at that point, and then one for any piece in each further round.
+fn mended(lines: [Line], x: F64, y: F64, rounds: Int = 1) -> Panel {
+  var window = Panel.new(design_of(lines))
+  offer =
+    suggest(window, window.pieces[window.piece_at(point(x, y))]) else panic("there's an offer")
+  window = window.with_lines(window.design.lines + offer.lines)
+  for _ in 1..rounds {
+    next = window.pieces.filter_map(piece => suggest(window, piece)).first() else break
+    window = window.with_lines(window.design.lines + next.lines)
+  }
+
+  window
+}
+
+fn is_easy(window: Panel) -> Bool { not window.pieces.any(piece => piece.is_hard()) }
+
+test "a deep curve is divided by a short line from its middle" {
+  window = mended([drawn(20, 0, 80, 0, bend: 100)], 50.0, 80.0)
+  expect is_easy(window) and window.pieces.size == 3
+  expect distance(window.design.lines[1].from, point(50.0, 30.0)) < 2.0
+}
+
+test "an inward corner and a thin neck each take one line" {
+  expect is_easy(mended([drawn(60, 0, 60, 40), drawn(60, 40, 100, 40)], 20.0, 80.0))
+
+  waist = mended(
+    [drawn(20, 0, 80, 0, bend: 40), drawn(20, 100, 80, 100, bend: -40), drawn(0, 19, 100, 19)],
+    5.0,
+    5.0,
+  )
+  expect is_easy(waist) and waist.design.lines[3].length() < 8.0
+}
+
+test "a piece with an island takes two lines, and more offers finish the job" {
+  disk = [drawn(30, 50, 70, 50, bend: 100), drawn(70, 50, 30, 50, bend: 100)]
+  expect mended(disk, 5.0, 5.0).design.lines.size == 4
+  expect is_easy(mended(disk, 5.0, 5.0, rounds: 3))
+  expect is_easy(mended(box(30, 30, 70, 70), 5.0, 5.0, rounds: 3))
+}
+
+test "a sliver's tip is cut off, and then no line can help the tip" {
+  window = mended([drawn(0, 0, 100, 25)], 90.0, 5.0)
+  [tip] = window.pieces.filter(piece => piece.is_hard()) else panic("one piece is still hard")
+  expect tip.region.area < 150.0 and suggest(window, tip) is none
+}
+
+test "an easy piece gets no offer" {
+  window = Panel.new(design_of([]))
+  expect suggest(window, window.pieces[0]) is none
+}
+
+type FewStrokes = Sketch where it.size <= 4
+
+test "an offer divides its own piece, and leaves the others alone" (
+  sketch: FewStrokes,
+  choice: u8,
+) {
+  before = Panel.new(design_of(lines_of(sketch)))
+  chosen = before.pieces[choice % before.pieces.size]
+  offer = suggest(before, chosen) else return
+  after = before.with_lines(before.design.lines + offer.lines)
+
+  parts = after.pieces.filter(piece => chosen.region.contains(piece.middle))
+  expect parts.size == offer.easy_parts + offer.hard_parts and parts.size >= 2
+  expect parts.sum(piece => piece.cut.weight()) < chosen.cut.weight()
+  for other in before.pieces.filter(piece => piece.label != chosen.label) {
+    expect after.pieces.any(
+      piece => piece.label == other.label and piece.region.area.is_near(other.region.area, 2.0)
+    )
+  }
+}
+
+test "a line that would graze a loose one isn't offered with the wrong count of parts" {
+  before = Panel.new(design_of([drawn(75, 0, 25, 75, -25), drawn(75, 0, 50, 75, 25)]))
+  offer = suggest(before, before.pieces[0]) else panic("there's an offer")
+  after = before.with_lines(before.design.lines + offer.lines)
+  expect after.pieces.size - before.pieces.size == offer.easy_parts + offer.hard_parts - 1
+}
