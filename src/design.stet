@@ -53,7 +53,11 @@ pub data Design {
   pins: List<Pin> = [],
 }
 
-// The frame's sides and then the lines, as they were drawn.
+// The frame's sides and then the lines, as they were drawn. Every line runs from left to right, so
+// that one which is drawn twice is rounded the same way both times.
 pub fn Design.segments(self) -> List<Segment> {
-  @frame.sides() + @lines.flat_map(line => line.segments())
+  @frame.sides() + @lines.flat_map(line => {
+    is_forward = line.from.x < line.to.x or (line.from.x == line.to.x and line.from.y < line.to.y)
+    if is_forward { line.segments() } else { line.reversed().segments() }
+  })
 }

@@ -44,6 +44,8 @@ fn edge_between(a: Size, b: Size) -> Edge? {
 
 fn Edge.segment(self, nodes: [Point]) -> Segment { Segment { from: nodes[@low], to: nodes[@high] } }
 
+pub fn Mesh.segment(self, edge: Edge) -> Segment { edge.segment(@nodes) }
+
 pub fn Mesh.segments(self) -> List<Segment> { @edges.map(edge => edge.segment(@nodes)) }
 
 // The nodes at which the number of edges that meet is one that `wanted` accepts.

@@ -3,6 +3,7 @@ import extra/term_ui as ui
 import extra/tui
 import ./app { App, Mode }
 import ./color { Color }
+import ./lead
 import ./panel { Panel, Piece }
 import ./picture
 
@@ -118,7 +119,8 @@ fn show_sidebar(app: App) {
 fn show_totals(window: Panel) {
   frame = window.design.frame
   ui.label("Window {frame.width} × {frame.height} mm", style: bold)
-  ui.label(window.pieces.size.with_noun("piece", "pieces"))
+  length = lead.millimeters(lead.total(window.mesh))
+  ui.label("{window.pieces.size.with_noun("piece", "pieces")}, {length.with_commas()} mm lead")
 
   hard_count = window.pieces.count(piece => piece.is_hard())
   if hard_count > 0 { ui.label("! {hard_count} hard to cut", style: red) }

@@ -181,3 +181,8 @@ test "f offers a line, which isn't drawn until it's accepted" {
   expect screen_after("f").contains("already easy")
   expect screen_after("gl JJh nf").contains("No extra line helps")
 }
+
+test "the lead is added up as lines are drawn" {
+  expect screen_after("").contains("1 piece, 1,400 mm lead")
+  expect screen_after(cross).contains("4 pieces, 2,100 mm lead")
+}

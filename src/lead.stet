@@ -1,0 +1,63 @@
+// Adds up the lead that a window needs. Lengths are whole micrometers, so that sums are exact.
+import ./geometry { Segment }
+import ./labels { Number }
+import ./mesh { Edge, Mesh }
+import ./panel { Panel, Piece }
+
+// Where a strip of lead goes. A stray one has the same piece on both sides.
+pub type Place = border(Number) | between(lower: Number, higher: Number) | stray
+
+pub type Strips = Map<Place, Int>
+
+// An edge is only a few millimeters long.
+fn micrometers(mesh: Mesh, edge: Edge) -> u32 {
+  length = mesh.segment(edge).length()
+  u32((length * 1000.0).round().to_int() else panic("an edge has a finite length"))
+}
+
+pub fn total(mesh: Mesh) -> Int { mesh.edges.sum(edge => Int(micrometers(mesh, edge))) }
+
+// How much lead goes in each place.
+pub fn strips(window: Panel) -> Strips {
+  // Each edge counts once, however many pieces it's beside.
+  claim result.values().sum() == window.mesh.edges.sum(edge => Int(micrometers(window.mesh, edge)))
+
+  neighbors = pieces_by_side(window.pieces)
+  var lengths = Strips()
+  for edge in window.mesh.edges {
+    place = place_between(neighbors.get(side_key(window.mesh.segment(edge))) else [])
+    lengths.get_or_insert(place, 0) += micrometers(window.mesh, edge)
+  }
+
+  lengths
+}
+
+fn place_between(numbers: [Number]) -> Place {
+  match numbers {
+    [] => :stray
+    [only] => :border(only)
+    [one, other] => :between(min(one, other), max(one, other))
+    else => panic("an edge has two sides")
+  }
+}
+
+// Edges don't cross, so an edge's middle identifies it, whichever way it runs.
+type SideKey = (u64, u64)
+
+fn side_key(side: Segment) -> SideKey {
+  ((side.from.x + side.to.x).bits(), (side.from.y + side.to.y).bits())
+}
+
+fn pieces_by_side(pieces: [Piece]) -> Map<SideKey, List<Number>> {
+  var numbers = Map<SideKey, List<Number>>()
+  for piece in pieces {
+    for side in piece.region.sides {
+      numbers.get_or_insert(side_key(side), []).push(piece.label.number)
+    }
+  }
+
+  numbers
+}
+
+// Rounds up, since lead that's too short is no use.
+pub fn millimeters(length: Int) -> Int { length.ceil_div(1000) }
