@@ -18,3 +18,5 @@
 - Where lines meet in that way, they may shift by 0.1 mm for up to 5 mm around. A piece whose gap that opens or closes counts as touched.
 - When a piece is divided, all of its parts keep its color, and the part that has its middle keeps its number. When pieces merge, the largest one's number and color win. A new piece takes the lowest free number, so there may be gaps.
 - A line can't leave the frame, or be shorter than 0.5 mm. A frame's sides are from 10 mm to 10 m.
+- A pattern is saved within a quarter of a second of each change. If that fails, the screen says so and it's tried again, and if it still fails at the end, the pattern is printed. Undo doesn't reach back past the start of the run.
+- Only one copy of the program can have a window open.

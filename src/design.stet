@@ -1,4 +1,5 @@
 // What the user has decided about a window. Everything else is worked out from this.
+import json { Json }
 import ./geometry { Point, Segment, distance, point }
 import ./labels { Label }
 import ./line { Line }
@@ -52,6 +53,8 @@ pub data Design {
   lines: List<Line> = [],
   pins: List<Pin> = [],
 }
+
+pub Design is Json { is_saved = true }
 
 // The frame's sides and then the lines, as they were drawn. Every line runs from left to right, so
 // that one which is drawn twice is rounded the same way both times.

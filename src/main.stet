@@ -1,6 +1,6 @@
-// leadlight
+// leadlight FOLDER
 //
-// Draws a stained glass window on the terminal.
+// Draws a stained glass window on the terminal, and keeps it in FOLDER as it changes.
 import cli
 import io
 import screen_io { ScreenIo }
@@ -9,44 +9,119 @@ import extra/term_ui as ui
 import ./app { App }
 import ./design { Design, Frame, LeadWidth, Side }
 import ./panel { Panel }
+import ./project
 import ./view
 
-// Makes a pattern for a stained glass window.
-data Options is cli.Cli {
-  width: Side = 300,                          // the frame's width in mm
-  height: Side = 400,                         // the frame's height in mm
-  lead: LeadWidth = design.usual_lead_width,  // the width in mm of the lead between two pieces
+// Makes a pattern for a stained glass window, and keeps it in FOLDER.
+data Options {
+  folder: cli.File,
+  width: Side?,      // a new frame's width in mm (300 if left out)
+  height: Side?,     // a new frame's height in mm (400 if left out)
+  lead: LeadWidth?,  // the width in mm of the lead between two pieces (at first, 1.6)
 }
+
+Options is cli.Cli {
+  folder as "FOLDER", width as "--width MM", height as "--height MM", lead as "--lead MM"
+}
+
+const usual_frame = Frame { width: 300, height: 400 }
+const save_interval = 250ms
 
 // How long the program has to finish after a signal such as SIGTERM.
 const time_to_stop = 5s
 
+type Failure { message: LogLine }
+
+// `saved` is the design that the folder holds.
+type State { app: App, saved: Frozen<Design>?, save_error: Text? = none }
+
+fn State.is_saved(self) -> Bool { @saved is some(design) and design.value == @app.panel.design }
+
+fn open(options: Options) -> State {
+  saved = project.load(options.folder.path()) catch e {
+    fail Failure { message: "can't read the pattern in {options.folder}: {e.reason}" }
+  }
+
+  before = saved?.design else Design { frame: usual_frame }
+  frame = Frame {
+    width: options.width else before.frame.width,
+    height: options.height else before.frame.height,
+  }
+
+  if saved is not none and frame != before.frame {
+    fail Failure {
+      message: "that window is {before.frame.width} by {before.frame.height} mm, and can't be resized",
+    }
+  }
+
+  wanted = Design { ..before, frame, lead_width: options.lead else before.lead_width }
+  window = Panel.new(wanted) catch _ { panic("its lines were accepted in this frame") }
+  State { app: App.new(window), saved: saved.map(loaded => Frozen.of(loaded.design)) }
+}
+
+fn save_changes(folder: Path, edit state: State) {
+  if state.is_saved() { return }
+
+  project.save(folder, state.app.panel.design)
+  state.saved = Frozen.of(state.app.panel.design)
+}
+
+// After a failure the user can go on drawing, and the save is tried again.
+fn autosave(folder: Path, edit state: State) {
+  if state.is_saved() { return }
+
+  if ui.every("save", save_interval) {
+    state.save_error = none
+    save_changes(folder, edit state) catch e { state.save_error = "Not saved: {e}" }
+  }
+
+  if state.save_error is some(message) { view.show_alarm(message) }
+}
+
 // Takes over the terminal, runs the view until it ends, and then puts the terminal back.
-fn run_on_screen(edit app: App) -> ui.Ending {
+fn run_on_screen(folder: Path, edit state: State) -> ui.Ending {
   (ending, received) = terminal.full_screen(time_to_stop, screen => with ScreenIo = screen.io() {
-    ui.run(
-      edit app,
-      ui.Options { uses_mouse: false, uses_alt: false },
-      (edit draft, edit provider) => with ui.View = edit provider { view.show(edit draft) },
-    )
-  })
+    options = ui.Options { uses_mouse: false, uses_alt: false }
+    ui.run(edit state, options, (edit draft, edit provider) => with ui.View = edit provider {
+      view.show(edit draft.app)
+      autosave(folder, edit draft)
+    })
+  }) catch e {
+    fail Failure { message: "can't use the terminal: {e}" }
+  }
 
   // If a signal stopped the program, it exits by that signal once main has returned.
   if received is some(signal) { Signals.exit_with_signal(signal) }
   ending
 }
 
-fn main() -> u8 {
-  options = cli.read<Options>("leadlight") catch e { return cli.report(e) }
-  frame = Frame { width: options.width, height: options.height }
-  var app = App.new(Panel.new(Design { frame, lead_width: options.lead }) catch _ {
-    panic("there's no line to refuse")
-  })
+// Two copies of the program would overwrite each other's changes.
+fn lock(folder: Path) -> io.Lock {
+  {
+    io.make_folders(folder)
+    io.lock("{folder}/", 0s)
+  } catch e {
+    if e.reason is :busy { fail Failure { message: "that window is already open" } }
+    fail Failure { message: "can't use the folder: {e}" }
+  }
+}
 
-  ending = run_on_screen(edit app) catch e {
-    return io.report(1, "leadlight: can't use the terminal: {e}")
+fn run(options: Options) -> ui.Ending {
+  folder = options.folder.path()
+  _lock = lock(folder)
+  var state = open(options)
+  ending = run_on_screen(folder, edit state)
+  save_changes(folder, edit state) catch e {
+    Console.print(project.to_json(state.app.panel.design))
+    fail Failure { message: "can't save pattern.json, so it's printed above: {e}" }
   }
 
+  ending
+}
+
+fn main() -> u8 {
+  options = cli.read<Options>("leadlight") catch e { return cli.report(e) }
+  ending = run(options) catch failure { return io.report(1, "leadlight: {failure.message}") }
   match ending {
     :quit => 0
     :interrupted => 130  // as a shell reports Ctrl-C

@@ -1,38 +1,129 @@
-// These tests run the real main on a fake terminal. Time is simulated, so waiting takes no time.
+// These tests run the real main on a simulated machine, where waiting takes no time.
+import extra/tui
+import server/scenarios {
+  HostProcess, becomes_true, read_file, run_command, start_command, write_file,
+}
 import sockets { FakeSignals }
-import system { FakeEnv, FakeLog, FakeStdin, FakeStdout }
+import system { FakeDisk, FakeEnv, FakeLog, FakeStdin, FakeStdout }
 import unix { FakeTerminal }
 
-with Env = FakeEnv.new(),
-  Log = FakeLog.new(),
-  Signals = FakeSignals.new(),
-  Stdin = FakeStdin { input: [], stays_open: true },
-  Stdout, Console = FakeStdout.new(),
-  Terminal = FakeTerminal.new()
+fn screen(program: HostProcess) -> Text {
+  var pane = tui.Pane.new(80, 24, 0)
+  _ = pane.push(program.terminal_output().bytes)
+  pane.frame(0).text()
+}
 
-test "q quits, and the terminal is put back" {
-  // If the q were lost, the program would rightly keep running.
-  run_as_written()
-  Stdin.after(1s, "+")
-  Stdin.after(2s, "q")
+// Types the keys, and waits for the screen to show the text.
+fn press(program: HostProcess, keys: Str, expected: Str) {
+  program.type_text(keys)
+  expect becomes_true(2s, () => screen(program).contains(expected))
+}
+
+fn start(arguments: Str) -> HostProcess {
+  program = start_command(arguments, has_terminal: true)
+  press(program, "", "Window")
+  program
+}
+
+fn quit(program: HostProcess, keys: Str = "q") -> Int? {
+  program.type_text(keys)
+  program.wait_for_exit(2s)
+}
+
+// Divides a 300 mm frame and colors the lower piece.
+const two_pieces = "JJ LLLLLL HJ7"
+
+test "a window is as it was left, however the program ended" with scenarios {
+  scenarios.run(main, autostart: false, () => {
+    first = start("rose --height 200")
+    press(first, two_pieces, "blue")
+    match each(0..4) {
+      0 => expect quit(first, "6q") == 0
+      1 => expect quit(first, "6\x03") == 130
+      2 => {
+        press(first, "6", ", sky")
+        first.signal(:term)
+      }
+      else => {
+        press(first, "6", ", sky")
+        scenarios.wait(1s)
+        first.signal(:kill)
+      }
+    }
+
+    _ = first.wait_for_exit(2s)
+    second = start("rose")
+    press(second, "LJJJ", ", sky")
+    expect screen(second).contains("300 × 200") and screen(second).contains("2 pieces")
+    expect quit(second) == 0
+  })
+}
+
+test "a saved window's lead can be changed, but its frame can't" with scenarios {
+  scenarios.run(main, autostart: false, () => {
+    expect quit(start("rose --width 100 --height 50")) == 0
+    thicker = start("rose --lead 2")
+    press(thicker, "", "Glass 98.0 × 48.0 mm")
+    expect quit(thicker) == 0
+
+    resized = run_command("rose --width 200")
+    expect resized.exit_code == 1 and resized.stderr.contains("100 by 50 mm")
+    expect run_command("tulip --width 9").exit_code == 2
+  })
+}
+
+test "a window can't be open twice at once" with scenarios {
+  scenarios.run(main, autostart: false, () => {
+    first = start("rose")
+    second = run_command("rose")
+    expect second.exit_code == 1 and second.stderr.contains("already open")
+    expect quit(first) == 0
+  })
+}
+
+test "a file that isn't a pattern is left alone" with scenarios {
+  scenarios.run(main, autostart: false, () => {
+    write_file("rose/pattern.json", "shopping list")
+    program = start_command("rose", has_terminal: true)
+    expect program.wait_for_exit(2s) == 1 and read_file("rose/pattern.json") == "shopping list"
+  })
+}
+
+test "a full disk is reported until a save works" with scenarios {
+  scenarios.run(main, autostart: false, () => {
+    program = start("rose")
+    scenarios.set_disk_fault(:full)
+    press(program, two_pieces, "Not saved")
+    scenarios.set_disk_fault(:ok)
+    expect becomes_true(2s, () => not screen(program).contains("Not saved"))
+    expect (read_file("rose/pattern.json") else "").contains("blue")
+
+    scenarios.set_disk_fault(:full)
+    expect quit(program, "6q") == 1 and program.terminal_output().contains(`"sky"`)
+    scenarios.set_disk_fault(:ok)
+  })
+}
+
+test "it says so if there's no terminal" with scenarios {
+  scenarios.run(main, autostart: false, () => {
+    result = run_command("rose")
+    expect result.exit_code == 1 and result.stderr.contains("can't use the terminal")
+  })
+}
+
+test "the terminal is put back after q, and after SIGTERM"
+    with Env = FakeEnv { vars: Map(), arguments: ["rose"] },
+      Fs, Disk, FileInfo, FileControl = FakeDisk.new(),
+      Log = FakeLog.new(),
+      Signals = FakeSignals.new(),
+      Stdin = FakeStdin { input: [], stays_open: true },
+      Stdout, Console = FakeStdout.new(),
+      Terminal = FakeTerminal.new() {
+  run_as_written()  // If the key or the signal were lost, the program would rightly keep running.
+  Stdin.after(1s, "q")
   expect main() == 0 and Terminal.mode is :normal
-  expect Stdout.out.contains("Window 300")
-}
 
-test "Ctrl-C isn't a success" {
-  run_as_written()
-  Stdin.after(1s, "\x03")
-  expect main() == 130
-}
-
-test "the terminal is put back after SIGTERM" {
-  run_as_written()  // If the signal were lost, the program would rightly keep running.
   Signals.after(1s, :term)
   _ = main()
   expect Terminal.mode is :normal and Signals.exit_signal == :term
-}
-
-test "it says so if there's no terminal" {
-  Terminal.attached = false
-  expect main() == 1 and Log.lines.any(line => line.contains("can't use the terminal"))
 }

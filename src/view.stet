@@ -106,6 +106,8 @@ fn show_status(app: App) {
   if app.notice.is_empty() { ui.label(hint(app.mode)) } else { ui.text(app.notice, style: bold) }
 }
 
+pub fn show_alarm(message: Str) { ui.text(message, style: red) }
+
 fn show_sidebar(app: App) {
   show_totals(app.panel.value)
   ui.separator()

@@ -1,0 +1,27 @@
+// A window's folder on disk, which holds its pattern.
+import io
+import json
+import ./design { Design }
+import ./panel { Panel }
+
+// The pattern is there but can't be used, so it mustn't be overwritten.
+pub type Unreadable { pub reason: LogLine }
+
+// Returns none if the folder has no pattern yet.
+pub fn load(folder: Path) -> Panel? {
+  bytes = io.read("{folder}/pattern.json") catch e {
+    if e.reason is :missing { return none }
+    fail Unreadable { reason: "{e}" }
+  }
+
+  saved = json.decode_saved<Design>(bytes) catch e { fail Unreadable { reason: "{e}" } }
+  if Set.of(saved.pins.map(pin => pin.label.number)).size < saved.pins.size {
+    fail Unreadable { reason: "Two pieces have the same number." }
+  }
+
+  Panel.new(saved) catch bad { fail Unreadable { reason: "{bad.message}" } }
+}
+
+pub fn save(folder: Path, design: Design) { io.save("{folder}/pattern.json", to_json(design)) }
+
+pub fn to_json(design: Design) -> Text { json.pretty(json.encode(design)) + "\n" }

@@ -1,0 +1,44 @@
+import system { FakeDisk }
+import ./color { Color }
+import ./sketches { Sketch, design_of, drawn, lines_of }
+
+with Fs, Disk, FileInfo, FileControl = FakeDisk.new()
+
+test "a window comes back with the same lines, numbers and colors" (sketch: Sketch, color: Color) {
+  var window = Panel.new(design_of([]))
+  for line in lines_of(sketch) {
+    window = window.with_lines(window.design.lines + [line])
+    window.paint(window.pieces.size / 2, color)
+  }
+
+  save(".", window.design)
+  loaded = load(".") else panic("it was saved")
+  expect loaded.design == window.design
+  expect loaded.pieces.map(piece => piece.label) == window.pieces.map(piece => piece.label)
+}
+
+test "a pattern that breaks a rule is refused" {
+  good = to_json(Panel.new(design_of([drawn(0, 30, 100, 30)])).design)
+  (from, to) = each(
+    (`"number": 2`, `"number": 1`),
+    (`"x": 100`, `"x": 1e300`),
+    (`"x": 100`, `"x": "NaN"`),
+    (`"bend": 0`, `"bend": 101`),
+    (`"lead_width": 1.6`, `"lead_width": 0`),
+    (`"pins"`, `"pinz"`),
+  )
+
+  expect good.contains(from)
+  io.save("pattern.json", good.replace(from, to))
+  expect load(".") fails Unreadable { .. }
+}
+
+test "a power cut while saving leaves the old pattern or the new one" {
+  (before, after) = (Panel.new(design_of([])), Panel.new(design_of([drawn(0, 30, 100, 30)])))
+  save(".", before.design)
+  Disk.power_loss_after = each(0..10)
+  save(".", after.design) catch _ {}
+  Disk.restart(each(0..10))
+  expect load(".") is some(loaded)
+    and (loaded.design == before.design or loaded.design == after.design)
+}
