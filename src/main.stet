@@ -78,12 +78,25 @@ fn autosave(folder: Path, edit state: State) {
   if state.save_error is some(message) { view.show_alarm(message) }
 }
 
+fn export(folder: Path, edit app: App) {
+  project.export_to(folder, app.panel.value) catch e {
+    app.notice = "Can't export: {e}"
+    return
+  }
+
+  app.notice = "Exported templates.html and window.svg to {folder.display()}."
+  if app.panel.loose_ends.size > 0 or app.panel.pieces.any(piece => piece.is_hard()) {
+    app.notice.add(" They still have flaws.")
+  }
+}
+
 // Takes over the terminal, runs the view until it ends, and then puts the terminal back.
 fn run_on_screen(folder: Path, edit state: State) -> ui.Ending {
   (ending, received) = terminal.full_screen(time_to_stop, screen => with ScreenIo = screen.io() {
     options = ui.Options { uses_mouse: false, uses_alt: false }
     ui.run(edit state, options, (edit draft, edit provider) => with ui.View = edit provider {
       view.show(edit draft.app)
+      if ui.is_pressed(:char('e')) { export(folder, edit draft.app) }
       autosave(folder, edit draft)
     })
   }) catch e {

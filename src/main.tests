@@ -127,3 +127,18 @@ test "the terminal is put back after q, and after SIGTERM"
   _ = main()
   expect Terminal.mode is :normal and Signals.exit_signal == :term
 }
+
+test "e exports the templates and the window, or says why it can't" with scenarios {
+  scenarios.run(main, autostart: false, () => {
+    program = start("rose")
+    press(program, "{two_pieces}e", "Exported templates.html and window.svg to rose.")
+    expect (read_file("rose/templates.html") else "").contains("Between 1 and 2: 300 mm")
+    expect (read_file("rose/window.svg") else "").starts_with("<svg")
+
+    press(program, " L e", "They still have flaws.")
+    scenarios.set_disk_fault(:full)
+    press(program, "e", "Can't export")
+    scenarios.set_disk_fault(:ok)
+    expect quit(program) == 0
+  })
+}

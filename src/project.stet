@@ -1,7 +1,8 @@
-// A window's folder on disk, which holds its pattern.
+// A window's folder on disk, which holds its pattern and what's exported from it.
 import io
 import json
 import ./design { Design }
+import ./export
 import ./panel { Panel }
 
 // The pattern is there but can't be used, so it mustn't be overwritten.
@@ -25,3 +26,8 @@ pub fn load(folder: Path) -> Panel? {
 pub fn save(folder: Path, design: Design) { io.save("{folder}/pattern.json", to_json(design)) }
 
 pub fn to_json(design: Design) -> Text { json.pretty(json.encode(design)) + "\n" }
+
+pub fn export_to(folder: Path, window: Panel) {
+  io.save("{folder}/templates.html", export.templates_html(window))
+  io.save("{folder}/window.svg", export.window_svg(window))
+}

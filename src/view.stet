@@ -94,7 +94,7 @@ fn handle_offer_keys(edit app: App) {
 
 fn hint(mode: Mode) -> Text {
   match mode {
-    :pointing => "Space draw  x erase  0-9 color  n next flaw  f fix  u undo  q quit"
+    :pointing => "Space draw  x erase  0-9 color  n next flaw  f fix  u undo  e export  q quit"
     :drawing(_) => "Arrows move the end  [ ] bend  \{ } bend a little  Space finish  Esc cancel"
     :offering(offer) => {
       "The blue lead would leave {offer.easy_parts} easy and {offer.hard_parts} hard.  Space accept  Esc decline"
@@ -145,7 +145,7 @@ fn show_cursor(app: App) {
 fn show_piece(piece: Piece) {
   ui.label("Piece {piece.label.number}, {piece.label.color.name}", style: bold)
   if piece.cut.glass.first() is some(glass) {
-    size = glass.bounds.high - glass.bounds.low
+    size = glass.bounds.size()
     ui.label("Glass {size.x.to_fixed(1)} × {size.y.to_fixed(1)} mm")
   }
 

@@ -1,0 +1,185 @@
+// The printed pattern. In each drawing one unit is a millimeter, so it prints at full size.
+import markup
+import ./color { Color }
+import ./geometry { Bounds, Point, point }
+import ./lead { Place }
+import ./panel { Panel, Piece }
+import ./shape { Shape }
+import ./sheets { Sheet, sheet_size }
+
+const style: Html = embed "export_style.html"
+
+// The whole window, colored and numbered, to build it on. The lead is drawn as wide as its heart.
+pub fn window_svg(window: Panel) -> Text {
+  size = drawing_size(window)
+  drawing: Html = """
+    <svg xmlns="http://www.w3.org/2000/svg" width="{size.x}mm" height="{size.y}mm" viewBox="{view_box(window)}">
+    {window_drawing(window)}</svg>
+
+    """
+  drawing.xml()
+}
+
+// A summary with the lead, and then the sheets of templates.
+pub fn templates_html(window: Panel) -> Text {
+  pieces = window.pieces.sorted_by(piece => piece.label.number)
+  frame = window.design.frame
+  page: Html = """
+    <!doctype html><html lang="en"><meta charset="utf-8"><title>Templates</title>
+    {style}
+    <h1>Window, {frame.width} × {frame.height} mm</h1>
+    <p>{pieces.size.with_noun("piece", "pieces")}. Each template allows for {window.design.lead_width} mm of lead between pieces.
+    Print at 100%, and check a sheet's scale with a ruler.</p>
+    <svg class="overview" viewBox="{view_box(window)}">{window_drawing(window)}</svg>
+    {warnings(window, pieces)}
+    {lead_list(window)}
+    {template_sheets(pieces.filter(piece => not piece.cut.glass.is_empty()))}
+    </html>
+
+    """
+  page.into_text()
+}
+
+fn drawing_size(window: Panel) -> Point {
+  window.design.frame.far_corner() + point(2.0, 2.0).scale(drawing_margin)
+}
+
+// This is enough for half of the widest lead.
+const drawing_margin = 5.0
+
+fn view_box(window: Panel) -> Text {
+  size = drawing_size(window)
+  "{-drawing_margin} {-drawing_margin} {size.x} {size.y}"
+}
+
+fn window_drawing(window: Panel) -> Html {
+  glass: List<Html> = window.pieces.map(piece => """
+    <path d="{path([piece.region])}" fill="{hex(piece.label.color)}"/>
+
+    """)
+
+  strips = window.mesh.segments().map(side => "M{pair(side.from)}L{pair(side.to)}").join("")
+  numbers = window.pieces.map(piece => number_on(piece.region, piece))
+  """
+    {glass}<path d="{strips}" stroke="#222" stroke-width="{window.design.lead_width}" stroke-linecap="round"/>
+    {numbers}
+    """
+}
+
+fn warnings(window: Panel, pieces: [Piece]) -> Html {
+  var items = List<Html>()
+  for end in window.loose_ends {
+    items.push("<li>A line ends in open glass at {end.x.round()}, {end.y.round()}.</li>\n")
+  }
+
+  for piece in pieces.filter(each => each.is_hard()) {
+    reasons = piece.cut.kinds().map(kind => "{kind.words}").join(", ")
+    items.push("<li>Piece {piece.label.number}: {reasons}.</li>\n")
+  }
+
+  if items.is_empty() { "" } else { "<h2>Before you cut</h2><ul class='hard'>{items}</ul>" }
+}
+
+fn lead_list(window: Panel) -> Html {
+  var border = 0, inside = 0, rows = List<Html>()
+  for strip in lead.strips(window).entry_list().sorted_by(entry => order_of(entry.key)) {
+    if strip.key is :border(_) { border += strip.value } else { inside += strip.value }
+    rows.push("<li>{place_name(strip.key)}: {length_text(strip.value)}</li>\n")
+  }
+
+  """
+    <h2>Lead</h2>
+    <p><b>In all: {length_text(border + inside)}</b>. Border: {length_text(border)}. Inside: {length_text(inside)}.</p>
+    <p>Each length is along the middle of the lead, and is rounded up by itself. Add your own allowance for waste.</p>
+    <ul class="strips">{rows}</ul>
+    """
+}
+
+fn length_text(micrometers: Int) -> Text { "{lead.millimeters(micrometers).with_commas()} mm" }
+
+fn order_of(place: Place) -> (Int, Int, Int) {
+  match place {
+    :between(lower, higher) => (0, lower, higher)
+    :border(number) => (1, number, 0)
+    :stray => (2, 0, 0)
+  }
+}
+
+fn place_name(place: Place) -> Text {
+  match place {
+    :between(lower, higher) => "Between {lower} and {higher}"
+    :border(number) => "Border of {number}"
+    :stray => "Dividing nothing"
+  }
+}
+
+// Each template has a caption below it, which may be wider than the glass.
+const caption_size = point(22.0, 5.0)
+
+fn glass_bounds(piece: Piece) -> Bounds {
+  Bounds.around(piece.cut.glass.flat_map(part => part.rings[0]))
+}
+
+fn template_sheets(pieces: [Piece]) -> List<Html> {
+  sizes = pieces.map(piece => {
+    size = glass_bounds(piece).size()
+    point(max(size.x, caption_size.x), size.y + caption_size.y)
+  })
+
+  sheets.lay_out(sizes).map(sheet => template_sheet(sheet, pieces))
+}
+
+fn template_sheet(sheet: Sheet, pieces: [Piece]) -> Html {
+  numbers = sheet.placements.map(each => pieces[each.index].label.number).sorted()
+  var heading = "{if numbers.size == 1 { "Piece" } else { "Pieces" }} {numbers.map(number => "{number}").join(", ")}"
+  if sheet.tile is some(tile) {
+    heading.add(", row {tile.row}, column {tile.column}. Trim to the box, and tape edge to edge.")
+  }
+
+  templates = sheet.placements.map(each => template(pieces[each.index], each.corner))
+  """
+    <section><p>{heading}</p>
+    <svg width="{sheet_size.x}mm" height="{sheet_size.y}mm" viewBox="0 0 {sheet_size.x} {sheet_size.y}">
+    {templates}</svg>
+    <p>The box is {sheet_size.x} × {sheet_size.y} mm.</p></section>
+
+    """
+}
+
+fn template(piece: Piece, corner: Point) -> Html {
+  bounds = glass_bounds(piece)
+  """
+    <g transform="translate({pair(corner - bounds.low)})">
+    <path class="template" d="{path(piece.cut.glass)}" fill="{hex(piece.label.color)}" stroke="{ink(piece)}"/>
+    {number_on(piece.cut.glass[0], piece)}<text class="caption" x="{fixed(bounds.low.x)}" y="{fixed(bounds.high.y + 4.0)}">{piece.label.number} {piece.label.color.name}</text></g>
+
+    """
+}
+
+fn number_on(shape: Shape, piece: Piece) -> Html {
+  middle = shape.middle()
+  height = shape.clearance(middle).clamp(2.5, 9.0)
+  """
+    <text x="{fixed(middle.x)}" y="{fixed(middle.y + height * 0.35)}" font-size="{fixed(height)}" font-family="sans-serif" text-anchor="middle" fill="{ink(piece)}">{piece.label.number}</text>
+
+    """
+}
+
+fn ink(piece: Piece) -> Text {
+  if piece.is_hard() { "#d70000" } else { "#000000" }
+}
+
+fn hex(color: Color) -> Text {
+  "#{color.rgb.0.hex(2)}{color.rgb.1.hex(2)}{color.rgb.2.hex(2)}"
+}
+
+fn path(shapes: [Shape]) -> Text {
+  shapes
+    .flat_map(shape => shape.rings)
+    .map(ring => "M{ring.map(corner => pair(corner)).join("L")}Z")
+    .join("")
+}
+
+fn pair(spot: Point) -> Text { "{fixed(spot.x)},{fixed(spot.y)}" }
+
+fn fixed(length: F64) -> Text { length.to_fixed(2) }
