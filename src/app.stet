@@ -27,6 +27,7 @@ pub data App {
   grid: Grid = :normal,
   zoom: Zoom = 0,
   shows_marks: Bool = true,  // Without them, the window looks as it will when it's made.
+  shows_help: Bool = false,
   mode: Mode = :pointing,
   past: List<Frozen<Design>> = [],
   undone: List<Frozen<Design>> = [],

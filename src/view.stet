@@ -35,6 +35,7 @@ pub fn show(edit app: App) {
   }
 
   if ui.is_pressed(:char('v')) { app.shows_marks = not app.shows_marks }
+  if ui.is_pressed(:char('?')) { app.shows_help = true }
   if ui.is_pressed(:char('q')) { ui.quit() }
 
   ui.row(height: :fill, gap: 1, () => {
@@ -43,6 +44,7 @@ pub fn show(edit app: App) {
   })
 
   show_status(app)
+  if app.shows_help { show_help(edit app) }
 }
 
 fn handle_cursor_keys(edit app: App) {
@@ -94,7 +96,7 @@ fn handle_offer_keys(edit app: App) {
 
 fn hint(mode: Mode) -> Text {
   match mode {
-    :pointing => "Space draw  x erase  0-9 color  n next flaw  f fix  u undo  e export  q quit"
+    :pointing => "Space draw  x erase  0-9 color  n next flaw  f fix  e export  ? keys  q quit"
     :drawing(_) => "Arrows move the end  [ ] bend  \{ } bend a little  Space finish  Esc cancel"
     :offering(offer) => {
       "The blue lead would leave {offer.easy_parts} easy and {offer.hard_parts} hard.  Space accept  Esc decline"
@@ -164,4 +166,36 @@ fn show_palette() {
       }
     })
   }
+}
+
+const help = """
+  Arrows, hjkl  move the cursor, or five times as far with Shift
+  g  +  -       change the grid, zoom in, zoom out
+  Space         start a line, and finish it
+  [ ]  \{ }      bend it, or bend it a little
+  Esc           drop it
+  m  x          move the line at the cursor, or erase it
+  0-9           color the piece at the cursor
+  n             go to the next loose end or hard piece
+  f             offer a line to fix that piece
+  u  r          undo, redo
+  v             hide the numbers and marks, or show them
+  e             export the templates
+  q             quit. Every change is saved.
+
+  The cursor is + in open glass, and snaps to lead (o) and joints (@).
+  A red ? is a loose end. A piece that's hatched in red is hard to
+  cut, and ! shows where.
+  """
+
+fn show_help(edit app: App) {
+  ui.dialog("help", "Keys (Esc closes this)", width: :fixed(74), () => {
+    ui.text(help)
+    if ui.is_pressed(:escape)
+        or ui.is_pressed(:char('?'))
+        or ui.is_pressed(:char('q'))
+        or is_confirmed() {
+      app.shows_help = false
+    }
+  })
 }

@@ -186,3 +186,20 @@ test "the lead is added up as lines are drawn" {
   expect screen_after("").contains("1 piece, 1,400 mm lead")
   expect screen_after(cross).contains("4 pieces, 2,100 mm lead")
 }
+
+test "? lists the keys, which do nothing until it's closed" {
+  expect screen_after("?").contains("! shows where.")
+  expect app_after("?L\x1bJ").cursor == point(0.0, 50.0)
+}
+
+const any_key = "  LLJJHKljhk[]}gmxnfur37v+-?\x1b"
+
+test "whatever keys are pressed, undo leads back to the empty frame" (choices: List<u8>) {
+  var app = new_app()
+  _ = press(
+    edit app,
+    choices.first_items(60).map(choice => "{Char(any_key[choice % any_key.size])}").join(""),
+  )
+  _ = press(edit app, "\x1b\x1b" + "u".repeat(app.past.size))
+  expect app.panel.design == new_app().panel.design
+}
