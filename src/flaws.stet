@@ -25,8 +25,11 @@ pub data Flaw { kind: Kind, at: Point, weight: F64 = 1.0, root: Point? = none }
 // A neck is worse than the two tails that cutting it might leave, since it breaks the whole piece.
 const neck_weight = 2.5
 
-// A sliver by itself is better than one on a larger piece, since less is lost if it breaks.
-const lone_sliver_weight = 0.5
+// A sliver is worse the longer it is. By itself it's better than on a larger piece, since less is
+// lost if it breaks.
+fn sliver_weight(length: F64, is_alone: Bool) -> F64 {
+  length / 100.0 + if is_alone { 0.5 } else { 1.0 }
+}
 
 // The glass is in several parts, or none, only if there's a flaw.
 pub data Cut { glass: List<Shape>, flaws: List<Flaw> }
@@ -50,7 +53,8 @@ pub fn inspect(region: Shape, lead_width: F64) -> Cut {
   for part in glass {
     own_cores = cores.filter(core => part.contains(core.rings[0][0]))
     if own_cores.is_empty() {
-      flaws.push(Flaw { kind: :sliver, at: part.middle(), weight: lone_sliver_weight })
+      weight = sliver_weight(part.bounds.size().length(), is_alone: true)
+      flaws.push(Flaw { kind: :sliver, at: part.middle(), weight })
       continue
     }
 
@@ -95,8 +99,9 @@ fn slivers(outline: [Point], cores: [Shape]) -> List<Flaw> {
 
     tip = outline[try run.max_by(index => gaps[index])]
     core_end = try geometry.nearest_on_any(cores.flat_map(core => core.sides), tip)
-    root = core_end + Segment { from: core_end, to: tip }.direction().scale(narrowest_glass / 2.0)
-    Flaw { kind: :sliver, at: tip, root }
+    spine = Segment { from: core_end, to: tip }
+    root = core_end + spine.direction().scale(narrowest_glass / 2.0)
+    Flaw { kind: :sliver, at: tip, weight: sliver_weight(spine.length(), is_alone: false), root }
   })
 }
 

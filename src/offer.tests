@@ -78,3 +78,9 @@ test "a line that would graze a loose one isn't offered with the wrong count of 
   after = before.with_lines(before.design.lines + offer.lines)
   expect after.pieces.size - before.pieces.size == offer.easy_parts + offer.hard_parts - 1
 }
+
+test "a long sliver is cut off too, but isn't then cut in half" {
+  window = mended([drawn(0, 0, 100, 10)], 90.0, 5.0)
+  [tip] = window.pieces.filter(piece => piece.is_hard()) else panic("one piece is still hard")
+  expect window.pieces.size == 3 and suggest(window, tip) is none
+}
