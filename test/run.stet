@@ -46,7 +46,7 @@ fn expect_exported(folder: Str, text: Str) {
   if not io.read_text("./{folder}/templates.html").contains(text) { panic("{folder} lacks {text}") }
 }
 
-// This is the first window in README.md.
+// These are the keys in README.md.
 fn draw_a_sunrise() {
   play("sunrise", [
     ("JJJJJ LLLLLL ", "2 pieces"),
