@@ -31,6 +31,9 @@ pub type Panel {
   claim every i in 0..@pieces.size {
     every j in 0..i { @pieces[i].label.number != @pieces[j].label.number }
   }
+  // What's saved, and carried through the next edit, is what's shown.
+  claim @design.pins.size == @pieces.size
+  claim every i in 0..@pieces.size { @design.pins[i].label == @pieces[i].label }
 
 // Fails with a BadLine if one of the design's lines can't be drawn.
 pub fn Panel.new(design: Design) -> Panel { build(design, []) }
