@@ -46,6 +46,7 @@ test "zooming stops at both ends" {
 }
 
 test "a screen of any size can be drawn" (columns: u8, rows: u8) {
+  set_time_limit(120s)  // The largest screens have 65,000 cells.
   var app = new_app()
   _ = press(edit app, "LJ+", (Int(columns), Int(rows)))
 }
