@@ -1,5 +1,6 @@
 import ./line { Line }
 import ./sketches { Sketch, drawn, lines_of }
+import ./windows { window_of }
 
 const tolerance = 0.1
 
@@ -34,12 +35,22 @@ test "edges meet only at their ends, and stay clear of other nodes" (sketch: Ske
   }
 }
 
-test "a mesh lies along the lines that were drawn, and covers them" (sketch: Sketch) {
-  given = lines_of(sketch).flat_map(each => each.segments())
-  welded = Mesh.new(given, tolerance).segments()
+fn expect_same_paths(given: [Segment], welded: [Segment]) {
   for (these, those) in [(given, welded), (welded, given)] {
     for segment in these {
       expect geometry.distance_to_any(those, segment.from.mix(segment.to, 0.5)) < 3.0 * tolerance
     }
   }
+}
+
+test "a mesh lies along the lines that were drawn, and covers them" (sketch: Sketch) {
+  given = lines_of(sketch).flat_map(each => each.segments())
+  expect_same_paths(given, Mesh.new(given, tolerance).segments())
+}
+
+test "in a real window, the mesh follows the frame and the lines" (seed: u32) {
+  set_time_limit(120s)
+  window = window_of(seed, most_lines: 10)
+  given = window.design.frame.sides() + window.design.lines.flat_map(each => each.segments())
+  expect_same_paths(given, window.mesh.segments())
 }

@@ -1,5 +1,6 @@
 import ./geometry { point }
 import ./sketches { Sketch, Spot, box, design_of, drawn, lines_of }
+import ./windows { window_of }
 
 fn panel_of(lines: [Line]) -> Panel { Panel.new(design_of(lines)) }
 
@@ -22,6 +23,30 @@ test "an end that's clear of all other lead is flagged" (sketch: Sketch) {
       }
     }
   }
+}
+
+test "in a real window, just the ends that meet no other lead are flagged" (seed: u32) {
+  window = window_of(seed)
+  lines = window.design.lines
+  for index, line in lines {
+    others = Design { ..window.design, lines: lines[..index] + lines[index + 1..] }.segments()
+    for end in [line.from, line.to] {
+      gap = geometry.distance_to_any(others, end)
+      if gap > 0.5 { expect window.loose_ends.has(end) }
+
+      // Lines that close to a very sharp tip can be one loose end, so this is about lead that goes
+      // on.
+      is_tip = (lines[..index] + lines[index + 1..]).any(other => {
+        min(distance(other.from, end), distance(other.to, end)) < 0.3
+      })
+
+      if gap < 0.01 and not is_tip {
+        expect window.loose_ends.all(loose => distance(loose, end) > 0.1)
+      }
+    }
+  }
+
+  expect window.loose_ends.all(loose => lines.any(line => [line.from, line.to].has(loose)))
 }
 
 test "snapping prefers a joint to a line, and a line to open glass" {

@@ -1,6 +1,7 @@
 import system { FakeDisk }
 import ./color { Color }
 import ./sketches { Sketch, design_of, drawn, lines_of }
+import ./windows { window_of }
 
 with Fs, Disk, FileInfo, FileControl = FakeDisk.new()
 
@@ -15,6 +16,16 @@ test "a window comes back with the same lines, numbers and colors" (sketch: Sket
   loaded = load(".") else panic("it was saved")
   expect loaded.design == window.design
   expect loaded.pieces.map(piece => piece.label) == window.pieces.map(piece => piece.label)
+}
+
+test "a real window comes back with the same pieces" (seed: u32) {
+  var window = window_of(seed, most_lines: 12)
+  for index in 0..window.pieces.size { window.paint(index, Color.all[index % Color.all.size]) }
+  window = window.with_lines(window.design.lines[1..])  // This leaves gaps in the numbers.
+
+  save(".", window.design)
+  loaded = load(".") else panic("it was saved")
+  expect loaded.design == window.design and loaded.pieces == window.pieces
 }
 
 test "a pattern that breaks a rule is refused" {

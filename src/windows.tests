@@ -1,0 +1,46 @@
+// Windows of a real size for tests to draw. Unlike a sketch, which crowds a small square with near
+// misses, these have any frame and lead, and most of their lines end partway along arcs.
+import random { Rng }
+import ./design { Design, Frame, LeadWidth }
+import ./geometry { Point, Segment, point }
+import ./line { Bend, Line }
+import ./panel { Panel }
+
+const lead_widths: List<LeadWidth> = [0.1, 0.8, 1.6, 1.6, 1.6, 2.0, 4.0, 10.0]
+
+pub fn window_of(seed: u32, most_lines: Int = 24) -> Panel {
+  var rng = random.new(seed)
+  frame = Frame { width: rng.between(150, 900), height: rng.between(150, 1200) }
+  var design = Design { frame, lead_width: lead_widths[rng.below(lead_widths.size)] }
+  count = rng.between(2, most_lines)
+  while design.lines.size < count {
+    (from, to) = (any_end(design, edit rng), any_end(design, edit rng))
+    line = Line { from, to, bend: any_bend(edit rng) }
+    if frame.refusal(line) is none { design.lines.push(line) }
+  }
+
+  Panel.new(design)
+}
+
+pub fn any_bend(edit rng: Rng) -> Bend {
+  most = [0, 20, 60, 100][rng.below(4)]
+  rng.between(-most, most)
+}
+
+// Somewhere to end a line: in open glass, on the frame, at another line's end or partway along it.
+pub fn any_end(design: Design, edit rng: Rng) -> Point {
+  frame = design.frame
+  if rng.chance(0.1) {
+    return point(F64(rng.below(frame.width)), F64(rng.below(frame.height)))
+  }
+
+  if design.lines.is_empty() or rng.chance(0.25) { return anywhere_on(frame.sides(), edit rng) }
+
+  line = design.lines[rng.below(design.lines.size)]
+  if rng.chance(0.25) { line.to } else { anywhere_on(line.segments(), edit rng) }
+}
+
+fn anywhere_on(segments: [Segment], edit rng: Rng) -> Point {
+  segment = segments[rng.below(segments.size)]
+  segment.from.mix(segment.to, rng.float())
+}
