@@ -110,7 +110,7 @@ test "an island keeps its label when the piece around it is divided" {
   expect after.pieces.size == 3 and after.label_at(50, 50) == before.label_at(50, 50)
 }
 
-type Edit = draw(sketches.Stroke) | erase(u8) | paint(u8, Color)
+type Edit = draw(sketches.Stroke) | move(u8, Spot, sketches.Bow) | erase(u8) | paint(u8, Color)
 type Edits = List<Edit> where it.size <= 12
 
 // A piece is untouched if the line stays out of reach of a weld, or if it's a new line that only
@@ -144,12 +144,25 @@ test "pieces that an edit doesn't touch keep their numbers and colors" (edits: E
   for change in edits {
     before = copy panel
     var lines = copy panel.design.lines
-    edited = match change {
+    var erased: Line? = none, added: Line? = none
+    match change {
       :draw(stroke) => {
         lines.push(lines_of([stroke]).first() else continue)
-        lines[lines.size - 1]
+        added = lines[lines.size - 1]
       }
-      :erase(choice) => if lines.is_empty() { continue } else { lines.remove(choice % lines.size) }
+      :move(choice, to, bow) => {
+        if lines.is_empty() { continue }
+
+        index = choice % lines.size
+        moved = Line { from: lines[index].from, to: to.point(), bend: bow * 25 }
+        if panel.design.frame.refusal(moved) is not none { continue }
+        erased = replace(edit lines[index], moved)
+        added = moved
+      }
+      :erase(choice) => {
+        if lines.is_empty() { continue }
+        erased = lines.remove(choice % lines.size)
+      }
       :paint(choice, color) => {
         panel.paint(choice % panel.pieces.size, color)
         continue
@@ -158,7 +171,8 @@ test "pieces that an edit doesn't touch keep their numbers and colors" (edits: E
 
     panel = panel.with_lines(lines)
     for piece in before.pieces {
-      if not is_untouched(piece, edited, change is :erase(_), before) { continue }
+      if erased is some(line) and not is_untouched(piece, line, true, before) { continue }
+      if added is some(line) and not is_untouched(piece, line, false, before) { continue }
 
       kept = panel.pieces.first_where(each => each.label == piece.label)
       expect kept is some(same) and same.region.area.is_near(piece.region.area, 10.0)

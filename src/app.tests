@@ -1,0 +1,69 @@
+import random { Rng }
+import ./windows { any_bend, any_end, window_of }
+
+type Edit = draw | move | erase | paint | undo | redo
+
+// Makes the edit as the keys would, somewhere in the window. It may be refused.
+fn App.try_edit(edit self, kind: Edit, edit rng: Rng) {
+  @cursor = any_end(@panel.design, edit rng)
+  match kind {
+    :draw => @start_line()
+    :move => @pick_up_line()
+    :erase => @erase_line()
+    :paint => @paint(Color.all[rng.below(Color.all.size)])
+    :undo => @undo()
+    :redo => @redo()
+  }
+
+  if @mode is :drawing(_) {
+    @cursor = any_end(@panel.design, edit rng)
+    @bend_by(any_bend(edit rng))
+    @finish_line()
+    @cancel()
+  }
+}
+
+// This doesn't use the pins, which are how the program tells.
+fn has_same_outline(one: Piece, other: Piece) -> Bool {
+  one.region.area.is_near(other.region.area, 0.001 * one.region.area)
+    and one.region.sides.all(side => other.region.clearance(side.from) < 0.05)
+}
+
+test "a piece that has the same outline after an edit has the same number and color" (seed: u32) {
+  set_time_limit(120s)
+  var rng = random.stream(seed, 1), window = window_of(seed, most_lines: 12)
+  for index in 0..window.pieces.size { window.paint(index, Color.all[index % Color.all.size]) }
+
+  var app = App.new(window)
+  for _ in 0..8 {
+    before = app.panel
+    app.try_edit([Edit.draw, :move, :move, :erase][rng.below(4)], edit rng)
+    for piece in before.pieces {
+      for same in app.panel.pieces.filter(each => has_same_outline(piece, each)) {
+        expect same.label == piece.label
+      }
+    }
+  }
+}
+
+test "undo and redo bring back the very pieces that were there" (seed: u32) {
+  set_time_limit(120s)
+  var rng = random.stream(seed, 1), app = App.new(window_of(seed, most_lines: 8))
+  var history: List<Frozen<Panel>> = [app.panel], at = 0
+  for _ in 0..12 {
+    kind = Edit.all[rng.below(Edit.all.size)]
+    change_count = app.past.size
+    app.try_edit(kind, edit rng)
+    match kind {
+      :undo => at = max(at - 1, 0)
+      :redo => at = min(at + 1, history.size - 1)
+      else => if app.past.size > change_count {
+        at += 1
+        history.truncate(at)
+        history.push(app.panel)
+      }
+    }
+
+    expect app.panel.design == history[at].design and app.panel.pieces == history[at].pieces
+  }
+}
