@@ -62,9 +62,22 @@ const probe_heights = [0.5, 0.4, 0.6, 0.3, 0.7, 0.2, 0.8, 0.1, 0.9]
 
 // A point inside the shape, in a roomy part of it.
 pub fn Shape.middle(self) -> Point {
+  usual = @roomiest_at(probe_heights.map(height => @bounds.low.mix(@bounds.high, height).y))
+
+  // Some point of a shape with no holes has twice this much room.
+  enough_room = @area / @sides.sum(side => side.length()) / 2.0
+  if @clearance(usual) >= enough_room { return usual }
+
+  // Every probe ran along a side or through a thin part, so look between each corner and the next.
+  levels = @sides.map(side => side.from.y).sorted_by(y => y)
+  var between = List.filled_by(levels.size - 1, i => (levels[i] + levels[i + 1]) / 2.0)
+  between.dedup()
+  @roomiest_at([usual.y] + between)
+}
+
+fn Shape.roomiest_at(self, levels: [F64]) -> Point {
   var best: Point? = none, most_room = -1.0
-  for height in probe_heights {
-    y = @bounds.low.mix(@bounds.high, height).y
+  for y in levels {
     for (left, right) in @spans(y) {
       spot = point((left + right) / 2.0, y)
       room = @clearance(spot)
