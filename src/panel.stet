@@ -34,15 +34,49 @@ pub type Panel {
   // What's saved, and carried through the next edit, is what's shown.
   claim @design.pins.size == @pieces.size
   claim every i in 0..@pieces.size { @design.pins[i].label == @pieces[i].label }
+  // Each pin lies in its own piece, and in no other.
+  claim every i in 0..@pieces.size {
+    every j in 0..@pieces.size { @pieces[j].region.contains(@design.pins[i].at) == (i == j) }
+  }
+
+// A piece that holds just one of the pins has that pin's label.
+spec fn follows_pins(pieces: [Piece], pins: [Pin]) -> Bool {
+  every i in 0..pins.size {
+    every j in 0..pieces.size {
+      if holds_only(pieces[j].region, pins, i) { pieces[j].label == pins[i].label }
+    }
+  }
+}
+
+spec fn holds_only(region: Shape, pins: [Pin], index: Int) -> Bool {
+  every k in 0..pins.size { region.contains(pins[k].at) == (k == index) }
+}
+
+spec fn covers_same_points(one: Shape, other: Shape) -> Bool {
+  every spot: Point { one.contains(spot) == other.contains(spot) }
+}
 
 // Fails with a BadLine if one of the design's lines can't be drawn.
 pub fn Panel.new(design: Design) -> Panel { build(design, []) }
 
 pub fn Panel.with_lines(self, lines: [Line]) -> Panel {
+  // A piece that the edit didn't touch keeps its number and its color.
+  claim if succeeds {
+    every i in 0..@pieces.size {
+      every j in 0..result.pieces.size {
+        if covers_same_points(@pieces[i].region, result.pieces[j].region) {
+          result.pieces[j].label == @pieces[i].label
+        }
+      }
+    }
+  }
+
   build(Design { ..@design, lines: copy lines }, @pieces)
 }
 
 fn build(design: Design, earlier: [Piece]) -> Panel {
+  claim if succeeds { follows_pins(result.pieces, design.pins) }
+
   for line in design.lines {
     if design.frame.refusal(line) is some(reason) { fail reason }
   }
@@ -56,16 +90,22 @@ fn build(design: Design, earlier: [Piece]) -> Panel {
 
 // A new piece has the color of the earlier one that it was cut from.
 fn label_regions(found: [Shape], design: Design, earlier: [Piece]) -> List<Piece> {
-  middles = found.map(region => region.middle())
+  claim follows_pins(result, design.pins)
+  claim every i in 0..result.size {
+    every j in 0..i { result[i].label.number != result[j].label.number }
+  }
+
+  claim every i in 0..result.size {
+    every j in 0..result.size { result[j].region.contains(result[i].middle) == (i == j) }
+  }
+
+  middles = List.filled_by(found.size, i => checked_middle(found, i))
   colors: List<Color> = middles.map(middle => {
     earlier.first_where(piece => piece.region.contains(middle))?.label.color else Color.clear
   })
 
-  leftovers = design.pins.map(pin => Leftover {
-    label: pin.label,
-    region: found.find_where(region => region.contains(pin.at)),
-  })
-
+  leftovers =
+    design.pins.map(pin => Leftover { label: pin.label, region: region_at(found, pin.at) })
   assigned = labels.assign(leftovers, colors)
   List.filled_by(found.size, i => Piece {
     label: assigned[i],
@@ -73,6 +113,23 @@ fn label_regions(found: [Shape], design: Design, earlier: [Piece]) -> List<Piece
     middle: middles[i],
     cut: flaws.inspect(found[i], design.lead_width),
   })
+}
+
+// The geometry isn't proved, so these two check the facts about it that the labels rest on.
+fn checked_middle(found: [Shape], index: Int) -> Point {
+  claim every j in 0..found.size { found[j].contains(result) == (j == index) }
+
+  middle = found[index].middle()
+  if region_at(found, middle) != some(index) { panic("a region holds its middle") }
+  middle
+}
+
+fn region_at(found: [Shape], spot: Point) -> Size? {
+  claim every j in 0..found.size { found[j].contains(spot) == (result is some(at) and at == j) }
+
+  index = try found.find_where(region => region.contains(spot))
+  if found[index + 1..].any(region => region.contains(spot)) { panic("regions don't overlap") }
+  index
 }
 
 // The index of the piece at `spot`. On the border, that's the nearest piece.
