@@ -1,6 +1,6 @@
 // A design, with all that follows from it.
 import ./color { Color }
-import ./design { Design, Pin }
+import ./design { Design, Frame, Pin }
 import ./flaws { Cut }
 import ./geometry { Point, distance }
 import ./labels { Label, Leftover }
@@ -38,6 +38,16 @@ pub type Panel {
   claim every i in 0..@pieces.size {
     every j in 0..@pieces.size { @pieces[j].region.contains(@design.pins[i].at) == (i == j) }
   }
+  // The lead, the pieces, their glass and their flaws are never out of date.
+  claim identical(@mesh, mesh_for(@design.frame, @design.lines))
+  claim are_cut_from(@pieces, regions_in(@mesh))
+  claim every piece in @pieces {
+    identical(piece.cut, flaws.inspect(piece.region, @design.lead_width))
+  }
+
+spec fn are_cut_from(pieces: [Piece], found: [Shape]) -> Bool {
+  pieces.size == found.size and every i in 0..found.size { identical(pieces[i].region, found[i]) }
+}
 
 // A piece that holds just one of the pins has that pin's label.
 spec fn follows_pins(pieces: [Piece], pins: [Pin]) -> Bool {
@@ -59,6 +69,16 @@ spec fn covers_same_points(one: Shape, other: Shape) -> Bool {
 // Fails with a BadLine if one of the design's lines can't be drawn.
 pub fn Panel.new(design: Design) -> Panel { build(design, []) }
 
+// Only the design is saved, or kept for undo. The same numbers and colors come back from it.
+pub proof fn comes_back_from_its_design(window: Panel) {
+  claim if Panel.new(window.design) returns again {
+    again.pieces.size == window.pieces.size and every i in 0..window.pieces.size {
+      identical(again.pieces[i].region, window.pieces[i].region)
+        and again.pieces[i].label == window.pieces[i].label
+    }
+  }
+}
+
 pub fn Panel.with_lines(self, lines: [Line]) -> Panel {
   // A piece that the edit didn't touch keeps its number and its color.
   claim if succeeds {
@@ -76,21 +96,35 @@ pub fn Panel.with_lines(self, lines: [Line]) -> Panel {
 
 fn build(design: Design, earlier: [Piece]) -> Panel {
   claim if succeeds { follows_pins(result.pieces, design.pins) }
+  claim if succeeds {
+    identical(result.design, Design { ..design, pins: result.design.pins })
+  }
 
   for line in design.lines {
     if design.frame.refusal(line) is some(reason) { fail reason }
   }
 
-  mesh = Mesh.new(design.segments().flat_map(segment => segment.parts(longest_edge)), weld_distance)
-  pieces = label_regions(regions.find(mesh).sorted_by(region => -region.area), design, earlier)
+  mesh = mesh_for(design.frame, design.lines)
+  pieces = label_regions(regions_in(mesh), design, earlier)
   pins = pieces.map(piece => Pin { label: piece.label, at: piece.middle })
   loose_ends = mesh.nodes_by_degree(degree => degree == 1)
   Panel { design: Design { ..design, pins }, mesh, pieces, loose_ends }
 }
 
+fn mesh_for(frame: Frame, lines: [Line]) -> Mesh {
+  segments = Design { frame, lines: copy lines }.segments()
+  Mesh.new(segments.flat_map(segment => segment.parts(longest_edge)), weld_distance)
+}
+
+fn regions_in(mesh: Mesh) -> List<Shape> { regions.find(mesh).sorted_by(region => -region.area) }
+
 // A new piece has the color of the earlier one that it was cut from.
 fn label_regions(found: [Shape], design: Design, earlier: [Piece]) -> List<Piece> {
-  claim follows_pins(result, design.pins)
+  claim are_cut_from(result, found) and follows_pins(result, design.pins)
+  claim every piece in result {
+    identical(piece.cut, flaws.inspect(piece.region, design.lead_width))
+  }
+
   claim every i in 0..result.size {
     every j in 0..i { result[i].label.number != result[j].label.number }
   }
