@@ -12,6 +12,18 @@ import ./panel { Panel }
 import ./project
 import ./view
 
+// Nothing is saved until the folder has been locked, and its pattern read or found to be missing.
+claim before project.save(_, _) { project.load returned _ }
+claim before project.load(_) { io.lock returned _ }
+
+claim never uses files except [
+  project.load,
+  project.save,
+  project.export_to,
+  io.make_folders,
+  io.lock,
+]
+
 // Makes a pattern for a stained glass window, and keeps it in FOLDER.
 data Options {
   folder: cli.File,

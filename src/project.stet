@@ -10,6 +10,9 @@ pub type Unreadable { pub reason: LogLine }
 
 // Returns none if the folder has no pattern yet.
 pub fn load(folder: Path) -> Panel? {
+  claim if succeeds and result is none { io.read failed io.Error { reason: :missing, .. } }
+  claim never uses files except [io.read]
+
   bytes = io.read("{folder}/pattern.json") catch e {
     if e.reason is :missing { return none }
     fail Unreadable { reason: "{e}" }
