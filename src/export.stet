@@ -95,7 +95,7 @@ fn lead_list(window: Panel) -> Html {
     """
 }
 
-fn length_text(micrometers: Int) -> Text { "{lead.millimeters(micrometers).with_commas()} mm" }
+fn length_text(nanometers: Int) -> Text { "{lead.millimeters(nanometers).with_commas()} mm" }
 
 fn order_of(place: Place) -> (Int, Int, Int) {
   match place {

@@ -1,4 +1,4 @@
-// Adds up the lead that a window needs. Lengths are whole micrometers, so that sums are exact.
+// Adds up the lead that a window needs. Lengths are whole nanometers, so that sums are exact.
 import ./geometry { Segment }
 import ./labels { Number }
 import ./mesh { Edge, Mesh }
@@ -9,24 +9,25 @@ pub type Place = border(Number) | between(lower: Number, higher: Number) | stray
 
 pub type Strips = Map<Place, Int>
 
-// An edge is only a few millimeters long.
-fn micrometers(mesh: Mesh, edge: Edge) -> u32 {
+// An edge is only a few millimeters long. This rounds down, or the edges of a 103 mm line could add
+// up to a hair more than that, which would be listed as 104 mm.
+fn nanometers(mesh: Mesh, edge: Edge) -> u32 {
   length = mesh.segment(edge).length()
-  u32((length * 1000.0).round().to_int() else panic("an edge has a finite length"))
+  u32((length * 1e6).floor().to_int() else panic("an edge has a finite length"))
 }
 
-pub fn total(mesh: Mesh) -> Int { mesh.edges.sum(edge => Int(micrometers(mesh, edge))) }
+pub fn total(mesh: Mesh) -> Int { mesh.edges.sum(edge => Int(nanometers(mesh, edge))) }
 
 // How much lead goes in each place.
 pub fn strips(window: Panel) -> Strips {
   // Each edge counts once, however many pieces it's beside.
-  claim result.values().sum() == window.mesh.edges.sum(edge => Int(micrometers(window.mesh, edge)))
+  claim result.values().sum() == window.mesh.edges.sum(edge => Int(nanometers(window.mesh, edge)))
 
   neighbors = pieces_by_side(window.pieces)
   var lengths = Strips()
   for edge in window.mesh.edges {
     place = place_between(neighbors.get(side_key(window.mesh.segment(edge))) else [])
-    lengths.get_or_insert(place, 0) += micrometers(window.mesh, edge)
+    lengths.get_or_insert(place, 0) += nanometers(window.mesh, edge)
   }
 
   lengths
@@ -60,4 +61,8 @@ fn pieces_by_side(pieces: [Piece]) -> Map<SideKey, List<Number>> {
 }
 
 // Rounds up, since lead that's too short is no use.
-pub fn millimeters(length: Int) -> Int { length.ceil_div(1000) }
+pub fn millimeters(length: Int) -> Int {
+  claim length <= result * 1_000_000 < length + 1_000_000
+
+  length.ceil_div(1_000_000)
+}

@@ -4,9 +4,12 @@ import ./sketches { Sketch, design_of, drawn, lines_of }
 
 fn panel_of(lines: [Line]) -> Panel { Panel.new(design_of(lines)) }
 
+fn micrometers(length: Int) -> Int { length.ceil_div(1000) }
+
 test "each strip is listed by the pieces beside it" {
   window = panel_of([drawn(0, 30, 100, 30), drawn(50, 60, 50, 100)])
-  expect strips(window) == Map.of_pairs([
+  lengths = strips(window).map((place, length) => (place, micrometers(length)))
+  expect Map.of_pairs(lengths) == Map.of_pairs([
     (Place.border(1), 240_000),
     (Place.border(2), 160_000),
     (Place.between(1, 2), 100_000),
@@ -15,8 +18,8 @@ test "each strip is listed by the pieces beside it" {
 }
 
 test "lead that's drawn over other lead counts once" {
-  expect total(panel_of([drawn(0, 30, 100, 30), drawn(81, 30, 17, 30), drawn(0, 0, 0, 63)]).mesh)
-    == 500_000
+  window = panel_of([drawn(0, 30, 100, 30), drawn(81, 30, 17, 30), drawn(0, 0, 0, 63)])
+  expect micrometers(total(window.mesh)) == 500_000
 }
 
 test "drawing every line again, backward, needs no more lead" (sketch: Sketch) {
@@ -40,7 +43,7 @@ test "the strips beside a piece add up to its perimeter" (sketch: Sketch) {
       if is_beside { beside += length }
     }
 
-    expect (F64(beside) / 1000.0).is_near(piece.region.sides.sum(side => side.length()), 0.2)
+    expect (F64(beside) / 1e6).is_near(piece.region.sides.sum(side => side.length()), 0.2)
   }
 }
 
