@@ -59,7 +59,7 @@ fn window_drawing(window: Panel) -> Html {
     """)
 
   strips = window.mesh.segments().map(side => "M{pair(side.from)}L{pair(side.to)}").join("")
-  numbers = window.pieces.map(piece => number_on(piece.region, piece))
+  numbers = window.pieces.map(piece => number_on(piece))
   """
     {glass}<path d="{strips}" stroke="#222" stroke-width="{window.design.lead_width}" stroke-linecap="round"/>
     {numbers}
@@ -151,14 +151,19 @@ fn template(piece: Piece, corner: Point) -> Html {
   """
     <g transform="translate({pair(corner - bounds.low)})">
     <path class="template" d="{path(piece.cut.glass)}" fill="{hex(piece.label.color)}" stroke="{ink(piece)}"/>
-    {number_on(piece.cut.glass[0], piece)}<text class="caption" x="{fixed(bounds.low.x)}" y="{fixed(bounds.high.y + 4.0)}">{piece.label.number} {piece.label.color.name}</text></g>
+    {number_on(piece)}<text class="caption" x="{fixed(bounds.low.x)}" y="{fixed(bounds.high.y + 4.0)}">{piece.label.number} {piece.label.color.name}</text></g>
 
     """
 }
 
-fn number_on(shape: Shape, piece: Piece) -> Html {
+// The number goes on the piece's glass if it has any, clear of the lead.
+fn number_on(piece: Piece) -> Html {
+  shape = piece.cut.glass.first() else piece.region
   middle = shape.middle()
-  height = shape.clearance(middle).clamp(2.5, 9.0)
+
+  // How far its corners are from its middle, as a share of its height.
+  reach = max(point(0.3 * F64("{piece.label.number}".size), 0.35).length(), 1.0)
+  height = (shape.clearance(middle) / reach).clamp(2.5, 9.0)
   """
     <text x="{fixed(middle.x)}" y="{fixed(middle.y + height * 0.35)}" font-size="{fixed(height)}" font-family="sans-serif" text-anchor="middle" fill="{ink(piece)}">{piece.label.number}</text>
 

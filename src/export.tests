@@ -1,7 +1,9 @@
 import ./arcs
-import ./design { Design, Frame }
+import ./design { Design, Frame, Pin }
+import ./labels { Label }
 import ./geometry { Segment }
 import ./line { Line }
+import ./printed
 import ./sketches { Sketch, box, design_of, drawn, lines_of }
 import ./windows { window_of }
 
@@ -9,14 +11,7 @@ fn panel_of(lines: [Line]) -> Panel { Panel.new(design_of(lines)) }
 
 // The width and height of each template, read back from its path.
 fn template_sizes(page: Str) -> List<Point> {
-  page.split_text(`class="template" d="M`).list()[1..].map(rest => {
-    corners = rest.cut('Z').0.split('L').map(text => {
-      (x, some(y)) = text.cut(',') else panic("a corner is x,y")
-      point(x.to_float() else panic("x is a number"), y.to_float() else panic("y is a number"))
-    })
-
-    Bounds.around(corners).size().map(length => length.round_to(2))
-  })
+  printed.templates(page).map(each => each.outline.bounds.size().map(length => length.round_to(2)))
 }
 
 test "templates are full size less the lead, with their numbers and colors" {
@@ -108,8 +103,8 @@ test "in a real window, each two pieces' strip is as long as the sides that they
       shared_length = one.region.sides
         .filter(side => other.region.sides.has(Segment { from: side.to, to: side.from }))
         .sum(side => side.length())
-      printed = F64(listed(page, "Between {one.label.number} and {other.label.number}"))
-      expect shared_length - 0.001 <= printed < shared_length + 1.0
+      length = F64(listed(page, "Between {one.label.number} and {other.label.number}"))
+      expect shared_length - 0.001 <= length < shared_length + 1.0
     }
   }
 }
@@ -132,3 +127,108 @@ test "every piece is numbered on the window, and has one template if it has glas
     expect page.count(">{piece.label.number} clear</text>") == min(piece.cut.glass.size, 1)
   }
 }
+
+test "a curved template follows its circle, half of the lead's width away" {
+  lead_width = each(0.1, 1.6, 10.0)
+  window = Panel.new(Design { ..design_of([drawn(20, 0, 80, 0, bend: 100)]), lead_width })
+  [outside, inside] = printed.templates(templates_html(window)) else panic("two templates")
+  for step in arcs.stations(window.design.lines[0], 1.0).filter(each => each.at.y > 7.0) {
+    expect outside.outline.clearance(step.beside(lead_width / 2.0)) < 0.05
+    expect inside.outline.clearance(step.beside(-lead_width / 2.0)) < 0.05
+  }
+}
+
+fn numbered(window: Panel, digits: Str) -> read Piece {
+  window.pieces.first_where(piece => "{piece.label.number}" == digits) else panic("it's a piece's")
+}
+
+test "in a real window, a template is its piece less the lead, with its number on it" (seed: u32) {
+  set_time_limit(120s)
+  var window = window_of(seed, most_lines: 12)
+  for index in 0..window.pieces.size { window.paint(index, Color.all[index % Color.all.size]) }
+
+  var found = printed.templates(templates_html(window))
+  found.dedup_by(each => each.number.text)
+  expect found.size == window.pieces.count(piece => not piece.cut.glass.is_empty())
+  for each in found {
+    (piece, margin) = (numbered(window, each.number.text), window.design.lead_width / 2.0)
+    expect each.caption == "{piece.label.number} {piece.label.color.name}"
+    expect each.fill == hex(piece.label.color) and (each.ink == "#d70000") == piece.is_hard()
+
+    // Lengths are printed to 0.01 mm, which is more than the tiniest scrap of glass has to spare.
+    expect each.covers(each.number.middle()) or piece.cut.glass[0].area < 0.1
+    if not piece.is_hard() {
+      expect each.number.corners().all(corner => each.covers(corner))
+    }
+
+    expect each.outline.area.is_near(
+      piece.cut.glass.sum(part => part.area),
+      0.01 * perimeter(piece),
+    )
+    for spot in each.outline.sides.flat_map(
+      side => copy [side.from, side.from.mix(side.to, 0.5)][..]
+    ) {
+      expect piece.region.contains(spot)
+      expect margin - 0.03 < piece.region.clearance(spot) < margin * 1.01 + 0.03
+    }
+  }
+}
+
+test "in a real window, all of each template is on paper, and none is over another" (seed: u32) {
+  set_time_limit(120s)
+  found = printed.templates(templates_html(window_of(seed, most_lines: 12)))
+  boxes = found.map(each => Bounds.around(each.outline.sides.map(side => side.from + each.shift)))
+  var shown = Map<Text, F64>()
+  for i, each in found {
+    visible =
+      (boxes[i].high.min(sheet_size) - boxes[i].low.max(point(0.0, 0.0))).max(point(0.0, 0.0))
+    shown.get_or_insert(each.number.text, 0.0) += visible.x * visible.y
+    for j, earlier in found[..i] {
+      if earlier.sheet == each.sheet { expect not boxes[i].overlaps(boxes[j]) }
+    }
+  }
+
+  for i, each in found {
+    expect (shown.get(each.number.text) else 0.0).is_near(
+      boxes[i].size().x * boxes[i].size().y,
+      0.01,
+    )
+  }
+}
+
+test "a large template's sheets line up when they're taped as their headings say" {
+  found = printed.templates(templates_html(Panel.new(Design {
+    frame: Frame { width: 400, height: 300 },
+  })))
+
+  expect found.size == 6
+
+  (row, column) = (each(0..2), each(0..3))
+  heading = "Piece 1, row {row + 1}, column {column + 1}."
+  expect found.first_where(tile => tile.heading.starts_with(heading)) is some(tile)
+    and geometry.distance(tile.shift + point(190.0 * F64(column), 235.0 * F64(row)), found[0].shift)
+      < 0.001
+}
+
+test "a long number fits on a small template" {
+  pins = [Pin { label: Label { number: 1234, color: :clear }, at: point(5.0, 5.0) }]
+  window = Panel.new(Design { frame: Frame { width: 15, height: 15 }, pins })
+  [only] = printed.templates(templates_html(window)) else panic("one template")
+  expect only.number.text == "1234" and only.number.corners().all(corner => only.covers(corner))
+}
+
+fn expect_numbers_on_glass(window: Panel) {
+  numerals = printed.numerals(window_svg(window))
+  expect numerals.size == window.pieces.size
+  for numeral in numerals {
+    if numbered(window, numeral.text).cut.glass.first() is some(glass) and glass.area >= 0.1 {
+      expect glass.contains(numeral.middle())
+    }
+  }
+}
+
+test "in a real window's drawing, each number is on its piece's glass" (seed: u32) {
+  expect_numbers_on_glass(window_of(seed, most_lines: 12))
+}
+
+test "a number isn't drawn on wide lead" { expect_numbers_on_glass(window_of(1329)) }

@@ -1,0 +1,94 @@
+// Reads the exported drawings back, as a browser would.
+import html
+import ./geometry { Point, point }
+import ./shape { Shape }
+
+// `foot` is the middle of the text's baseline.
+pub data Numeral { text: Text, foot: Point, size: F64 }
+
+// A sans-serif digit is about 0.6 of the font's size wide, and 0.7 of it tall.
+pub fn Numeral.middle(self) -> Point { @foot - point(0.0, 0.35 * @size) }
+
+pub fn Numeral.corners(self) -> List<Point> {
+  half = point(0.3 * F64(@text.size), 0.35).scale(@size)
+  [point(-1.0, -1.0), point(1.0, -1.0), point(1.0, 1.0), point(-1.0, 1.0)].map(
+    signs => @middle() + half.times(signs)
+  )
+}
+
+// Its points are the window's. On the sheet they're moved by `shift`.
+pub data Template {
+  sheet: Int,
+  heading: Text,
+  shift: Point,
+  outline: Shape,
+  fill: Text,
+  ink: Text,
+  number: Numeral,
+  caption: Text,
+}
+
+// The glass may be in several parts, which Shape.contains doesn't allow for.
+pub fn Template.covers(self, spot: Point) -> Bool {
+  @outline.spans(spot.y).any(((left, right)) => left <= spot.x <= right)
+}
+
+// A template that's spread over several sheets is listed for each.
+pub fn templates(page: Str) -> List<Template> {
+  var found = List<Template>()
+  for sheet, section in page.split_text("<section>").list()[1..] {
+    for group in section.split_text("<g ").list()[1..] {
+      found.push(Template {
+        sheet,
+        heading: between(section, "<p>", "</p>"),
+        shift: pair(between(group, `transform="translate(`, `)"`)),
+        outline: Shape.new(rings(attribute(group, "path", "d"))),
+        fill: attribute(group, "path", "fill"),
+        ink: attribute(group, "path", "stroke"),
+        number: numerals(group)[0],
+        caption: between(between(group, `class="caption"`, "/text>"), ">", "<"),
+      })
+    }
+  }
+
+  found
+}
+
+pub fn numerals(drawing: Str) -> List<Numeral> {
+  tokens = html.tokens(drawing)
+  var found = List<Numeral>()
+  for index, token in tokens {
+    :start(tag) = token else continue
+    if tag.get("text-anchor") != "middle" { continue }
+
+    :text(text) = tokens[index + 1] else panic("a number has digits")
+    foot = point(number(tag.get("x")), number(tag.get("y")))
+    found.push(Numeral { text, foot, size: number(tag.get("font-size")) })
+  }
+
+  found
+}
+
+fn attribute(source: Str, element: Str, name: Str) -> Text {
+  for token in html.tokens(source) {
+    if token is :start(tag) and tag.name == element and tag.get(name) is some(value) {
+      return value
+    }
+  }
+
+  panic("no {element} has {name}")
+}
+
+fn rings(path: Str) -> List<List<Point>> {
+  path.split('M').list()[1..].map(ring => {
+    (ring.strip_suffix("Z") else panic("a ring is closed")).split('L').map(corner => pair(corner))
+  })
+}
+
+fn between(text: Str, start: Str, end: Str) -> Text {
+  (text.cut_text(start).1 else panic("there's no {start}")).cut_text(end).0
+}
+
+fn pair(text: Str) -> Point { point(number(text.cut(',').0), number(text.cut(',').1)) }
+
+fn number(text: Str?) -> F64 { (text else "").to_float() else panic("it isn't a number") }
