@@ -87,13 +87,25 @@ fn distance_to_cores(cores: [Shape], spot: Point) -> F64 {
   cores.map(core => core.clearance(spot)).min_by(gap => gap) else panic("there's a core")
 }
 
+// How far the sharpest allowed point is from its core.
+const sliver_reach = narrowest_glass / 2.0 / (sharpest_point / 2.0).to_radians().sin()
+
+// A side may run from one sliver to another, past a core. Corners along it tell the two apart.
+fn with_far_sides_split(ring: [Point], cores: [Shape]) -> List<Point> {
+  geometry.sides(ring).flat_map(side => {
+    is_split = side.length() > sliver_reach
+      and [side.from, side.to].all(end => distance_to_cores(cores, end) > sliver_reach)
+    side.parts(if is_split { sliver_reach } else { F64.infinity() }).map(part => part.from)
+  })
+}
+
 // A sliver reaches farther from the cores than the sharpest allowed point does. That goes for a
 // blunt tail too. The sides of a long neck are as far, but the outline doesn't double back there.
-fn slivers(outline: [Point], cores: [Shape]) -> List<Flaw> {
-  reach = narrowest_glass / 2.0 / (sharpest_point / 2.0).to_radians().sin()
+fn slivers(ring: [Point], cores: [Shape]) -> List<Flaw> {
+  outline = with_far_sides_split(ring, cores)
   gaps = outline.map(corner => distance_to_cores(cores, corner))
   sides = geometry.sides(outline)
-  runs(gaps.map(gap => gap > reach)).filter_map(run => {
+  runs(gaps.map(gap => gap > sliver_reach)).filter_map(run => {
     (entering, leaving) = (sides[(run[0] - 1).floor_mod(sides.size)], sides[run[run.size - 1]])
     if entering.direction().dot(leaving.direction()) >= 0.0 { return none }
 

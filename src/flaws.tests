@@ -62,6 +62,23 @@ test "a point is a sliver under 25°, and so is a strip or a tail under 6 mm" {
   expect kinds(polygon([(0, 0), (100, 0), (100, 1), (0, 1)])) == [Kind.no_glass]
 }
 
+test "two slivers are both found when one straight side joins their tips" {
+  expect kinds(polygon([(0, 0), (200, 0), (100, 25)])) == [Kind.sliver, Kind.sliver]
+  expect kinds(polygon([(0, 0), (200, 0), (130, 20), (70, 20)])) == [Kind.sliver, Kind.sliver]
+}
+
+type BaseAngle = Int where 8 <= it <= 80
+
+test "a triangle has a sliver at each point under 25°" (left: BaseAngle, right: BaseAngle) {
+  angles = [left, right, 180 - left - right]
+  if angles.has(25) { return }
+
+  side = 300.0 * F64(right).to_radians().sin() / F64(angles[2]).to_radians().sin()
+  apex = geometry.rotated(point(side, 0.0), F64(left).to_radians())
+  expect kinds(Shape.new([[point(0.0, 0.0), point(300.0, 0.0), apex]]))
+    == List.filled(angles.count(angle => angle < 25), Kind.sliver)
+}
+
 test "glass can't go all round an island" { expect kinds(largest(box(40, 40, 60, 60))).has(:hole) }
 
 test "a piece with no flaw has one template, in one part, with no hole" (sketch: Sketch) {
