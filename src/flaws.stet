@@ -1,7 +1,8 @@
 // Works out the glass for a region, and what would make it hard to cut.
-import ./geometry { Point, Segment }
+import ./geometry { Point, Segment, distance }
 import ./shape { Shape }
 import ./shrink { shrink }
+import ./turning { Turn }
 
 // Rules of thumb for a hand cutter and a grinder. Angles are in degrees.
 const narrowest_glass = 6.0
@@ -61,7 +62,7 @@ pub fn inspect(region: Shape, lead_width: F64) -> Cut {
     flaws.append(slivers(part.rings[0], own_cores))
     for index, ring in part.rings {
       if index > 0 { flaws.push(Flaw { kind: :hole, at: ring[0] }) }
-      flaws.append(inward_flaws(ring))
+      flaws.append(inward_flaws(ring, lead_width / 2.0))
     }
   }
 
@@ -124,35 +125,9 @@ fn runs(flags: [Bool]) -> List<List<Int>> {
   indexes.split_where(i => not flags[i]).filter(run => not run.is_empty()).map(run => copy run)
 }
 
-// How many degrees an edge of the glass turns inward at a point. It's negative for an outward turn.
-data Turn { at: Point, inward: F64 }
-
-// Sampling at even steps smooths out the tiny sides that a weld can leave.
-fn turns_by_millimeter(ring: [Point]) -> List<Turn> {
-  sides = geometry.sides(ring)
-  perimeter = sides.sum(side => side.length())
-  count = perimeter.round().to_int_clamped(8)
-
-  var samples = List<Point>(), walked = 0.0
-  for side in sides {
-    while samples.size < count {
-      along = perimeter * F64(samples.size) / F64(count) - walked
-      if along >= side.length() { break }
-      samples.push(side.from + side.direction().scale(along))
-    }
-
-    walked += side.length()
-  }
-
-  steps = geometry.sides(samples)
-  List.filled_by(steps.size, i => Turn {
-    at: steps[i].to,
-    inward: -geometry.turn(steps[i], steps[(i + 1) % steps.size]).to_degrees(),
-  })
-}
-
-fn inward_flaws(ring: [Point]) -> List<Flaw> {
-  var turns = turns_by_millimeter(ring), found = List<Flaw>()
+fn inward_flaws(ring: [Point], margin: F64) -> List<Flaw> {
+  turns = turning.by_millimeter(ring)
+  var found = List<Flaw>(), curving = turning.along_arcs(ring, margin)
 
   // The margin rounds a corner off, which spreads its turn over three samples.
   var is_corner = List.filled(turns.size, false)
@@ -168,10 +143,16 @@ fn inward_flaws(ring: [Point]) -> List<Flaw> {
     sharpest = inward.max_by(i => turns[i].inward) else panic("a corner turns inward")
     weight = inward.sum(i => turns[i].inward) / 90.0
     found.push(Flaw { kind: :inward_corner, at: turns[sharpest].at, weight })
-    for i in inward { turns[i].inward = 0.0 }  // It isn't counted again as a curve.
+
+    // It isn't counted again as a curve.
+    for edit turn in curving {
+      if inward.any(i => distance(turns[i].at, turn.at) < 1.0) {
+        turn.inward = min(turn.inward, 0.0)
+      }
+    }
   }
 
-  found + deep_curves(turns)
+  found + deep_curves(curving)
 }
 
 // A curve is over once the edge has turned back out by this many degrees.

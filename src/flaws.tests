@@ -1,5 +1,8 @@
-import ./geometry { distance, point }
+import ./arcs
+import ./design { Design, Frame, LeadWidth }
+import ./geometry { point }
 import ./line { Line }
+import ./panel { Panel }
 import ./sketches { Sketch, box, drawn, lines_of, polygon, regions_of }
 
 const lead_width = 1.6
@@ -33,6 +36,51 @@ test "a curve is deep from 100°, and a wave's curves are judged one at a time" 
 
   wave = [drawn(0, 30, 33, 30, 40), drawn(33, 30, 66, 30, -40), drawn(66, 30, 100, 30, 40)]
   expect regions_of(wave).all(region => kinds(region).is_empty())
+}
+
+// The flaws of the piece at `spot` in a 300 × 400 mm window.
+fn kinds_at(spot: Point, lines: [Line], width: LeadWidth = lead_width) -> List<Kind> {
+  frame = Frame { width: 300, height: 400 }
+  window = Panel.new(Design { frame, lines: copy lines, lead_width: width })
+  window.pieces[window.piece_at(spot)].cut.kinds()
+}
+
+test "a wide curve of 102° is marked" {
+  expect kinds_at(point(150.0, 10.0), [drawn(50, 400, 250, 400, -48)]) == [Kind.inward_curve]
+}
+
+test "a curve is marked from 100° on the glass, whatever its size and the lead's" {
+  (chord, width) = (each(15, 40, 110, 270), each(0.1, 1.6, 10.0))
+  for bend in 40..=75 {
+    arc = drawn(15, 400, 15 + chord, 400, -bend)
+    (half, margin) = (arcs.sweep(arc).abs() / 2.0, width / 2.0)
+    radius = F64(chord) / 2.0 / half.sin()
+    on_glass = 2.0 * ((radius * half.cos() + margin) / (radius + margin)).acos().to_degrees()
+    found = kinds_at(point(150.0, 10.0), [arc], width)
+    if on_glass > 100.5 { expect found == [Kind.inward_curve] }
+    if on_glass < 99.5 { expect found.is_empty() }
+  }
+}
+
+test "a curve is measured right up to where a wave or a straight line carries on from it" {
+  (bend, is_deep) = each((46, false), (47, true))  // 98.8° and 100.7°
+  chord = each(20, 60, 100)
+  middle = drawn(100, 200, 100 + chord, 200, bend)
+  wave = [drawn(0, 200, 100, 200, -bend), middle, drawn(100 + chord, 200, 300, 200, -bend)]
+  expect kinds_at(point(150.0, 390.0), wave).has(:inward_curve) == is_deep
+
+  (start, end) = (arcs.station(middle, 0.0), arcs.station(middle, 1.0))
+  valley = [
+    Line { from: start.at, to: start.at - start.heading.scale(start.at.x / start.heading.x) },
+    middle,
+    Line {
+      from: end.at,
+      to: end.at
+        + end.heading.scale(min((300.0 - end.at.x) / end.heading.x, -200.0 / end.heading.y)),
+    },
+  ]
+
+  expect kinds_at(point(150.0, 390.0), valley).has(:inward_curve) == is_deep
 }
 
 test "an inward corner is a flaw unless it's slight" {

@@ -14,6 +14,9 @@ const precision = 0.005
 // The margin round an inward corner is an arc, which is drawn with turns of at most 15°.
 const widest_turn = 15.0.to_radians()
 
+// No side of the path round an inward corner is longer than this.
+pub fn longest_rounding(margin: F64) -> F64 { 2.0 * margin * (widest_turn / 2.0).tan() + precision }
+
 // Returns what's left, with the largest part first. There may be several parts, or none.
 pub fn shrink(shape: Shape, margin: F64) -> List<Shape> {
   moved = shape.rings.flat_map(ring => geometry.sides(moved_inward(straightened(ring), margin)))

@@ -1,0 +1,116 @@
+// Measures how an edge of the glass turns.
+//
+// An arc is kept as chords, and its last chord points half a step short of where the arc does. So
+// the corners of a ring understate a curve by several degrees, which `along_arcs` makes up.
+import arrays
+import ./geometry { Point, Segment }
+import ./line { flatness }
+import ./shrink
+
+// How many degrees an edge of the glass turns inward at a point. It's negative for an outward turn.
+pub data Turn { at: Point, inward: F64 }
+
+// The turn at the end of each side.
+fn turns_after(sides: [Segment]) -> List<Turn> {
+  List.filled_by(sides.size, i => Turn {
+    at: sides[i].to,
+    inward: -geometry.turn(sides[i], sides[(i + 1) % sides.size]).to_degrees(),
+  })
+}
+
+// Sampling at even steps smooths out the tiny sides that a weld can leave.
+pub fn by_millimeter(ring: [Point]) -> List<Turn> {
+  sides = geometry.sides(ring)
+  perimeter = sides.sum(side => side.length())
+  count = perimeter.round().to_int_clamped(8)
+
+  var samples = List<Point>(), walked = 0.0
+  for side in sides {
+    while samples.size < count {
+      along = perimeter * F64(samples.size) / F64(count) - walked
+      if along >= side.length() { break }
+      samples.push(side.from + side.direction().scale(along))
+    }
+
+    walked += side.length()
+  }
+
+  turns_after(geometry.sides(samples))
+}
+
+// A side of a ring, and how far the ring turns inward before the next one that counts.
+data Chord { side: Segment, turn: F64 }
+
+// How the edge would turn if its arcs were true. `margin` is how far it was shrunk.
+pub fn along_arcs(ring: [Point], margin: F64) -> List<Turn> {
+  chords = main_chords(geometry.sides(ring), margin)
+  leans = List.filled_by(chords.size, i => leans_of(chords, i))
+  var turns = List<Turn>()
+  for index, chord in chords {
+    (own, next) = (leans[index], leans[(index + 1) % chords.size])
+    turns.push(Turn { at: chord.side.from, inward: (own.start + own.end) / 2.0 })
+    turns.push(Turn { at: chord.side.to, inward: (own.start + own.end) / 2.0 })
+    turns.push(Turn { at: chord.side.to, inward: chord.turn - own.end - next.start })
+  }
+
+  turns
+}
+
+// A weld can tilt a side that's shorter than this by more than about 10°.
+const shortest_chord = 0.5
+
+// Leaves out the short sides that round a corner off or that a weld left, but not an arc's stub.
+fn main_chords(sides: [Segment], margin: F64) -> List<Chord> {
+  shortest = max(shortest_chord, shrink.longest_rounding(margin))
+  turns = turns_after(sides).map(turn => turn.inward)
+  first = sides.find_where(side => side.length() > shortest) else return []
+  var chords = List<Chord>()
+  for offset in 0..sides.size {
+    [earlier, before, index, next] =
+      arrays.map([-2, -1, 0, 1], step => (first + offset + step).floor_mod(sides.size))
+    is_kept = sides[index].length() > shortest
+      or (sides[before].length() > shortest
+        and is_inner_chord(sides[before], turns[earlier], turns[before]))
+      or (sides[next].length() > shortest
+        and is_inner_chord(sides[next], turns[index], turns[next]))
+    if is_kept {
+      chords.push(Chord { side: sides[index], turn: turns[index] })
+    } else {
+      chords[chords.size - 1].turn += turns[index]
+    }
+  }
+
+  chords
+}
+
+// Whether the same arc goes on at both ends of the side, where the ring has these turns.
+fn is_inner_chord(side: Segment, before: F64, after: F64) -> Bool {
+  (before - after).abs() < 0.5 and is_step_of_arc(side, after)
+}
+
+// Only an arc that's too tight to cut anyway has steps of more degrees than this.
+const widest_step = 15.0
+
+// Shrinking a piece widens its inward curves, so their chords may stray by more than the flatness.
+fn is_step_of_arc(chord: Segment, turn: F64) -> Bool {
+  turn.abs() <= widest_step and chord.length() * turn.abs().to_radians() / 8.0 <= 2.0 * flatness
+}
+
+// The angles between a chord and its arc, at each of its ends. They're 0 for a straight line.
+data Leans { start: F64, end: F64 }
+
+fn leans_of(chords: [Chord], index: Int) -> Leans {
+  (before, chord) = (chords[(index - 1).floor_mod(chords.size)], chords[index])
+  start = far_lean(chord.side, chords[(index + 1) % chords.size].side, chord.turn)
+  end = far_lean(chord.side, before.side, before.turn)
+  if start is none and end is none { return Leans { start: 0.0, end: 0.0 } }
+  Leans { start: start else (before.turn / 2.0), end: end else (chord.turn / 2.0) }
+}
+
+// If `side` carries on its neighbor's arc, this is its lean at the end that's away from it. A side
+// may be a chord that was cut short, or two chords long where a wave changes to its next arc.
+fn far_lean(side: Segment, neighbor: Segment, turn_between: F64) -> F64? {
+  share = side.length() / neighbor.length()
+  if share > 2.5 or not is_step_of_arc(neighbor, turn_between) { return none }
+  turn_between * (min(share, 1.0) - 0.5)
+}
