@@ -62,7 +62,10 @@ pub fn inspect(region: Shape, lead_width: F64) -> Cut {
     flaws.append(slivers(part.rings[0], own_cores))
     for index, ring in part.rings {
       if index > 0 { flaws.push(Flaw { kind: :hole, at: ring[0] }) }
-      flaws.append(inward_flaws(ring, lead_width / 2.0))
+
+      turns = turning.along_arcs(ring, lead_width / 2.0)
+      add_sharp_points(edit flaws, turns, own_cores)
+      flaws.append(inward_flaws(ring, turns))
     }
   }
 
@@ -110,12 +113,25 @@ fn slivers(ring: [Point], cores: [Shape]) -> List<Flaw> {
     (entering, leaving) = (sides[(run[0] - 1).floor_mod(sides.size)], sides[run[run.size - 1]])
     if entering.direction().dot(leaving.direction()) >= 0.0 { return none }
 
-    tip = outline[try run.max_by(index => gaps[index])]
-    core_end = try geometry.nearest_on_any(cores.flat_map(core => core.sides), tip)
-    spine = Segment { from: core_end, to: tip }
-    root = core_end + spine.direction().scale(narrowest_glass / 2.0)
-    Flaw { kind: :sliver, at: tip, weight: sliver_weight(spine.length(), is_alone: false), root }
+    sliver_at(outline[try run.max_by(index => gaps[index])], cores)
   })
+}
+
+fn sliver_at(tip: Point, cores: [Shape]) -> Flaw {
+  core_end =
+    geometry.nearest_on_any(cores.flat_map(core => core.sides), tip) else panic("there's a core")
+  spine = Segment { from: core_end, to: tip }
+  root = core_end + spine.direction().scale(narrowest_glass / 2.0)
+  Flaw { kind: :sliver, at: tip, weight: sliver_weight(spine.length(), is_alone: false), root }
+}
+
+// A point between arcs that flare apart can be sharp without reaching far from a core.
+fn add_sharp_points(edit flaws: List<Flaw>, turns: [Turn], cores: [Shape]) {
+  for tip in turns.filter(turn => 180.0 + turn.inward < sharpest_point) {
+    if not flaws.any(flaw => flaw.kind is :sliver and distance(flaw.at, tip.at) < narrowest_glass) {
+      flaws.push(sliver_at(tip.at, cores))
+    }
+  }
 }
 
 // The indexes of each unbroken run of true values in a list that wraps round.
@@ -125,34 +141,46 @@ fn runs(flags: [Bool]) -> List<List<Int>> {
   indexes.split_where(i => not flags[i]).filter(run => not run.is_empty()).map(run => copy run)
 }
 
-fn inward_flaws(ring: [Point], margin: F64) -> List<Flaw> {
-  turns = turning.by_millimeter(ring)
-  var found = List<Flaw>(), curving = turning.along_arcs(ring, margin)
+fn inward_flaws(ring: [Point], take turns: List<Turn>) -> List<Flaw> {
+  var found = List<Flaw>()
+  for notch in notches(ring) {
+    sharpest = notch.max_by(turn => turn.inward) else panic("a notch turns inward")
+    found.push(corner_flaw(sharpest.at, notch.sum(turn => turn.inward)))
 
-  // The margin rounds a corner off, which spreads its turn over three samples.
-  var is_corner = List.filled(turns.size, false)
+    // It isn't counted again below.
+    for edit turn in turns {
+      if notch.any(each => distance(each.at, turn.at) < 1.0) { turn.inward = min(turn.inward, 0.0) }
+    }
+  }
+
+  // A corner makes no notch if arcs fall away from it, or if wide lead rounds it off.
+  for edit turn in turns {
+    if turn.inward > sharpest_inward_corner {
+      found.push(corner_flaw(turn.at, turn.inward))
+      turn.inward = 0.0
+    }
+  }
+
+  found + deep_curves(turns)
+}
+
+fn corner_flaw(at: Point, degrees: F64) -> Flaw {
+  Flaw { kind: :inward_corner, at, weight: degrees / 90.0 }
+}
+
+// The places where the edge turns as far as a sharp corner within three millimeters, with the
+// inward turns at each. That takes in tiny steps and very tight curves.
+fn notches(ring: [Point]) -> List<List<Turn>> {
+  turns = turning.by_millimeter(ring)
+  var is_notch = List.filled(turns.size, false)
   for first in 0..turns.size {
     window = [0, 1, 2].map(offset => (first + offset) % turns.size)
     if window.sum(i => turns[i].inward) > sharpest_inward_corner {
-      for i in window { is_corner[i] = true }
+      for i in window { is_notch[i] = true }
     }
   }
 
-  for run in runs(is_corner) {
-    inward = run.filter(i => turns[i].inward > 0.0)
-    sharpest = inward.max_by(i => turns[i].inward) else panic("a corner turns inward")
-    weight = inward.sum(i => turns[i].inward) / 90.0
-    found.push(Flaw { kind: :inward_corner, at: turns[sharpest].at, weight })
-
-    // It isn't counted again as a curve.
-    for edit turn in curving {
-      if inward.any(i => distance(turns[i].at, turn.at) < 1.0) {
-        turn.inward = min(turn.inward, 0.0)
-      }
-    }
-  }
-
-  found + deep_curves(curving)
+  runs(is_notch).map(run => run.map(i => turns[i]).filter(turn => turn.inward > 0.0))
 }
 
 // A curve is over once the edge has turned back out by this many degrees.

@@ -90,6 +90,32 @@ test "an inward corner is a flaw unless it's slight" {
   expect kinds(polygon([(0, 0), (50, 9), (100, 0), (100, 60), (0, 60)])).is_empty()
 }
 
+test "a corner between two arcs is marked from 25°, however wide the lead is" {
+  (chord, width) = (each(20, 50, 140), each(0.1, 1.6, 4.0, 10.0))
+  (bend, is_sharp) = each((10, false), (12, true))  // 22.8° and 27.4°
+  (left, right) = (150 - chord, 150 + chord)
+  lines = [
+    drawn(left, 400, left, 200),
+    drawn(left, 200, 150, 200, -bend),
+    drawn(150, 200, right, 200, -bend),
+    drawn(right, 200, right, 400),
+  ]
+
+  expect kinds_at(point(150.0, 300.0), lines, width).has(:inward_corner) == is_sharp
+}
+
+test "the notch between two small lobes is marked" {
+  lines = [
+    // They meet at 28°.
+    drawn(130, 400, 130, 210),
+    drawn(130, 210, 150, 200, -37),
+    drawn(150, 200, 170, 210, -37),
+    drawn(170, 210, 170, 400),
+  ]
+
+  expect kinds_at(point(150.0, 300.0), lines, each(0.1, 1.6, 10.0)) == [Kind.inward_corner]
+}
+
 // The region between two arcs that are `gap` apart in the middle of the frame.
 fn waist(gap: Int) -> Shape {
   found = regions_of([drawn(0, 30, 100, 30, 30), drawn(0, 60 + gap, 100, 60 + gap, -30)])
@@ -113,6 +139,20 @@ test "a point is a sliver under 25°, and so is a strip or a tail under 6 mm" {
 test "two slivers are both found when one straight side joins their tips" {
   expect kinds(polygon([(0, 0), (200, 0), (100, 25)])) == [Kind.sliver, Kind.sliver]
   expect kinds(polygon([(0, 0), (200, 0), (130, 20), (70, 20)])) == [Kind.sliver, Kind.sliver]
+}
+
+test "a short point between an arc and the frame is marked, but a round end isn't" {
+  // A quarter circle leaves points of 18° on the glass in the frame's corner.
+  expect kinds(regions_of([drawn(0, 30, 30, 0, bend: -41)])[1]) == [Kind.sliver, Kind.sliver]
+
+  (half, width) = each((4, 0.1), (5, 1.6), (9, 10.0))
+  (left, right) = (150 - half, 150 + half)
+  finger = [
+    drawn(left, 400, left, 200),
+    drawn(left, 200, right, 200, -100),
+    drawn(right, 200, right, 400),
+  ]
+  expect kinds_at(point(150.0, 300.0), finger, width).is_empty()
 }
 
 type BaseAngle = Int where 8 <= it <= 80

@@ -47,13 +47,26 @@ pub fn along_arcs(ring: [Point], margin: F64) -> List<Turn> {
   leans = List.filled_by(chords.size, i => leans_of(chords, i))
   var turns = List<Turn>()
   for index, chord in chords {
-    (own, next) = (leans[index], leans[(index + 1) % chords.size])
-    turns.push(Turn { at: chord.side.from, inward: (own.start + own.end) / 2.0 })
-    turns.push(Turn { at: chord.side.to, inward: (own.start + own.end) / 2.0 })
-    turns.push(Turn { at: chord.side.to, inward: chord.turn - own.end - next.start })
+    (own, next) = (leans[index], (index + 1) % chords.size)
+    turns.extend(spread(chord.side, own.start + own.end))
+
+    // A small round end has only short sides, and mustn't pass for a point.
+    join = Segment { from: chord.side.to, to: chords[next].side.from }
+    inward = chord.turn - own.end - leans[next].start
+    if inward < 0.0 and join.length() > widest_point {
+      turns.extend(spread(join, inward))
+    } else {
+      turns.push(Turn { at: join.from, inward })
+    }
   }
 
   turns
+}
+
+const widest_point = 2.0
+
+fn spread(side: Segment, inward: F64) -> [Turn; 2] {
+  [Turn { at: side.from, inward: inward / 2.0 }, Turn { at: side.to, inward: inward / 2.0 }]
 }
 
 // A weld can tilt a side that's shorter than this by more than about 10°.
@@ -66,14 +79,8 @@ fn main_chords(sides: [Segment], margin: F64) -> List<Chord> {
   first = sides.find_where(side => side.length() > shortest) else return []
   var chords = List<Chord>()
   for offset in 0..sides.size {
-    [earlier, before, index, next] =
-      arrays.map([-2, -1, 0, 1], step => (first + offset + step).floor_mod(sides.size))
-    is_kept = sides[index].length() > shortest
-      or (sides[before].length() > shortest
-        and is_inner_chord(sides[before], turns[earlier], turns[before]))
-      or (sides[next].length() > shortest
-        and is_inner_chord(sides[next], turns[index], turns[next]))
-    if is_kept {
+    index = (first + offset) % sides.size
+    if sides[index].length() > shortest or is_stub(sides, turns, index, shortest) {
       chords.push(Chord { side: sides[index], turn: turns[index] })
     } else {
       chords[chords.size - 1].turn += turns[index]
@@ -83,9 +90,17 @@ fn main_chords(sides: [Segment], margin: F64) -> List<Chord> {
   chords
 }
 
-// Whether the same arc goes on at both ends of the side, where the ring has these turns.
-fn is_inner_chord(side: Segment, before: F64, after: F64) -> Bool {
-  (before - after).abs() < 0.5 and is_step_of_arc(side, after)
+// A stub is what an outward corner leaves of an arc's chord. So the whole chord beside it has the
+// same turn at both of its ends.
+fn is_stub(sides: [Segment], turns: [F64], index: Int, shortest: F64) -> Bool {
+  [earlier, before, next] = arrays.map([-2, -1, 1], step => (index + step).floor_mod(sides.size))
+  ways = [(before, earlier, index), (next, index, before)]
+  ways.any(((whole, ahead_of_whole, corner)) => {
+    turns[corner] < -widest_step
+      and sides[whole].length() > shortest
+      and is_step_of_arc(sides[whole], turns[whole])
+      and (turns[whole] - turns[ahead_of_whole]).abs() < 0.5
+  })
 }
 
 // Only an arc that's too tight to cut anyway has steps of more degrees than this.
