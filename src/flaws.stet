@@ -65,7 +65,7 @@ pub fn inspect(region: Shape, lead_width: F64) -> Cut {
 
       turns = turning.along_arcs(ring, lead_width / 2.0)
       add_sharp_points(edit flaws, turns, own_cores)
-      flaws.append(inward_flaws(ring, turns))
+      flaws.append(inward_flaws(ring, turns, lead_width / 2.0))
     }
   }
 
@@ -141,7 +141,7 @@ fn runs(flags: [Bool]) -> List<List<Int>> {
   indexes.split_where(i => not flags[i]).filter(run => not run.is_empty()).map(run => copy run)
 }
 
-fn inward_flaws(ring: [Point], take turns: List<Turn>) -> List<Flaw> {
+fn inward_flaws(ring: [Point], take turns: List<Turn>, margin: F64) -> List<Flaw> {
   var found = List<Flaw>()
   for notch in notches(ring) {
     sharpest = notch.max_by(turn => turn.inward) else panic("a notch turns inward")
@@ -161,7 +161,26 @@ fn inward_flaws(ring: [Point], take turns: List<Turn>) -> List<Flaw> {
     }
   }
 
+  for nick in nicks(ring, margin) {
+    if found.all(flaw => distance(flaw.at, nick.at) > longest_nick) { found.push(nick) }
+  }
+
   found + deep_curves(turns)
+}
+
+const longest_nick = 3.0
+
+// A nick is a tight curve between two outward corners, which are so close that the samples for a
+// notch can step over it. It's longer than the margin round one corner, which a weld might leave.
+fn nicks(ring: [Point], margin: F64) -> List<Flaw> {
+  sides = geometry.sides(ring)
+  turns = turning.turns_after(sides)
+  runs(turns.map(turn => turn.inward > 0.0)).filter_map(run => {
+    (degrees, length) = (run.sum(i => turns[i].inward), run[1..].sum(i => sides[i].length()))
+    shortest = margin * degrees.to_radians() + turning.shortest_chord
+    if degrees <= sharpest_inward_corner or not shortest < length < longest_nick { return none }
+    corner_flaw(turns[run[run.size / 2]].at, degrees)
+  })
 }
 
 fn corner_flaw(at: Point, degrees: F64) -> Flaw {

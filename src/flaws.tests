@@ -4,6 +4,7 @@ import ./geometry { point }
 import ./line { Line }
 import ./panel { Panel }
 import ./sketches { Sketch, box, drawn, lines_of, polygon, regions_of }
+import ./windows { window_of }
 
 const lead_width = 1.6
 
@@ -181,4 +182,118 @@ test "a slight corner on a tight curve is weighed as a whole" {
   around_lens = largest([drawn(25, 50, 25, 25, -100), drawn(25, 25, 25, 50, -75)])
   corners = inspect(around_lens, lead_width).flaws.filter(flaw => flaw.kind is :inward_corner)
   expect corners.size == 2 and corners.all(flaw => flaw.weight > 0.25)
+}
+
+// The tests below look for hard pieces in real windows by other means than the program's. They
+// leave this many degrees of doubt, since a weld can tilt the last few millimeters of a line.
+const doubt = 2.0
+
+fn all_lines(window: Panel) -> List<Line> {
+  window.design.frame.sides().map(side => Line { from: side.from, to: side.to })
+    + window.design.lines
+}
+
+// The piece that has the edge of its glass at that point.
+fn piece_edged_at(window: Panel, spot: Point) -> Size? {
+  index = try window.pieces.find_where(piece => piece.region.contains(spot))
+  if window.pieces[index].cut.glass.any(part => part.clearance(spot) < 0.045) {
+    index
+  } else {
+    none
+  }
+}
+
+// Glass that runs 100° round the outside of an arc is hard.
+fn expect_deep_curves_marked(window: Panel) {
+  for arc in window.design.lines.filter(line => line.bend.abs() > 45) {
+    steps = arcs.stations(arc, arcs.length(arc) / 360.0)
+    outward = F64(arc.bend.sign()) * window.design.lead_width / 2.0
+    beside = steps.map(step => piece_edged_at(window, step.beside(outward)))
+    for run in beside.chunks_by(index => index) {
+      degrees = arcs.sweep(arc).abs().to_degrees() * F64(run.size - 1) / F64(steps.size)
+      if run[0] is some(index) and degrees > 100.0 + doubt { expect window.pieces[index].is_hard() }
+    }
+  }
+}
+
+// The way that the true line runs where it's nearest to `spot`.
+fn heading_near(line: Line, spot: Point) -> Point {
+  middle = arcs.station(line, 0.5)
+  if line.bend == 0 { return middle.heading }
+
+  center = middle.beside(-arcs.length(line) / arcs.sweep(line))
+  (spot - center).perpendicular().normalize_or_zero()
+}
+
+// The way that a side of the glass would run at its end, if it followed its line's true arc. This
+// is none unless just one line is beside it.
+fn true_heading(window: Panel, side: Segment, end: Point) -> Point? {
+  (middle, margin) = (side.from.mix(side.to, 0.5), window.design.lead_width / 2.0)
+  beside = all_lines(window)
+    .filter(line => geometry.distance_to_any(line.segments(), middle) < margin + 0.1)
+  [line] = beside else return none
+  heading = heading_near(line, end)
+  if heading.dot(side.direction()) < 0.0 { heading.scale(-1.0) } else { heading }
+}
+
+fn expect_sharp_corners_marked(window: Panel) {
+  for piece in window.pieces.filter(each => not each.is_hard()) {
+    sides = piece.cut.glass[0].sides.filter(side => side.length() > 0.3)
+    for index, side in sides {
+      next = sides[(index + 1) % sides.size]
+      if distance(side.to, next.from) > 1.0 or geometry.turn(side, next).abs() < 0.2 { continue }
+
+      before = true_heading(window, side, side.to) else continue
+      after = true_heading(window, next, next.from) else continue
+      angle = 180.0 - before.cross(after).atan2(before.dot(after)).to_degrees()
+      expect 25.0 - doubt < angle < 205.0 + doubt
+    }
+  }
+}
+
+test "in a real window, an unmarked piece has no deep curve, sharp point or corner" (seed: u32) {
+  set_time_limit(120s)
+  window = window_of(seed, most_lines: 10)
+  expect_deep_curves_marked(window)
+  expect_sharp_corners_marked(window)
+}
+
+test "tiny arcs and steps that generated windows found are marked" {
+  window = window_of(each(1744, 2581, 8429, 11792, 15645, 29880), most_lines: 10)
+  expect_deep_curves_marked(window)
+  expect_sharp_corners_marked(window)
+}
+
+test "a weld's bump is no flaw, and doesn't hide a deep curve" {
+  (width, gap, along) = (each(0.1, 1.6, 4.0, 10.0), each(-0.09, 0.09), each(0.15, 0.35, 0.6, 2.0))
+  level = drawn(0, 200, 300, 200)
+  upright = Line { from: point(150.0, 400.0), to: point(150.0 + along, 200.0 + gap) }
+  expect kinds_at(point(150.0, 10.0), [level, upright], width).is_empty()
+
+  prop = Line { ..upright, to: point(150.0 + along, 352.0 + gap) }
+  expect kinds_at(point(150.0, 10.0), [drawn(50, 400, 250, 400, -48), prop], width)
+    == [Kind.inward_curve]
+}
+
+test "in a real window, an unmarked piece has no neck or long tail under 6 mm wide" (seed: u32) {
+  set_time_limit(120s)
+  for piece in window_of(seed, most_lines: 10).pieces.filter(each => not each.is_hard()) {
+    steps = piece.cut.glass[0].sides.flat_map(side => side.parts(2.0))
+    var stops = List<(Point, F64)>(), perimeter = 0.0
+    for step in steps {
+      stops.push((step.from, perimeter))
+      perimeter += step.length()
+    }
+
+    // Where two points of the edge are that close, little glass lies beyond them.
+    stops.sort_by(((spot, _)) => spot.x)
+    for index, (one, walked) in stops {
+      for (other, other_walked) in stops[index + 1..] {
+        if other.x > one.x + 6.0 { break }
+
+        apart = (walked - other_walked).abs()
+        if distance(one, other) < 5.9 { expect min(apart, perimeter - apart) < 32.0 }
+      }
+    }
+  }
 }

@@ -11,7 +11,7 @@ import ./shrink
 pub data Turn { at: Point, inward: F64 }
 
 // The turn at the end of each side.
-fn turns_after(sides: [Segment]) -> List<Turn> {
+pub fn turns_after(sides: [Segment]) -> List<Turn> {
   List.filled_by(sides.size, i => Turn {
     at: sides[i].to,
     inward: -geometry.turn(sides[i], sides[(i + 1) % sides.size]).to_degrees(),
@@ -69,8 +69,8 @@ fn spread(side: Segment, inward: F64) -> [Turn; 2] {
   [Turn { at: side.from, inward: inward / 2.0 }, Turn { at: side.to, inward: inward / 2.0 }]
 }
 
-// A weld can tilt a side that's shorter than this by more than about 10°.
-const shortest_chord = 0.5
+// A weld can tilt a side that's shorter than this by more than 20°, as if there were a corner.
+pub const shortest_chord = 0.3
 
 // Leaves out the short sides that round a corner off or that a weld left, but not an arc's stub.
 fn main_chords(sides: [Segment], margin: F64) -> List<Chord> {
@@ -90,10 +90,13 @@ fn main_chords(sides: [Segment], margin: F64) -> List<Chord> {
   chords
 }
 
-// A stub is what an outward corner leaves of an arc's chord. So the whole chord beside it has the
-// same turn at both of its ends.
+// A stub is what an outward corner leaves of a chord. A very short one could be a weld's, unless
+// the whole chord beside it has the same turn at both of its ends.
 fn is_stub(sides: [Segment], turns: [F64], index: Int, shortest: F64) -> Bool {
   [earlier, before, next] = arrays.map([-2, -1, 1], step => (index + step).floor_mod(sides.size))
+  is_at_corner = min(turns[before], turns[index]) < -2.0 * widest_step
+  if is_at_corner and sides[index].length() > shortest_chord { return true }
+
   ways = [(before, earlier, index), (next, index, before)]
   ways.any(((whole, ahead_of_whole, corner)) => {
     turns[corner] < -widest_step
