@@ -22,7 +22,9 @@ const snap_reach = 2.0
 const weight_step = 0.05
 
 pub fn suggest(window: Panel, piece: Piece) -> Offer? {
-  claim if result is some(offer) { helps(window, offer) }
+  claim if result is some(offer) {
+    helps(window, offer) and offer.easy_parts + offer.hard_parts >= 2
+  }
 
   lead = window.mesh.segments().filter(each => is_inside(piece.region, each)) + piece.region.sides
   trials = candidates(window, piece)

@@ -1,4 +1,5 @@
 import ./sketches { Sketch, box, design_of, drawn, lines_of }
+import ./windows { window_of }
 
 // Takes the offer for the piece at that point, and then one for any piece in each further round.
 fn mended(lines: [Line], x: F64, y: F64, rounds: Int = 1) -> Panel {
@@ -51,14 +52,7 @@ test "an easy piece gets no offer" {
   expect suggest(window, window.pieces[0]) is none
 }
 
-type FewStrokes = Sketch where it.size <= 4
-
-test "an offer divides its own piece, and leaves the others alone" (
-  sketch: FewStrokes,
-  choice: u8,
-) {
-  before = Panel.new(design_of(lines_of(sketch)))
-  chosen = before.pieces[choice % before.pieces.size]
+fn expect_sound_offer(before: Panel, chosen: Piece) {
   offer = suggest(before, chosen) else return
   after = before.with_lines(before.design.lines + offer.lines)
 
@@ -70,6 +64,33 @@ test "an offer divides its own piece, and leaves the others alone" (
       piece => piece.label == other.label and piece.region.area.is_near(other.region.area, 2.0)
     )
   }
+}
+
+type FewStrokes = Sketch where it.size <= 4
+
+test "an offer divides its own piece, and leaves the others alone" (
+  sketch: FewStrokes,
+  choice: u8,
+) {
+  before = Panel.new(design_of(lines_of(sketch)))
+  expect_sound_offer(before, before.pieces[choice % before.pieces.size])
+}
+
+test "in a real window, an offer divides just its own piece too" (seed: u32) {
+  set_time_limit(120s)
+  before = window_of(seed, most_lines: 6)
+  expect_sound_offer(before, before.pieces.first_where(piece => piece.is_hard()) else return)
+}
+
+test "the last check refuses a line that divides nothing, is no help or ends in open glass" {
+  window = Panel.new(design_of([drawn(20, 0, 80, 0, bend: 100)]))
+  good = Offer { lines: [drawn(50, 30, 50, 100)], easy_parts: 2, hard_parts: 0 }
+  expect helps(window, good)
+  expect not helps(window, Offer { ..good, easy_parts: 3 })
+  expect not helps(window, Offer { ..good, lines: [drawn(50, 30, 50, 90)] })
+  expect not helps(window, Offer { ..good, lines: [drawn(0, 80, 100, 80)] })
+  expect not helps(window, Offer { ..good, lines: [drawn(50, 20, 50, 100)] })
+  expect not helps(window, Offer { ..good, lines: [drawn(50, 30, 50, 101)] })
 }
 
 test "a line that would graze a loose one isn't offered with the wrong count of parts" {

@@ -166,6 +166,19 @@ test "a piece that's hard to cut is red, until the marks are turned off" {
   expect count_cells(press(edit app, "v"), is_red) == 0
 }
 
+test "a loose end is marked in red in the picture" {
+  var app = new_app()
+  expect count_cells(press(edit app, "JJ LL JJ"), is_red) == 1
+  expect count_cells(press(edit app, "KK LLLL "), is_red) == 0
+}
+
+test "moving a line flags an end that was snapped to it, until it's moved back" {
+  tee = "JJ LLLLLL HHH JJJJJJ KKKKKKLLL"
+  expect app_after(tee).panel.loose_ends.is_empty()
+  expect app_after("{tee}mK ").panel.loose_ends == [point(150.0, 100.0)]
+  expect app_after("{tee}mK mJ ").panel.loose_ends.is_empty()
+}
+
 test "n visits each loose end and hard piece in turn" {
   loose = "{bite}JJJJJJJJ K HHK"
   expect app_after("{loose}n").cursor == point(250.0, 350.0)
