@@ -48,20 +48,53 @@ pub fn Mesh.segment(self, edge: Edge) -> Segment { edge.segment(@nodes) }
 
 pub fn Mesh.segments(self) -> List<Segment> { @edges.map(edge => edge.segment(@nodes)) }
 
-// The nodes at which the number of edges that meet is one that `wanted` accepts.
-pub fn Mesh.nodes_by_degree(self, wanted: fn(Int) -> Bool) -> List<Point> {
+// How many of the edges meet at that node.
+pub spec fn degree_of(node: Int, edges: [Edge]) -> Int {
+  edges.count(edge => edge.low == node or edge.high == node)
+}
+
+fn Mesh.degrees(self) -> List<Int> {
+  claim result.size == @nodes.size
+  claim every node in 0..@nodes.size { result[node] == degree_of(node, @edges) }
+
   var degrees = List.filled(@nodes.size, 0)
-  for edge in @edges {
+  for done, edge in @edges {
+    invariant every node in 0..@nodes.size { degrees[node] == degree_of(node, @edges[..done]) }
+
     degrees[edge.low] += 1
     degrees[edge.high] += 1
   }
 
-  var found = List<Point>()
-  for node, degree in degrees {
-    if wanted(degree) { found.push(@nodes[node]) }
-  }
+  degrees
+}
 
-  found
+// Whether these are just the nodes that have one edge.
+pub spec fn Mesh.has_dead_ends(self, ends: [Point]) -> Bool {
+  (every node in 0..@nodes.size {
+    if degree_of(node, @edges) == 1 {
+      any end in ends { identical(end, @nodes[node]) }
+    }
+  })
+    and every end in ends {
+      any node in 0..@nodes.size {
+        degree_of(node, @edges) == 1 and identical(end, @nodes[node])
+      }
+    }
+}
+
+pub fn Mesh.dead_ends(self) -> List<Point> {
+  claim @has_dead_ends(result)
+
+  @nodes_by_degree(degree => degree == 1)
+}
+
+// The nodes at which the number of edges that meet is one that `wanted` accepts.
+pub fn Mesh.nodes_by_degree(self, wanted: fn(Int) -> Bool) -> List<Point> {
+  degrees = @degrees()
+  List
+    .filled_by(@nodes.size, node => node)
+    .filter(node => wanted(degrees[node]))
+    .map(node => @nodes[node])
 }
 
 // Collects points that are at least `tolerance` apart, filed by squares of that size.

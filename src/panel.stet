@@ -38,6 +38,8 @@ pub type Panel {
   claim every i in 0..@pieces.size {
     every j in 0..@pieces.size { @pieces[j].region.contains(@design.pins[i].at) == (i == j) }
   }
+  // An end is flagged just where the lead stops without meeting more.
+  claim @mesh.has_dead_ends(@loose_ends)
   // The lead, the pieces, their glass and their flaws are never out of date.
   claim identical(@mesh, mesh_for(@design.frame, @design.lines))
   claim are_cut_from(@pieces, regions_in(@mesh))
@@ -107,7 +109,7 @@ fn build(design: Design, earlier: [Piece]) -> Panel {
   mesh = mesh_for(design.frame, design.lines)
   pieces = label_regions(regions_in(mesh), design, earlier)
   pins = pieces.map(piece => Pin { label: piece.label, at: piece.middle })
-  loose_ends = mesh.nodes_by_degree(degree => degree == 1)
+  loose_ends = mesh.dead_ends()
   Panel { design: Design { ..design, pins }, mesh, pieces, loose_ends }
 }
 
