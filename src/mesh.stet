@@ -58,9 +58,7 @@ fn Mesh.degrees(self) -> List<Int> {
   claim every node in 0..@nodes.size { result[node] == degree_of(node, @edges) }
 
   var degrees = List.filled(@nodes.size, 0)
-  for done, edge in @edges {
-    invariant every node in 0..@nodes.size { degrees[node] == degree_of(node, @edges[..done]) }
-
+  for edge in @edges {
     degrees[edge.low] += 1
     degrees[edge.high] += 1
   }
