@@ -138,6 +138,12 @@ test "a curved template follows its circle, half of the lead's width away" {
   }
 }
 
+test "a template has its piece's hole, and its number isn't in that" {
+  around = printed.templates(templates_html(panel_of(box(30, 30, 70, 70))))[0]
+  expect around.covers(point(29.1, 50.0)) and not around.covers(point(29.3, 50.0))
+  expect around.number.corners().all(corner => around.covers(corner))
+}
+
 fn numbered(window: Panel, digits: Str) -> read Piece {
   window.pieces.first_where(piece => "{piece.label.number}" == digits) else panic("it's a piece's")
 }

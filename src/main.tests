@@ -142,3 +142,13 @@ test "e exports the templates and the window, or says why it can't" with scenari
     expect quit(program) == 0
   })
 }
+
+test "opening a window and exporting it leave its pattern as it was" with scenarios {
+  scenarios.run(main, autostart: false, () => {
+    expect quit(start("rose"), "{two_pieces}q") == 0
+    saved = read_file("rose/pattern.json") else panic("it was saved")
+    program = start("rose")
+    press(program, "e", "Exported")
+    expect quit(program) == 0 and read_file("rose/pattern.json") == saved
+  })
+}
