@@ -31,19 +31,33 @@ Exporting writes two files to the folder. Print them at 100%.
 - **window.svg** is the whole window at full size, colored and numbered.
 
 ## What's hard to cut
-These are measured on the glass, after it's shrunk to allow for the lead.
-- An inward curve that turns more than 100°, or an inward corner of more than 25°.
+These are measured on the glass, after it's shrunk to allow for the lead. Angles are those of the true arcs, to within about 2°.
+- An inward curve that turns more than 100°, or an inward corner of more than 25°. A curve that turns 25° within 3 mm counts as a corner.
 - A neck under 6 mm wide.
 - A sliver: a point sharper than 25°, or a strip or a long tail under 6 mm wide.
 - A piece with a hole, or one that's too small to hold any glass.
 
 ## What's proved, and what's tested
+The geometry is in floating point, and isn't proved. The proofs are about what's done with its results, and say nothing of a call that panics.
+
 **Proved:**
 - No two pieces have the same number.
-- Each piece's number and color are pinned to a point in it. After an edit, a region gets the first of those that was found in it, unchanged. Finding them, and so that an untouched piece keeps its own, is only tested.
+- A piece that covers the same points after lines are drawn, moved or erased keeps its number and color. This rests on the check of the pins, below. That an edit leaves other pieces' outlines alone is only tested, and so is a piece whose outline shifts by a weld or by rounding.
 - Coloring a piece changes no other piece's color, and no number.
-- No edge between two points of the lead is listed twice, and the strips of lead add up to each edge counted once. That overlapping lines become the same edges is only tested, and so are an edge's length and what's printed.
+- The pieces, their glass and their flaws are always those worked out from the current lines and lead width.
+- A window that's rebuilt from its design, as on opening it or on undo, has the same pieces, numbers and colors. That the design is accepted again, and comes through its file unchanged, is only tested.
+- Once the lines are welded into edges, the loose ends are just the points that have one edge. The welding, and the marks on the screen, are only tested.
+- No edge between two points of the lead is listed twice, the strips of lead add up to each edge counted once, and a length is rounded up by less than a millimeter. That overlapping lines become the same edges is only tested, and so are an edge's length and what's printed.
+- No pattern is saved until a lock has been taken, and a pattern has been read or found to be missing. That all three are in the same folder, and that exporting leaves the pattern alone, is only tested.
 
-**Checked on every call:** an offered line makes as many parts as it says, lessens the window's flaws by the program's own weighing, and doesn't add to the number of loose ends.
+**Checked on every call:**
+- Each piece's number and color are pinned to a point, which lies in that piece and in no other. A pin from before an edit lies in at most one piece. If either is false, the program panics, and that edit isn't made.
+- An offered line makes as many parts as it says, which is at least two, lessens the window's flaws by the program's own weighing, and doesn't add to the number of loose ends.
 
-**Only tested,** mostly on generated drawings: that every enclosed region is exactly one piece, loose ends, snapping, shrinking, finding flaws, saving, exporting and the screen. The exported files haven't been tried in a browser or on a printer, so check a sheet's box with a ruler.
+**Only tested,** mostly on generated drawings. Some crowd a 100 mm square with near misses. Others are up to 900 × 1,200 mm, with lead from 0.1 to 10 mm and up to 24 lines, most of which end partway along arcs.
+- Every enclosed region is exactly one piece, and a snapped end meets the lead.
+- The glass is half of the lead's width inside its piece.
+- A hard piece is marked. Tests look for missed curves, corners, points and necks by their own measurements.
+- An offer divides its own piece, and leaves the others alone.
+- The exported files are read back, for each template's outline, number, color and place on its sheets, and for the lengths of lead. They haven't been tried in a browser or on a printer, so check a sheet's box with a ruler.
+- Saving, the keys and the screen.
