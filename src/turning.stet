@@ -2,7 +2,6 @@
 //
 // An arc is kept as chords, and its last chord points half a step short of where the arc does. So
 // the corners of a ring understate a curve by several degrees, which `along_arcs` makes up.
-import arrays
 import ./geometry { Point, Segment }
 import ./line { flatness }
 import ./shrink
@@ -93,11 +92,11 @@ fn main_chords(sides: [Segment], margin: F64) -> List<Chord> {
 // A stub is what an outward corner leaves of a chord. A very short one could be a weld's, unless
 // the whole chord beside it has the same turn at both of its ends.
 fn is_stub(sides: [Segment], turns: [F64], index: Int, shortest: F64) -> Bool {
-  [earlier, before, next] = arrays.map([-2, -1, 1], step => (index + step).floor_mod(sides.size))
+  (before, next) = ((index - 1).floor_mod(sides.size), (index + 1) % sides.size)
   is_at_corner = min(turns[before], turns[index]) < -2.0 * widest_step
   if is_at_corner and sides[index].length() > shortest_chord { return true }
 
-  ways = [(before, earlier, index), (next, index, before)]
+  ways = [(before, (index - 2).floor_mod(sides.size), index), (next, index, before)]
   ways.any(((whole, ahead_of_whole, corner)) => {
     turns[corner] < -widest_step
       and sides[whole].length() > shortest
