@@ -187,6 +187,12 @@ test "n visits each loose end and hard piece in turn" {
   expect screen_after("n").contains("no piece is hard to cut")
 }
 
+test "n goes on past a loose end that's at the middle of a hard piece" {
+  (loose, sliver) = ("HHJJJJJJJJ KKKk ", "HJJJJ HHk ")
+  expect screen_after("{bite}{loose}{sliver}n").contains("At 150, 240")
+  expect screen_after("{bite}{loose}{sliver}nn").contains("narrow sliver")
+}
+
 test "f offers a line, which isn't drawn until it's accepted" {
   expect screen_after("{bite}JJJJf").contains("would leave 2 easy and 0 hard")
   expect lines_after("{bite}JJJJf\x1b").size == 1
