@@ -1,4 +1,5 @@
 import random { Rng }
+import ./labels { Label }
 import ./windows { any_bend, any_end, window_of }
 
 type Edit = draw | move | erase | paint | undo | redo
@@ -44,6 +45,28 @@ test "a piece that has the same outline after an edit has the same number and co
       }
     }
   }
+}
+
+test "going from trouble to trouble comes to every loose end and hard piece" (seed: u32) {
+  set_time_limit(120s)
+  var rng = random.stream(seed, 1), app = App.new(window_of(seed, most_lines: 8))
+
+  // She may well start a line from where she was taken, so that two troubles are in one place.
+  for _ in 0..rng.below(4) { app.go_to_next_trouble() }
+  app.start_line()
+  app.move_cursor(rng.between(-2, 2), rng.between(-2, 2))
+  app.finish_line()
+
+  hard = app.panel.pieces.filter(piece => piece.is_hard()).map(piece => piece.label)
+  var stops = List<Point>(), chosen = List<Label>()
+  for _ in 0..app.panel.loose_ends.size + hard.size {
+    app.go_to_next_trouble()
+    stops.push(app.cursor)
+    chosen.push(app.piece().label)
+  }
+
+  expect app.panel.loose_ends.all(end => stops.has(end))
+  expect hard.all(label => chosen.has(label))
 }
 
 test "undo and redo bring back the very pieces that were there" (seed: u32) {
