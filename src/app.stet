@@ -72,7 +72,10 @@ pub fn App.piece(self) -> read Piece { @panel.pieces[@panel.piece_at(@cursor)] }
 // Moves the cursor to the next loose end or hard piece, and from the last to the first.
 pub fn App.go_to_next_trouble(edit self) {
   hard = @panel.pieces.filter(piece => piece.is_hard()).sorted_by(piece => piece.label.number)
-  spots = @panel.loose_ends + hard.map(piece => piece.middle)
+
+  // The cursor says how far the tour has come, so no spot may be listed twice.
+  var spots = copy @panel.loose_ends
+  for piece in hard { spots.push_unique(piece.middle) }
   if spots.is_empty() {
     @notice = "There are no loose ends, and no piece is hard to cut."
   } else {
