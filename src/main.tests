@@ -104,6 +104,21 @@ test "a full disk is reported until a save works" with scenarios {
   })
 }
 
+test "a change that's undone after its save failed doesn't come back" with scenarios {
+  scenarios.run(main, autostart: false, () => {
+    expect quit(start("rose"), "7q") == 0
+    program = start("rose")
+
+    // The new file is synced and renamed, and then its folder can't be synced.
+    scenarios.set_disk_fault(:error_after(1))
+    press(program, "6", "Not saved")
+    press(program, "u", ", blue")
+    scenarios.set_disk_fault(:ok)
+    expect quit(program) == 0
+    expect (read_file("rose/pattern.json") else "").contains("blue")
+  })
+}
+
 test "it says so if there's no terminal" with scenarios {
   scenarios.run(main, autostart: false, () => {
     result = run_command("rose")
