@@ -6,6 +6,7 @@ import server/scenarios {
 import sockets { FakeSignals }
 import system { FakeDisk, FakeEnv, FakeLog, FakeStdin, FakeStdout }
 import unix { FakeTerminal }
+import ./color { Color }
 
 fn screen(program: HostProcess) -> Text {
   var pane = tui.Pane.new(80, 24, 0)
@@ -117,6 +118,28 @@ test "a change that's undone after its save failed doesn't come back" with scena
     expect quit(program) == 0
     expect (read_file("rose/pattern.json") else "").contains("blue")
   })
+}
+
+// A save that breaks lets that many of its changes to the disk through, and fails the next.
+type DiskChanges = Int where 0 <= it <= 7
+type Step = paint(Color) | undo | redo | save | broken_save(DiskChanges)
+
+test "whichever saves fail, a window that counts as saved is the one on disk" (steps: List<Step>)
+    with Fs, Disk, FileInfo, FileControl = FakeDisk.new() {
+  var state = State { app: App.new(Panel.new(Design { frame: usual_frame })), saved: none }
+  for step in [Step.save] + steps {
+    Fs.failing_changes = if step is :broken_save(count) { [count] } else { [] }
+    match step {
+      :paint(color) => state.app.paint(color)
+      :undo => state.app.undo()
+      :redo => state.app.redo()
+      :save => save_changes(".", edit state)
+      :broken_save(_) => save_changes(".", edit state) catch _ {}
+    }
+
+    if step is :save { expect state.is_saved() }
+    if state.is_saved() { expect project.load(".")?.design == state.app.panel.design }
+  }
 }
 
 test "it says so if there's no terminal" with scenarios {
