@@ -44,7 +44,7 @@ const time_to_stop = 5s
 
 type Failure { message: LogLine }
 
-// `saved` is the design that the folder holds.
+// `saved` is the design that the folder is known to hold.
 type State { app: App, saved: Frozen<Design>?, save_error: Text? = none }
 
 fn State.is_saved(self) -> Bool { @saved is some(design) and design.value == @app.panel.design }
@@ -74,6 +74,7 @@ fn open(options: Options) -> State {
 fn save_changes(folder: Path, edit state: State) {
   if state.is_saved() { return }
 
+  state.saved = none  // A save that fails may have replaced the file all the same.
   project.save(folder, state.app.panel.design)
   state.saved = Frozen.of(state.app.panel.design)
 }
