@@ -129,6 +129,19 @@ test "a neck is thin under 6 mm of glass" {
   expect kinds(waist(1)).has(:thin_neck) and inspect(waist(1), lead_width).glass.size == 2
 }
 
+test "a neck is marked even if there's only a flake of glass beyond it" {
+  // A funnel narrows to 0.4 mm of glass, and is 2 mm wide again where the level line ends it.
+  funnel = [
+    drawn(0, 8, 45, 42),
+    drawn(45, 42, 47, 56, -41),
+    drawn(100, 8, 55, 42),
+    drawn(55, 42, 53, 56, 41),
+    drawn(0, 55, 100, 55),
+  ]
+
+  expect is_only_flaw(regions_of(funnel)[1], :thin_neck, point(50.0, 50.0))
+}
+
 test "a point is a sliver under 25°, and so is a strip or a tail under 6 mm" {
   expect is_only_flaw(polygon([(0, 0), (100, 0), (0, 44)]), :sliver, point(98.0, 0.0))
   expect kinds(polygon([(0, 0), (100, 0), (0, 49)])).is_empty()
