@@ -2,8 +2,8 @@ import ./arcs
 import ./design { Design, Frame, LeadWidth }
 import ./geometry { point }
 import ./line { Line }
-import ./panel { Panel }
-import ./sketches { Sketch, box, drawn, lines_of, polygon, regions_of }
+import ./panel { Panel, Piece }
+import ./sketches { Sketch, box, design_of, drawn, lines_of, polygon, regions_of, square }
 import ./windows { window_of }
 
 const lead_width = 1.6
@@ -308,5 +308,61 @@ test "in a real window, an unmarked piece has no neck or long tail under 6 mm wi
         if distance(one, other) < 5.9 { expect min(apart, perimeter - apart) < 32.0 }
       }
     }
+  }
+}
+
+// In tenths of a millimeter.
+type NeckWidth = Int where 2 <= it <= 54
+type Overhang = Int where -30 <= it <= 80
+type Radius = Int where 8 <= it <= 30
+
+const throat = point(50.0, 50.0)
+
+// A piece that narrows between two arcs, to `neck` mm of glass at the throat. Its glass ends
+// `beyond` mm below that.
+fn funnel(radius: Radius, neck: F64, beyond: F64, lead: LeadWidth) -> Piece {
+  level = throat.y + beyond + lead / 2.0
+  var lines: List<Line> = [Line { from: point(0.0, level), to: point(100.0, level) }]
+  for side in [-1, 1] {
+    center = throat + point(F64(side) * (F64(radius) + (neck + lead) / 2.0), 0.0)
+    half_chord = point(0.0, F64(radius) * 0.8)
+    middle = center - point(F64(side * radius) * 0.6, 0.0)
+    arc = Line { from: middle - half_chord, to: middle + half_chord, bend: side * 50 }
+    lines.push(arc)
+
+    // Straight lines carry on from it to the frame.
+    for end in [arc.from, arc.to] {
+      edge = throat.x + F64(side) * 50.0
+      drop = (edge - end.x).abs() * if end.y < throat.y { -0.75 } else { 0.75 }
+      lines.push(Line { from: end, to: square.nearest(point(edge, end.y + drop)) })
+    }
+  }
+
+  window = Panel.new(Design { ..design_of(lines), lead_width: lead })
+  window.pieces[window.piece_at(point(50.0, 10.0))]
+}
+
+test "glass that widens again after a neck is hard, wherever it ends" (
+  radius: Radius,
+  width: NeckWidth,
+  overhang: Overhang,
+) {
+  set_time_limit(120s)
+  (neck, lead) = (F64(width) / 10.0, each(0.1, 1.6, 10.0))
+  piece = funnel(radius, neck, F64(overhang) / 10.0, lead)
+  spots = List.filled_by(max(overhang, 0), i => throat + point(0.0, F64(i) / 10.0))
+  if spots.any(spot => 2.0 * piece.region.clearance(spot) - lead > neck + 0.5) {
+    expect piece.is_hard()
+  }
+
+  if overhang <= 0 { expect not piece.cut.kinds().has(:thin_neck) }
+}
+
+// A piece has a neck if it's in two parts after each of two steps of being worn away.
+test "in a real window, no unmarked piece comes apart as it's worn away" (seed: u32) {
+  set_time_limit(120s)
+  for piece in window_of(seed, most_lines: 10).pieces.filter(each => not each.is_hard()) {
+    is_parted = List.filled_by(12, i => shrink(piece.cut.glass[0], F64(i + 1) * 0.25).size > 1)
+    for i in 1..is_parted.size { expect not (is_parted[i - 1] and is_parted[i]) }
   }
 }
