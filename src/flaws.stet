@@ -60,6 +60,7 @@ pub fn inspect(region: Shape, lead_width: F64) -> Cut {
     }
 
     flaws.append(slivers(part.rings[0], own_cores))
+    add_necks_near_ends(edit flaws, part, own_cores)
     for index, ring in part.rings {
       if index > 0 { flaws.push(Flaw { kind: :hole, at: ring[0] }) }
 
@@ -123,6 +124,58 @@ fn sliver_at(tip: Point, cores: [Shape]) -> Flaw {
   spine = Segment { from: core_end, to: tip }
   root = core_end + spine.direction().scale(narrowest_glass / 2.0)
   Flaw { kind: :sliver, at: tip, weight: sliver_weight(spine.length(), is_alone: false), root }
+}
+
+// A narrow place is a neck if the glass beyond it is this much wider, which is more than a weld
+// adds.
+const least_flare = 0.3
+
+// The glass beyond a neck may be too narrow to hold a core, and too short to be a sliver. It still
+// comes away, as a flake, when the piece is shrunk by a little more than it takes to part the neck.
+fn add_necks_near_ends(edit flaws: List<Flaw>, part: Shape, cores: [Shape]) {
+  for pinch in pinches(part.rings[0]).sorted_by(each => each.length()) {
+    at = pinch.from.mix(pinch.to, 0.5)
+    if distance_to_cores(cores, at) > sliver_reach { continue }
+    if flaws.any(flaw => flaw.kind is :thin_neck and distance(flaw.at, at) < sliver_reach) {
+      continue
+    }
+
+    flakes = shrink(part, (pinch.length() + least_flare) / 2.0)
+      .filter(lobe => not cores.any(core => lobe.contains(core.middle())))
+    if flakes.any(flake => flake.clearance(at) < sliver_reach) {
+      flaws.push(Flaw { kind: :thin_neck, at, weight: neck_weight })
+    }
+  }
+}
+
+// Where glass is at its narrowest, one of its edges turns inward, and the way across is square to
+// that turn. These are all such ways that are too short.
+fn pinches(ring: [Point]) -> List<Segment> {
+  sides = geometry.sides(ring)
+  var found = List<Segment>()
+  for index, before in sides {
+    after = sides[(index + 1) % sides.size]
+    if geometry.turn(before, after) >= 0.0 { continue }
+
+    near = before.bounds().grown(narrowest_glass)
+    for opposite in sides {
+      if not opposite.bounds().overlaps(near) { continue }
+
+      way = Segment { from: before.to, to: opposite.nearest(before.to) }
+      if 0.0 < way.length() < narrowest_glass and is_square_to_turn(way, before, after) {
+        found.push(way)
+      }
+    }
+  }
+
+  found
+}
+
+// Whether the way leaves at a right angle to one of the two sides, or to a heading between theirs.
+fn is_square_to_turn(way: Segment, before: Segment, after: Segment) -> Bool {
+  slack = 1e-6
+  0.0 < geometry.turn(before, way).to_degrees() < 90.0 + slack
+    and geometry.turn(after, way).to_degrees() > 90.0 - slack
 }
 
 // A point between arcs that flare apart can be sharp without reaching far from a core.
