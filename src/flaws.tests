@@ -169,6 +169,12 @@ test "a short point between an arc and the frame is marked, but a round end isn'
   expect kinds_at(point(150.0, 300.0), finger, width).is_empty()
 }
 
+test "a needle is a sliver even if its very tip is cut off" {
+  // A bead leaves 0.4 mm of glass beside the frame, where the level line ends it.
+  lines = [drawn(12, 0, 12, 40), drawn(12, 40, 12, 60, 100), drawn(0, 51, 300, 51)]
+  expect kinds_at(point(5.0, 10.0), lines) == [Kind.sliver]
+}
+
 type BaseAngle = Int where 8 <= it <= 80
 
 test "a triangle has a sliver at each point under 25°" (left: BaseAngle, right: BaseAngle) {
