@@ -294,26 +294,33 @@ test "a weld's bump is no flaw, and doesn't hide a deep curve" {
     == [Kind.inward_curve]
 }
 
-test "in a real window, an unmarked piece has no neck or long tail under 6 mm wide" (seed: u32) {
+// Where two points of the glass's edge are closer than `width`, less than `most` of it lies beyond
+// them. The points that are tried are up to `step` apart.
+fn expect_short_tails(piece: Piece, width: F64, most: F64, step: F64) {
+  var stops = List<(Point, F64)>(), perimeter = 0.0
+  for part in piece.cut.glass[0].sides.flat_map(side => side.parts(step)) {
+    stops.push((part.from, perimeter))
+    perimeter += part.length()
+  }
+
+  stops.sort_by(((spot, _)) => spot.x)
+  for index, (one, walked) in stops {
+    for (other, other_walked) in stops[index + 1..] {
+      if other.x > one.x + width { break }
+
+      apart = (walked - other_walked).abs()
+      if distance(one, other) < width { expect min(apart, perimeter - apart) < most }
+    }
+  }
+}
+
+fn expect_no_needle(piece: Piece) { expect_short_tails(piece, width: 0.65, most: 8.0, step: 0.5) }
+
+test "in a real window, an unmarked piece has no neck, long tail or needle" (seed: u32) {
   set_time_limit(120s)
   for piece in window_of(seed, most_lines: 10).pieces.filter(each => not each.is_hard()) {
-    steps = piece.cut.glass[0].sides.flat_map(side => side.parts(2.0))
-    var stops = List<(Point, F64)>(), perimeter = 0.0
-    for step in steps {
-      stops.push((step.from, perimeter))
-      perimeter += step.length()
-    }
-
-    // Where two points of the edge are that close, little glass lies beyond them.
-    stops.sort_by(((spot, _)) => spot.x)
-    for index, (one, walked) in stops {
-      for (other, other_walked) in stops[index + 1..] {
-        if other.x > one.x + 6.0 { break }
-
-        apart = (walked - other_walked).abs()
-        if distance(one, other) < 5.9 { expect min(apart, perimeter - apart) < 32.0 }
-      }
-    }
+    expect_short_tails(piece, width: 5.9, most: 32.0, step: 2.0)
+    expect_no_needle(piece)
   }
 }
 
@@ -362,6 +369,18 @@ test "glass that widens again after a neck is hard, wherever it ends" (
   }
 
   if overhang <= 0 { expect not piece.cut.kinds().has(:thin_neck) }
+}
+
+type NeedleWidth = NeckWidth where it <= 8
+
+test "glass that narrows to a needle is hard, wherever it ends" (
+  radius: Radius,
+  width: NeedleWidth,
+  overhang: Overhang,
+) {
+  set_time_limit(120s)
+  piece = funnel(radius, F64(width) / 10.0, F64(overhang) / 10.0, each(0.1, 1.6, 10.0))
+  if not piece.is_hard() { expect_no_needle(piece) }
 }
 
 // A piece has a neck if it's in two parts after each of two steps of being worn away.
