@@ -7,6 +7,8 @@ import ./turning { Turn }
 // Rules of thumb for a hand cutter and a grinder. Angles are in degrees.
 const narrowest_glass = 6.0
 const sharpest_point = 25.0
+const widest_needle = 1.0
+const longest_needle = 3.0
 const sharpest_inward_corner = 25.0
 const deepest_inward_curve = 100.0
 
@@ -65,7 +67,7 @@ pub fn inspect(region: Shape, lead_width: F64) -> Cut {
       if index > 0 { flaws.push(Flaw { kind: :hole, at: ring[0] }) }
 
       turns = turning.along_arcs(ring, lead_width / 2.0)
-      add_sharp_points(edit flaws, turns, own_cores)
+      add_sharp_points(edit flaws, turns, part, own_cores)
       flaws.append(inward_flaws(ring, turns, lead_width / 2.0))
     }
   }
@@ -178,13 +180,20 @@ fn is_square_to_turn(way: Segment, before: Segment, after: Segment) -> Bool {
     and geometry.turn(after, way).to_degrees() > 90.0 - slack
 }
 
-// A point between arcs that flare apart can be sharp without reaching far from a core.
-fn add_sharp_points(edit flaws: List<Flaw>, turns: [Turn], cores: [Shape]) {
-  for tip in turns.filter(turn => 180.0 + turn.inward < sharpest_point) {
+// A point between arcs that flare apart can be sharp without reaching far from a core. If its very
+// tip is cut off, it's a needle, which has no sharp corner either.
+fn add_sharp_points(edit flaws: List<Flaw>, turns: [Turn], part: Shape, cores: [Shape]) {
+  body = shrink(part, widest_needle / 2.0)
+  for tip in turns.filter(turn => 180.0 + turn.inward < sharpest_point or ends_needle(turn, body)) {
     if not flaws.any(flaw => flaw.kind is :sliver and distance(flaw.at, tip.at) < narrowest_glass) {
       flaws.push(sliver_at(tip.at, cores))
     }
   }
+}
+
+// The sides of a very thin neck are as far from the body of the glass, but they have no corners.
+fn ends_needle(turn: Turn, body: [Shape]) -> Bool {
+  turn.inward < -45.0 and distance_to_cores(body, turn.at) > longest_needle
 }
 
 // The indexes of each unbroken run of true values in a list that wraps round.
