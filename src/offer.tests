@@ -1,3 +1,4 @@
+import ./design { Design, Frame }
 import ./sketches { Sketch, box, design_of, drawn, lines_of }
 import ./windows { window_of }
 
@@ -98,6 +99,16 @@ test "a line that would graze a loose one isn't offered with the wrong count of 
   offer = suggest(before, before.pieces[0]) else panic("there's an offer")
   after = before.with_lines(before.design.lines + offer.lines)
   expect after.pieces.size - before.pieces.size == offer.easy_parts + offer.hard_parts - 1
+}
+
+test "an offer that promises easy parts doesn't leave a hard one" {
+  lines: List<Line> = [drawn(5, 35, 70, 10, 30), drawn(20, 10, 70, 30)]
+  before = Panel.new(Design { frame: Frame { width: 70, height: 40 }, lead_width: 4.0, lines })
+  chosen = before.pieces[before.piece_at(point(30.0, 20.0))]
+  offer = suggest(before, chosen) else panic("there's an offer")
+  after = before.with_lines(lines + offer.lines)
+  expect offer.hard_parts
+    == after.pieces.count(piece => piece.is_hard() and chosen.region.contains(piece.middle))
 }
 
 test "a long sliver is cut off too, but isn't then cut in half" {
