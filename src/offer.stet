@@ -21,9 +21,20 @@ const snap_reach = 2.0
 // Weights that are closer than this are as good as each other.
 const weight_step = 0.05
 
+spec fn is_part(part: Piece, whole: Piece) -> Bool { whole.region.contains(part.middle) }
+
 pub fn suggest(window: Panel, piece: Piece) -> Offer? {
   claim if result is some(offer) {
     helps(window, offer) and offer.easy_parts + offer.hard_parts >= 2
+  }
+
+  // Once it's accepted, this very piece is in the parts that she was told, and no other is divided.
+  claim if result is some(offer) {
+    window.with_lines(window.design.lines + offer.lines) returns after
+      and after.pieces.count(each => is_part(each, piece) and each.is_hard()) == offer.hard_parts
+      and after.pieces.count(each => is_part(each, piece) and not each.is_hard())
+        == offer.easy_parts
+      and after.pieces.size == window.pieces.size - 1 + offer.easy_parts + offer.hard_parts
   }
 
   lead = window.mesh.segments().filter(each => is_inside(piece.region, each)) + piece.region.sides
