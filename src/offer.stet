@@ -25,7 +25,7 @@ spec fn is_part(part: Piece, whole: Piece) -> Bool { whole.region.contains(part.
 
 pub fn suggest(window: Panel, piece: Piece) -> Offer? {
   claim if result is some(offer) {
-    helps(window, offer) and offer.easy_parts + offer.hard_parts >= 2
+    helps(window, piece, offer) and offer.easy_parts + offer.hard_parts >= 2
   }
 
   // Once it's accepted, this very piece is in the parts that she was told, and no other is divided.
@@ -46,17 +46,20 @@ pub fn suggest(window: Panel, piece: Piece) -> Offer? {
     )
 
   for trial in trials {
-    if helps(window, trial.offer) { return trial.offer }
+    if helps(window, piece, trial.offer) { return trial.offer }
   }
 
   none
 }
 
 // Whether the offer makes just the parts that it promises, lessens the flaws and leaves no new end
-// loose. A trial can be wrong about that where a line grazes other lead.
-pub fn helps(window: Panel, offer: Offer) -> Bool {
+// loose. A trial can be wrong about that where a line grazes other lead, or a flaw is at its limit.
+pub fn helps(window: Panel, piece: Piece, offer: Offer) -> Bool {
   after = window.with_lines(window.design.lines + offer.lines) catch _ { return false }
-  after.pieces.size == window.pieces.size - 1 + offer.easy_parts + offer.hard_parts
+  parts = after.pieces.filter(each => piece.region.contains(each.middle))
+  parts.count(part => part.is_hard()) == offer.hard_parts
+    and parts.count(part => not part.is_hard()) == offer.easy_parts
+    and after.pieces.size == window.pieces.size - 1 + offer.easy_parts + offer.hard_parts
     and after.loose_ends.size <= window.loose_ends.size
     and total_weight(after) < total_weight(window)
 }

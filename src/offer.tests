@@ -59,6 +59,7 @@ fn expect_sound_offer(before: Panel, chosen: Piece) {
 
   parts = after.pieces.filter(piece => chosen.region.contains(piece.middle))
   expect parts.size == offer.easy_parts + offer.hard_parts and parts.size >= 2
+  expect parts.count(piece => piece.is_hard()) == offer.hard_parts
   expect parts.sum(piece => piece.cut.weight()) < chosen.cut.weight()
   for other in before.pieces.filter(piece => piece.label != chosen.label) {
     expect after.pieces.any(
@@ -85,13 +86,16 @@ test "in a real window, an offer divides just its own piece too" (seed: u32) {
 
 test "the last check refuses a line that divides nothing, is no help or ends in open glass" {
   window = Panel.new(design_of([drawn(20, 0, 80, 0, bend: 100)]))
+  piece = window.pieces[0]
   good = Offer { lines: [drawn(50, 30, 50, 100)], easy_parts: 2, hard_parts: 0 }
-  expect helps(window, good)
-  expect not helps(window, Offer { ..good, easy_parts: 3 })
-  expect not helps(window, Offer { ..good, lines: [drawn(50, 30, 50, 90)] })
-  expect not helps(window, Offer { ..good, lines: [drawn(0, 80, 100, 80)] })
-  expect not helps(window, Offer { ..good, lines: [drawn(50, 20, 50, 100)] })
-  expect not helps(window, Offer { ..good, lines: [drawn(50, 30, 50, 101)] })
+  expect helps(window, piece, good)
+  expect not helps(window, window.pieces[1], good)
+  expect not helps(window, piece, Offer { ..good, easy_parts: 3 })
+  expect not helps(window, piece, Offer { ..good, easy_parts: 1, hard_parts: 1 })
+  expect not helps(window, piece, Offer { ..good, lines: [drawn(50, 30, 50, 90)] })
+  expect not helps(window, piece, Offer { ..good, lines: [drawn(0, 80, 100, 80)] })
+  expect not helps(window, piece, Offer { ..good, lines: [drawn(50, 20, 50, 100)] })
+  expect not helps(window, piece, Offer { ..good, lines: [drawn(50, 30, 50, 101)] })
 }
 
 test "a line that would graze a loose one isn't offered with the wrong count of parts" {
