@@ -115,6 +115,11 @@ test "an offer that promises easy parts doesn't leave a hard one" {
     == after.pieces.count(piece => piece.is_hard() and chosen.region.contains(piece.middle))
 }
 
+test "a deep curve gets an offer though a loose line runs past its middle" {
+  window = mended([drawn(10, 0, 90, 0, bend: 50), drawn(0, 22, 70, 22)], 50.0, 80.0)
+  expect is_easy(window)
+}
+
 test "a long sliver is cut off too, but isn't then cut in half" {
   window = mended([drawn(0, 0, 100, 10)], 90.0, 5.0)
   [tip] = window.pieces.filter(piece => piece.is_hard()) else panic("one piece is still hard")
