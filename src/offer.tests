@@ -84,6 +84,44 @@ test "in a real window, an offer divides just its own piece too" (seed: u32) {
   expect_sound_offer(before, before.pieces.first_where(piece => piece.is_hard()) else return)
 }
 
+// With no offer for a piece, no line between two points of its edge may leave it all easy.
+fn expect_offer_if_curable(window: Panel, chosen: Piece) {
+  if suggest(window, chosen) is not none { return }
+
+  corners = chosen.region.rings[0]
+  ends = corners.chunks(corners.size.ceil_div(16)).map(run => run[0])
+  for index, from in ends {
+    for to in ends[..index] {
+      after = window.with_lines(window.design.lines + [Line { from, to }]) catch _ { continue }
+      parts = after.pieces.filter(piece => chosen.region.contains(piece.middle))
+      expect parts.size < 2 or parts.any(piece => piece.is_hard())
+    }
+  }
+}
+
+type DeepBend = Int where 50 <= it <= 100
+type Clearance = Int where 1 <= it <= 8
+type Reach = Int where 30 <= it <= 95
+
+test "a curve that a line can cure gets an offer, wherever a loose line lies" (
+  bend: DeepBend,
+  clearance: Clearance,
+  reach: Reach,
+) {
+  set_time_limit(120s)
+  level = bend * 2 / 5 + clearance
+  window = Panel.new(design_of([drawn(10, 0, 90, 0, bend), drawn(0, level, reach, level)]))
+  expect_offer_if_curable(window, window.pieces[0])
+}
+
+test "in a real window, a piece that a line can cure gets an offer" (seed: u32) {
+  set_time_limit(120s)
+  window = window_of(seed, most_lines: 4)
+  for piece in window.pieces.filter(each => each.is_hard()).first_items(2) {
+    expect_offer_if_curable(window, piece)
+  }
+}
+
 test "the last check refuses a line that divides nothing, is no help or ends in open glass" {
   window = Panel.new(design_of([drawn(20, 0, 80, 0, bend: 100)]))
   piece = window.pieces[0]
