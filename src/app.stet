@@ -160,7 +160,7 @@ pub fn App.ask_for_offer(edit self) {
     @mode = :offering(found)
   } else {
     @notice =
-      "No extra line helps piece {piece.label.number}. Try moving or erasing one of its lines."
+      "Found no line that helps piece {piece.label.number}. Try moving or erasing one of its lines."
   }
 }
 

@@ -1,7 +1,8 @@
 // Finds an extra line that makes a hard piece easier to cut.
 //
 // It tries straight lines from the piece's flaws in every direction, on that piece alone. The best
-// are then drawn on the whole panel, and one is offered only if it helps there.
+// are then drawn on the whole panel, and one is offered only if it helps there. Other lead may
+// spoil all of those, so if none helps, it tries again from points all round the piece.
 import math { tau }
 import ./flaws
 import ./geometry { Point, Segment, distance, point }
@@ -16,6 +17,7 @@ pub data Offer { lines: List<Line>, easy_parts: Size, hard_parts: Size }
 
 const direction_count = 24
 const flaws_to_try = 4
+const starts_all_round = 32
 const snap_reach = 2.0
 
 // Weights that are closer than this are as good as each other.
@@ -37,8 +39,13 @@ pub fn suggest(window: Panel, piece: Piece) -> Offer? {
       and after.pieces.size == window.pieces.size - 1 + offer.easy_parts + offer.hard_parts
   }
 
+  best_of(lines_from_flaws(window, piece) + lines_past_holes(window, piece.region), window, piece)
+    else best_of(lines_from_all_round(window, piece.region), window, piece)
+}
+
+fn best_of(candidates: [List<Line>], window: Panel, piece: Piece) -> Offer? {
   lead = window.mesh.segments().filter(each => is_inside(piece.region, each)) + piece.region.sides
-  trials = candidates(window, piece)
+  trials = candidates
     .filter_map(lines => try_lines(lines, lead, piece.region, window.design.lead_width))
     .filter(trial => trial.weight < piece.cut.weight() - weight_step)
     .sorted_by(
@@ -56,9 +63,9 @@ pub fn suggest(window: Panel, piece: Piece) -> Offer? {
 // loose. A trial can be wrong about that where a line grazes other lead, or a flaw is at its limit.
 pub fn helps(window: Panel, piece: Piece, offer: Offer) -> Bool {
   after = window.with_lines(window.design.lines + offer.lines) catch _ { return false }
-  parts = after.pieces.filter(each => piece.region.contains(each.middle))
-  parts.count(part => part.is_hard()) == offer.hard_parts
-    and parts.count(part => not part.is_hard()) == offer.easy_parts
+  hard = after.pieces.count(each => piece.region.contains(each.middle) and each.is_hard())
+  easy = after.pieces.count(each => piece.region.contains(each.middle) and not each.is_hard())
+  (easy, hard) == (offer.easy_parts, offer.hard_parts)
     and after.pieces.size == window.pieces.size - 1 + offer.easy_parts + offer.hard_parts
     and after.loose_ends.size <= window.loose_ends.size
     and total_weight(after) < total_weight(window)
@@ -71,23 +78,40 @@ fn is_inside(region: Shape, segment: Segment) -> Bool {
   region.contains(middle) and region.clearance(middle) > weld_distance / 2.0
 }
 
-fn candidates(window: Panel, piece: Piece) -> List<List<Line>> {
-  var found = List<List<Line>>()
-  directions = List.filled_by(direction_count, i => {
-    geometry.rotated(point(1.0, 0.0), tau * F64(i) / F64(direction_count))
-  })
+const directions: List<Point> = List.filled_by(direction_count, i => {
+  geometry.rotated(point(1.0, 0.0), tau * F64(i) / F64(direction_count))
+})
 
-  for flaw in piece.cut.flaws.sorted_by(each => -each.weight).first_items(flaws_to_try) {
-    start = geometry.nearest_on_any(piece.region.sides, flaw.root else flaw.at) else continue
+fn lines_from_flaws(window: Panel, piece: Piece) -> List<List<Line>> {
+  starts = piece.cut.flaws
+    .sorted_by(flaw => -flaw.weight)
+    .first_items(flaws_to_try)
+    .filter_map(flaw => geometry.nearest_on_any(piece.region.sides, flaw.root else flaw.at))
+  lines_from(starts, window, piece.region)
+}
+
+fn lines_from_all_round(window: Panel, region: Shape) -> List<List<Line>> {
+  step = region.sides.size.ceil_div(starts_all_round)
+  lines_from(region.sides.chunks(step).map(sides => sides[0].from), window, region)
+}
+
+fn lines_from(starts: [Point], window: Panel, region: Shape) -> List<List<Line>> {
+  var found = List<List<Line>>()
+  for start in starts {
     for direction in directions {
-      if line_across(window, piece.region, start, direction) is some(line) { found.push([line]) }
+      if line_across(window, region, start, direction) is some(line) { found.push([line]) }
     }
   }
 
-  for hole in piece.region.rings[1..].first_items(flaws_to_try) {
+  found
+}
+
+fn lines_past_holes(window: Panel, region: Shape) -> List<List<Line>> {
+  var found = List<List<Line>>()
+  for hole in region.rings[1..].first_items(flaws_to_try) {
     for direction in directions[..direction_count / 2] {
       pair = [direction, direction.scale(-1.0)].filter_map(outward => {
-        line_across(window, piece.region, try hole.max_by(corner => corner.dot(outward)), outward)
+        line_across(window, region, try hole.max_by(corner => corner.dot(outward)), outward)
       })
 
       if pair.size == 2 { found.push(pair) }

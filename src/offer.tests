@@ -84,19 +84,23 @@ test "in a real window, an offer divides just its own piece too" (seed: u32) {
   expect_sound_offer(before, before.pieces.first_where(piece => piece.is_hard()) else return)
 }
 
-// With no offer for a piece, no line between two points of its edge may leave it all easy.
-fn expect_offer_if_curable(window: Panel, chosen: Piece) {
-  if suggest(window, chosen) is not none { return }
-
+// Whether a line between two points of the piece's edge leaves all of it easy.
+fn is_curable(window: Panel, chosen: Piece) -> Bool {
   corners = chosen.region.rings[0]
   ends = corners.chunks(corners.size.ceil_div(16)).map(run => run[0])
   for index, from in ends {
     for to in ends[..index] {
       after = window.with_lines(window.design.lines + [Line { from, to }]) catch _ { continue }
       parts = after.pieces.filter(piece => chosen.region.contains(piece.middle))
-      expect parts.size < 2 or parts.any(piece => piece.is_hard())
+      if parts.size >= 2 and not parts.any(piece => piece.is_hard()) { return true }
     }
   }
+
+  false
+}
+
+fn expect_offer_if_curable(window: Panel, chosen: Piece) {
+  expect suggest(window, chosen) is not none or not is_curable(window, chosen)
 }
 
 type DeepBend = Int where 50 <= it <= 100

@@ -199,7 +199,7 @@ test "f offers a line, which isn't drawn until it's accepted" {
   expect not screen_after("{bite}JJJJf ").contains("hard to cut")
   expect lines_after("{bite}JJJJf u").size == 1
   expect screen_after("f").contains("already easy")
-  expect screen_after("gl JJh nf").contains("No extra line helps")
+  expect screen_after("gl JJh nf").contains("Found no line that helps")
 }
 
 test "the lead is added up as lines are drawn" {
