@@ -23,6 +23,9 @@ pub fn strips(window: Panel) -> Strips {
   // Each edge counts once, however many pieces it's beside.
   claim result.values().sum() == window.mesh.edges.sum(edge => Int(nanometers(window.mesh, edge)))
 
+  // The total on the screen is the same as the exported one.
+  claim if total(window.mesh) returns shown { result.values().sum() == shown }
+
   neighbors = pieces_by_side(window.pieces)
   var lengths = Strips()
   for edge in window.mesh.edges {

@@ -69,7 +69,13 @@ spec fn covers_same_points(one: Shape, other: Shape) -> Bool {
 }
 
 // Fails with a BadLine if one of the design's lines can't be drawn.
-pub fn Panel.new(design: Design) -> Panel { build(design, []) }
+pub fn Panel.new(design: Design) -> Panel {
+  claim if succeeds {
+    identical(result.design, Design { ..design, pins: result.design.pins })
+  }
+
+  build(design, [])
+}
 
 // Only the design is saved, or kept for undo. The same numbers and colors come back from it.
 pub proof fn comes_back_from_its_design(window: Panel) {
@@ -82,6 +88,14 @@ pub proof fn comes_back_from_its_design(window: Panel) {
 }
 
 pub fn Panel.with_lines(self, lines: [Line]) -> Panel {
+  // It has the lines that were asked for, in the same frame and with the same lead.
+  claim if succeeds {
+    identical(result.design, Design { ..@design, lines: copy lines, pins: result.design.pins })
+  }
+
+  // It's refused only for a line that can't be drawn.
+  claim fails == lines.any(line => @design.frame.refusal(line) is not none)
+
   // A piece that the edit didn't touch keeps its number and its color.
   claim if succeeds {
     every i in 0..@pieces.size {

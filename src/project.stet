@@ -11,6 +11,17 @@ pub type Unreadable { pub reason: LogLine }
 // Returns none if the folder has no pattern yet.
 pub fn load(folder: Path) -> Panel? {
   claim if succeeds and result is none { io.read failed io.Error { reason: :missing, .. } }
+
+  // A window is the one that the file describes, and never a stand-in for a damaged one.
+  claim if succeeds and result is some(window) {
+    any io.read(_) returned contents {
+      any json.decode_saved<Design>(decoded) returned described {
+        decoded == contents
+          and identical(window.design, Design { ..described, pins: window.design.pins })
+      }
+    }
+  }
+
   claim never uses files except [io.read]
 
   bytes = io.read("{folder}/pattern.json") catch e {
