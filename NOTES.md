@@ -1,8 +1,12 @@
 # Notes
 
 ## Open questions
-- **What is hard to cut?** The spec gives no figures, so the ones here are a hobbyist's rules of thumb for a hand cutter and a grinder. README.md lists them, and they're at the top of src/flaws.stet.
-- **What if no line helps?** Cutting off a sharp point makes the rest of its piece easy, but no line can help the point itself. The program then says so, and offers nothing. A piece with a hole is offered two lines, since one wouldn't divide it.
+- **What is hard to cut?** The spec gives no figures, so the ones here are a hobbyist's rules of thumb for a hand cutter and a grinder. README.md lists them, and they're at the top of src/flaws.stet. They let a short tail pass, such as one that's 2.5 mm wide and 4 mm long.
+- **What if no line helps?** Cutting off a sharp point makes the rest of its piece easy, but no line can help the point itself. The program then says that it found no line. A piece with a hole is offered two lines, since one wouldn't divide it.
+- **May an offer leave a scrap that's too small to hold glass?** It may now, if that's the lesser flaw, and it counts the scrap as a hard part. The alternative is to offer a worse line, or none.
+- **Should the pieces beside a moved line keep their labels?** The spec only speaks of untouched pieces. If a line is moved past the middle of a piece, the piece that grows is treated as a merger. So bending a horizon far up into a larger sky gives the sea the sky's number and color. The alternative is to match pieces by how much they overlap.
+- **Is a cusp in open glass a loose end?** Two arcs that meet there heading the same way are one strip of lead for their last few millimeters, so their tip is flagged, even though the ends were snapped together. That's an exception to rule 2, and a line from the tip clears it. The alternative is not to flag a point where two different lines end, which would miss a loose line that was retraced.
+- **Should an arc that's retraced by eye count as the same lead?** It does if it stays within 0.1 mm. One that's 0.1 to 0.25 mm away is partly welded, which can leave a row of specks, each a numbered piece that's marked as too small, and lead that's counted on both sides of them. That's an exception to rules 1 and 4. The alternative is to merge lines that are closer than the lead is wide.
 
 ## Rules that must always hold
 1. Every enclosed region is exactly one piece, and no two pieces have the same number.
@@ -14,8 +18,8 @@
 7. My saved window comes back as I left it, and a file that can't be read is never overwritten.
 
 ## Other rules
-- Lines that come within 0.1 mm of each other have met, and where they run that close they're one strip of lead. So two lines that close to a very sharp tip in open glass can count as one loose end.
-- Where lines meet in that way, they may shift by 0.1 mm for up to 5 mm around. A piece whose gap that opens or closes counts as touched.
+- Lines that come within 0.1 mm of each other have met, and where they run that close they're one strip of lead.
+- Where lines meet in that way, they may shift by 0.1 mm for up to 5 mm around. A piece whose gap that opens or closes counts as touched, and one that's right at a limit may gain or lose its red mark.
 - A step or a nick in the glass that's under about 0.3 mm long can't be told from such a shift, and may not be marked.
 - When a piece is divided, all of its parts keep its color, and the part that has its middle keeps its number. When pieces merge, the largest one's number and color win. A new piece takes the lowest free number, so there may be gaps.
 - A line can't leave the frame, or be shorter than 0.5 mm. A frame's sides are from 10 mm to 10 m.
@@ -23,5 +27,5 @@
 - The cursor snaps from up to three quarters of the grid's spacing away. The top of an arc counts as a joint.
 - Lead that divides nothing, such as a line with a loose end, counts toward the total but isn't cut out of a template. Lengths are rounded up to a millimeter, with no allowance for waste. Before that, an arc measures up to 0.05 mm short.
 - A window with flaws can still be exported. A piece that's too small to hold glass has a number but no template. Other numbers are printed on the glass, at least 2.5 mm in size, so one may overhang a sliver.
-- A pattern is saved within a quarter of a second of each change. If that fails, the screen says so and it's tried again, and if it still fails at the end, the pattern is printed. Undo doesn't reach back past the start of the run.
+- A pattern is saved within a quarter of a second of each change, unless the program is suspended or busy. If that fails, the screen says so and it's tried again, and if it still fails at the end, the pattern is printed. Undo doesn't reach back past the start of the run.
 - Only one copy of the program can have a window open.

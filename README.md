@@ -33,8 +33,8 @@ Exporting writes two files to the folder. Print them at 100%.
 ## What's hard to cut
 These are measured on the glass, after it's shrunk to allow for the lead. Angles are those of the true arcs, to within about 2°.
 - An inward curve that turns more than 100°, or an inward corner of more than 25°. A curve that turns 25° within 3 mm counts as a corner.
-- A neck under 6 mm wide.
-- A sliver: a point sharper than 25°, or a strip or a long tail under 6 mm wide.
+- A neck under 6 mm wide, if the glass is at least half a millimeter wider on both sides of it.
+- A sliver: a point sharper than 25°, a strip under 6 mm wide, a tail that's under 6 mm wide for about 11 mm, or a needle that's under 1 mm wide for 3 mm.
 - A piece with a hole, or one that's too small to hold any glass.
 
 ## What's proved, and what's tested
@@ -42,22 +42,23 @@ The geometry is in floating point, and isn't proved. The proofs are about what's
 
 **Proved:**
 - No two pieces have the same number.
+- A change of lines gives a window with just those lines, in the same frame and lead. It's refused only if one of them fails the test for being too short or leaving the frame. That test, and which lines the keys ask for, are only tested.
 - A piece that covers the same points after lines are drawn, moved or erased keeps its number and color. This rests on the check of the pins, below. That an edit leaves other pieces' outlines alone is only tested, and so is a piece whose outline shifts by a weld or by rounding.
 - Coloring a piece changes no other piece's color, and no number.
 - The pieces, their glass and their flaws are always those worked out from the current lines and lead width.
-- A window that's rebuilt from its design, as on opening it or on undo, has the same pieces, numbers and colors. That the design is accepted again, and comes through its file unchanged, is only tested.
+- A window that's rebuilt from its design, as on opening it or on undo, has the same pieces, numbers and colors. That the design is accepted again, that it comes through its file unchanged and that undo picks the right one are only tested.
 - Once the lines are welded into edges, the loose ends are just the points that have one edge. The welding, and the marks on the screen, are only tested.
-- No edge between two points of the lead is listed twice, the strips of lead add up to each edge counted once, and a length is rounded up by less than a millimeter. That overlapping lines become the same edges is only tested, and so are an edge's length and what's printed.
-- No pattern is saved until a lock has been taken, and a pattern has been read or found to be missing. That all three are in the same folder, and that exporting leaves the pattern alone, is only tested.
+- No edge between two points of the lead is listed twice, the strips of lead add up to each edge counted once, the total for the screen is the same sum, and a length is rounded up by less than a millimeter. That overlapping lines become the same edges is only tested, and so are an edge's length and what's printed.
+- No pattern is saved until a lock has been taken, and a pattern has been read or found to be missing. A window that's opened has the frame, lead and lines that were decoded from the file. That all three steps are in the same folder, that the lock is kept, and that exporting leaves the pattern alone are only tested.
 
 **Checked on every call:**
 - Each piece's number and color are pinned to a point, which lies in that piece and in no other. A pin from before an edit lies in at most one piece. If either is false, the program panics, and that edit isn't made.
-- An offered line makes as many parts as it says, which is at least two, lessens the window's flaws by the program's own weighing, and doesn't add to the number of loose ends.
+- An offered line divides its piece into as many easy and hard parts as it says, which is at least two in all, and adds no other piece. It lessens the window's flaws by the program's own weighing, and doesn't add to the number of loose ends.
 
 **Only tested,** mostly on generated drawings. Some crowd a 100 mm square with near misses. Others are up to 900 × 1,200 mm, with lead from 0.1 to 10 mm and up to 24 lines, most of which end partway along arcs.
 - Every enclosed region is exactly one piece, and a snapped end meets the lead.
 - The glass is half of the lead's width inside its piece.
-- A hard piece is marked. Tests look for missed curves, corners, points and necks by their own measurements.
-- An offer divides its own piece, and leaves the others alone.
+- A hard piece is marked. Tests look for missed curves, corners, points, needles and necks by their own measurements.
+- An offer leaves the other pieces alone, and a piece that one line can cure gets an offer. The search isn't complete, and can miss a line where loose lead crowds the flaw.
 - The exported files are read back, for each template's outline, number, color and place on its sheets, and for the lengths of lead. They haven't been tried in a browser or on a printer, so check a sheet's box with a ruler.
-- Saving, the keys and the screen.
+- Saving, even on a disk that fails partway, and the keys and the screen.
