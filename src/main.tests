@@ -60,6 +60,16 @@ test "a window is as it was left, however the program ended" with scenarios {
   })
 }
 
+test "a window whose horizon was bent opens with the labels that it had before" with scenarios {
+  scenarios.run(main, autostart: false, () => {
+    expect quit(start("sea"), "JJJJJ LLLLLL HK6JJ7Km[[[[[[[[[[ q") == 0
+    program = start("sea")
+    press(program, "LLLJ", "Piece 1, sky")
+    press(program, "JJ", "Piece 2, blue")
+    expect quit(program) == 0
+  })
+}
+
 test "a saved window's lead can be changed, but its frame can't" with scenarios {
   scenarios.run(main, autostart: false, () => {
     expect quit(start("rose --width 100 --height 50")) == 0

@@ -1,4 +1,5 @@
 // A Session runs the view with no terminal.
+import json
 import ./design { Design, Frame }
 import ./geometry { point }
 import ./line { Line }
@@ -222,4 +223,42 @@ test "whatever keys are pressed, undo leads back to the empty frame" (choices: L
   )
   _ = press(edit app, "\x1b\x1b" + "u".repeat(app.past.size))
   expect app.panel.design == new_app().panel.design
+}
+
+// The number and color of the piece at that point.
+fn App.label_at(self, x: Int, y: Int) -> Text {
+  label = @panel.pieces[@panel.piece_at(point(F64(x), F64(y)))].label
+  "{label.number} {label.color.name}"
+}
+
+// Piece 1, the sky, is above a line at 250 mm, and piece 2, the sea, is below it.
+const horizon = "JJJJJ LLLLLL HK6JJ7"
+
+test "the sky and the sea keep their labels when the horizon is bent, and through undo and redo" {
+  app = app_after("{horizon}Km[[[[[[[[[[ {each("", "u", "ur")}")
+  expect app.label_at(150, 50) == "1 sky" and app.label_at(150, 350) == "2 blue"
+}
+
+test "a corner keeps its label when it grows over most of the window" {
+  app = app_after("JJ KKLL Hj3JJJ5KKKkLmLLLLJJJJJJJJ ")
+  expect app.label_at(200, 50) == "2 yellow" and app.label_at(50, 350) == "1 green"
+}
+
+const tulip: [u8] = embed "../examples/tulip/pattern.json"
+
+test "the tulip keeps its labels when a leaf is made thinner" {
+  before = Panel.new(json.decode_saved<Design>(tulip))
+  var app = App.new(before)
+  _ = press(edit app, "LLLLJJJJjjjm]]] ")
+  expect app.panel.pieces.size == 13
+  expect app.label_at(209, 248) == "7 green" and app.label_at(205, 240) == "11 sky"
+  for piece in before.pieces.filter(each => each.label.number != 7) {
+    expect app.panel.pieces[app.panel.piece_at(piece.middle)].label == piece.label
+  }
+}
+
+test "pulling the horizon's end back merges the sea into the larger sky" {
+  app = app_after("{horizon}KmHH ")
+  expect app.panel.pieces.size == 1 and app.label_at(150, 350) == "1 sky"
+  expect app.panel.loose_ends == [point(200.0, 250.0)]
 }
