@@ -30,6 +30,11 @@ Exporting writes two files to the folder. Print them at 100%.
 - **templates.html** has the lengths of lead, any flaws that are left, and the numbered templates on sheets that fit A4 or Letter. A large template is spread over several sheets.
 - **window.svg** is the whole window at full size, colored and numbered.
 
+## Numbers and colors when a line moves
+A piece that only grows or only shrinks keeps its number and color. If pieces merge, the largest one's win.
+
+If a piece both gains and loses glass, or falls into parts, its number and color go with its middle. But if the line passed over its middle and joined that to other glass, they stay with its largest part that the line didn't pass over. If another piece has the better right to that part, they go to any other that's free.
+
 ## What's hard to cut
 These are measured on the glass, after it's shrunk to allow for the lead. Angles are those of the true arcs, to within about 2°.
 - An inward curve that turns more than 100°, or an inward corner of more than 25°. A curve that turns 25° within 3 mm counts as a corner.
@@ -44,6 +49,7 @@ The geometry is in floating point, and isn't proved. The proofs are about what's
 - No two pieces have the same number.
 - A change of lines gives a window with just those lines, in the same frame and lead. It's refused only if one of them fails the test for being too short or leaving the frame. That test, and which lines the keys ask for, are only tested.
 - A piece that covers the same points after lines are drawn, moved or erased keeps its number and color. This rests on the check of the pins, below. That an edit leaves other pieces' outlines alone is only tested, and so is a piece whose outline shifts by a weld or by rounding.
+- If a move leaves a piece that's made of just one earlier piece's glass, that one's number and color are still in use. That they're on the right piece is only tested.
 - Coloring a piece changes no other piece's color, and no number.
 - The pieces, their glass and their flaws are always those worked out from the current lines and lead width.
 - A window that's rebuilt from its design, as on opening it or on undo, has the same pieces, numbers and colors. That the design is accepted again, that it comes through its file unchanged and that undo picks the right one are only tested.
@@ -52,11 +58,12 @@ The geometry is in floating point, and isn't proved. The proofs are about what's
 - No pattern is saved until a lock has been taken, and a pattern has been read or found to be missing. A window that's opened has the frame, lead and lines that were decoded from the file. That all three steps are in the same folder, that the lock is kept, and that exporting leaves the pattern alone are only tested.
 
 **Checked on every call:**
-- Each piece's number and color are pinned to a point, which lies in that piece and in no other. A pin from before an edit lies in at most one piece. If either is false, the program panics, and that edit isn't made.
+- Each piece's number and color are pinned to a point, which lies in that piece and in no other. A pin from before an edit lies in at most one piece, and so does each point by which glass is followed through a move. If either is false, the program panics, and that edit isn't made.
 - An offered line divides its piece into as many easy and hard parts as it says, which is at least two in all, and adds no other piece. It lessens the window's flaws by the program's own weighing, and doesn't add to the number of loose ends.
 
 **Only tested,** mostly on generated drawings. Some crowd a 100 mm square with near misses. Others are up to 900 × 1,200 mm, with lead from 0.1 to 10 mm and up to 24 lines, most of which end partway along arcs.
 - Every enclosed region is exactly one piece, and a snapped end meets the lead.
+- A piece that only grows or shrinks in a move keeps its number and color, and a small move loses none that would have stayed with its piece's middle.
 - The glass is half of the lead's width inside its piece.
 - A hard piece is marked. Tests look for missed curves, corners, points, needles and necks by their own measurements.
 - An offer leaves the other pieces alone, and a piece that one line can cure gets an offer. The search isn't complete, and can miss a line where loose lead crowds the flaw.

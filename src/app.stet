@@ -2,6 +2,7 @@
 import ./color { Color }
 import ./design { Design }
 import ./geometry { Point, distance, point }
+import ./heirs { Move }
 import ./line { Bend, Line }
 import ./offer { Offer }
 import ./panel { Panel, Piece, Snap }
@@ -109,12 +110,12 @@ pub fn App.finish_line(edit self) {
   line = @draft_line() else return
   var lines = copy @panel.design.lines
   if @mode is :drawing(draft) and draft.replaces is some(index) {
-    lines[index] = line
+    drawn = replace(edit lines[index], line)
+    before = if drawn.from == line.from { drawn } else { drawn.reversed() }
+    @change_lines(lines, Move { before, after: line })
   } else {
-    lines.push(line)
+    @change_lines(lines + [line])
   }
-
-  @change_lines(lines)
 }
 
 // The index of the line that the cursor is on. Of two that are as near, it's the later.
@@ -170,8 +171,8 @@ pub fn App.accept_offer(edit self) {
 
 pub fn App.cancel(edit self) { @mode = :pointing }
 
-fn App.change_lines(edit self, lines: [Line]) {
-  changed = @panel.with_lines(lines) catch reason {
+fn App.change_lines(edit self, lines: [Line], move: Move? = none) {
+  changed = @panel.with_lines(lines, move) catch reason {
     @notice = "{reason.message}"
     return
   }

@@ -3,6 +3,7 @@ import ./color { Color }
 import ./design { Design, Frame, Pin }
 import ./flaws { Cut }
 import ./geometry { Point, distance }
+import ./heirs { Move, Sample }
 import ./labels { Label, Leftover }
 import ./line { Line }
 import ./mesh { Mesh }
@@ -68,13 +69,40 @@ spec fn covers_same_points(one: Shape, other: Shape) -> Bool {
   every spot: Point { one.contains(spot) == other.contains(spot) }
 }
 
+spec fn lies_in(inner: Shape, outer: Shape) -> Bool {
+  every spot: Point {
+    if inner.contains(spot) { outer.contains(spot) }
+  }
+}
+
+// If a piece is made of one earlier piece's glass alone, that one's label is still in use.
+spec fn keeps_labels_of_shrunk(pieces: [Piece], earlier: [Piece]) -> Bool {
+  every i in 0..earlier.size {
+    every j in 0..pieces.size {
+      if lies_in(pieces[j].region, earlier[i].region) {
+        any k in 0..pieces.size { pieces[k].label == earlier[i].label }
+      }
+    }
+  }
+}
+
+spec fn keeps_labels_of_untouched(pieces: [Piece], earlier: [Piece]) -> Bool {
+  every i in 0..earlier.size {
+    every j in 0..pieces.size {
+      if covers_same_points(earlier[i].region, pieces[j].region) {
+        pieces[j].label == earlier[i].label
+      }
+    }
+  }
+}
+
 // Fails with a BadLine if one of the design's lines can't be drawn.
 pub fn Panel.new(design: Design) -> Panel {
   claim if succeeds {
     identical(result.design, Design { ..design, pins: result.design.pins })
   }
 
-  build(design, [])
+  build(design, [], none)
 }
 
 // Only the design is saved, or kept for undo. The same numbers and colors come back from it.
@@ -87,7 +115,8 @@ pub proof fn comes_back_from_its_design(window: Panel) {
   }
 }
 
-pub fn Panel.with_lines(self, lines: [Line]) -> Panel {
+// If the change is that one line was moved, `move` says how.
+pub fn Panel.with_lines(self, lines: [Line], move: Move? = none) -> Panel {
   // It has the lines that were asked for, in the same frame and with the same lead.
   claim if succeeds {
     identical(result.design, Design { ..@design, lines: copy lines, pins: result.design.pins })
@@ -97,21 +126,18 @@ pub fn Panel.with_lines(self, lines: [Line]) -> Panel {
   claim fails == lines.any(line => @design.frame.refusal(line) is not none)
 
   // A piece that the edit didn't touch keeps its number and its color.
-  claim if succeeds {
-    every i in 0..@pieces.size {
-      every j in 0..result.pieces.size {
-        if covers_same_points(@pieces[i].region, result.pieces[j].region) {
-          result.pieces[j].label == @pieces[i].label
-        }
-      }
-    }
-  }
+  claim if succeeds { keeps_labels_of_untouched(result.pieces, @pieces) }
 
-  build(Design { ..@design, lines: copy lines }, @pieces)
+  // A move doesn't lose the label of a piece that it only made smaller.
+  claim if succeeds and move is not none { keeps_labels_of_shrunk(result.pieces, @pieces) }
+
+  build(Design { ..@design, lines: copy lines }, @pieces, move)
 }
 
-fn build(design: Design, earlier: [Piece]) -> Panel {
-  claim if succeeds { follows_pins(result.pieces, design.pins) }
+fn build(design: Design, earlier: [Piece], move: Move?) -> Panel {
+  claim if succeeds and move is none { follows_pins(result.pieces, design.pins) }
+  claim if succeeds and move is not none { keeps_labels_of_untouched(result.pieces, earlier) }
+  claim if succeeds and move is not none { keeps_labels_of_shrunk(result.pieces, earlier) }
   claim if succeeds {
     identical(result.design, Design { ..design, pins: result.design.pins })
   }
@@ -121,7 +147,7 @@ fn build(design: Design, earlier: [Piece]) -> Panel {
   }
 
   mesh = mesh_for(design.frame, design.lines)
-  pieces = label_regions(regions_in(mesh), design, earlier)
+  pieces = label_regions(regions_in(mesh), design, earlier, move)
   pins = pieces.map(piece => Pin { label: piece.label, at: piece.middle })
   loose_ends = mesh.dead_ends()
   Panel { design: Design { ..design, pins }, mesh, pieces, loose_ends }
@@ -135,8 +161,11 @@ fn mesh_for(frame: Frame, lines: [Line]) -> Mesh {
 fn regions_in(mesh: Mesh) -> List<Shape> { regions.find(mesh).sorted_by(region => -region.area) }
 
 // A new piece has the color of the earlier one that it was cut from.
-fn label_regions(found: [Shape], design: Design, earlier: [Piece]) -> List<Piece> {
-  claim are_cut_from(result, found) and follows_pins(result, design.pins)
+fn label_regions(found: [Shape], design: Design, earlier: [Piece], move: Move?) -> List<Piece> {
+  claim are_cut_from(result, found)
+  claim if move is none { follows_pins(result, design.pins) }
+  claim if move is not none { keeps_labels_of_untouched(result, earlier) }
+  claim if move is not none { keeps_labels_of_shrunk(result, earlier) }
   claim every piece in result {
     identical(piece.cut, flaws.inspect(piece.region, design.lead_width))
   }
@@ -154,14 +183,98 @@ fn label_regions(found: [Shape], design: Design, earlier: [Piece]) -> List<Piece
     earlier.first_where(piece => piece.region.contains(middle))?.label.color else Color.clear
   })
 
-  leftovers =
+  leftovers = if move is some(moved) {
+    places = heirs_after(moved, earlier.map(piece => piece.region), found, middles, design)
+    List.filled_by(earlier.size, i => Leftover { label: earlier[i].label, region: places[i] })
+  } else {
     design.pins.map(pin => Leftover { label: pin.label, region: region_at(found, pin.at) })
+  }
+
   assigned = labels.assign(leftovers, colors)
-  List.filled_by(found.size, i => Piece {
+  pieces = List.filled_by(found.size, i => Piece {
     label: assigned[i],
     region: found[i],
     middle: middles[i],
     cut: flaws.inspect(found[i], design.lead_width),
+  })
+
+  prove every i in 0..leftovers.size {
+    if move is not none and leftovers[i].region is some(heir) and heir < found.size {
+      pieces[heir].label == earlier[i].label
+    }
+  }
+
+  pieces
+}
+
+// Follows the glass of the earlier pieces into the regions that were found, which have `middles`.
+fn heirs_after(
+  move: Move,
+  earlier: [Shape],
+  found: [Shape],
+  middles: [Point],
+  design: Design,
+) -> List<Size?> {
+  proved require middles.size == found.size
+  proved require every j in 0..found.size { found[j].contains(middles[j]) }
+
+  claim result.size == earlier.size
+  claim every i in 0..earlier.size {
+    every j in 0..i { result[i] is none or result[i] != result[j] }
+  }
+
+  claim every i in 0..earlier.size {
+    every j in 0..found.size {
+      if lies_in(found[j], earlier[i]) { result[i] is some(heir) and heir < found.size }
+    }
+  }
+
+  claim every i in 0..earlier.size {
+    every j in 0..found.size {
+      if covers_same_points(earlier[i], found[j]) { result[i] == some(j) }
+    }
+  }
+
+  spots = earlier.map(piece => piece.middle()) + middles_of_parts(design, move.before) + middles
+  prove every j in 0..found.size { identical(spots[spots.size - found.size + j], middles[j]) }
+  heirs.find(earlier, found, samples_at(spots, earlier, found, move.sweep()), move)
+}
+
+fn samples_at(spots: [Point], earlier: [Shape], found: [Shape], sweep: Shape) -> List<Sample> {
+  claim every sample in result {
+    is_only_in(sample.at, earlier, sample.piece) and is_only_in(sample.at, found, sample.region)
+  }
+
+  claim every spot in spots {
+    every i in 0..earlier.size {
+      every j in 0..found.size {
+        if earlier[i].contains(spot) and found[j].contains(spot) {
+          any sample in result { sample.piece == i and sample.region == j }
+        }
+      }
+    }
+  }
+
+  var samples = List<Sample>()
+  for at in spots {
+    if region_at(earlier, at) is some(piece) and region_at(found, at) is some(region) {
+      samples.push(Sample { at, piece, region, is_swept: sweep.contains(at) })
+    }
+  }
+
+  samples
+}
+
+spec fn is_only_in(spot: Point, shapes: [Shape], index: Int) -> Bool {
+  index < shapes.size and every k in 0..shapes.size { shapes[k].contains(spot) == (k == index) }
+}
+
+// With a line in both its old and its new place, each region is a part of one old piece and of one
+// new one. Specks are left out, since a weld may have put them on the other side of the lead.
+fn middles_of_parts(design: Design, former: Line) -> List<Point> {
+  regions_in(mesh_for(design.frame, design.lines + [former])).filter_map(part => {
+    middle = part.middle()
+    if part.clearance(middle) > weld_distance { middle } else { none }
   })
 }
 
