@@ -216,6 +216,37 @@ test "a large template's sheets line up when they're taped as their headings say
       < 0.001
 }
 
+fn large_window(lines: [Line]) -> Panel {
+  Panel.new(Design { frame: Frame { width: 600, height: 900 }, lines: copy lines })
+}
+
+test "a large triangle has just the sheets that its glass is on" {
+  window = large_window([drawn(0, 0, 600, 900)])
+  page = templates_html(window)
+  expect page.count("<section>") == 23
+
+  // The first and last columns in each row.
+  (inside, rows) = each(
+    (point(500.0, 100.0), [(1, 4), (1, 4), (2, 4), (3, 4)]),
+    (point(100.0, 800.0), [(1, 1), (1, 2), (1, 3), (1, 4)]),
+  )
+
+  number = "{window.pieces[window.piece_at(inside)].label.number}"
+  var headings = List<Text>()
+  for row, (first, last) in rows {
+    for column in first..=last {
+      headings.push("Piece {number}, row {row + 1}, column {column}")
+    }
+  }
+
+  tiles = printed.templates(page).filter(tile => tile.number.text == number)
+  expect tiles.map(tile => "{tile.heading.cut('.').0}") == headings
+}
+
+test "the sheets that lie wholly inside the glass are printed" {
+  expect templates_html(large_window([])).count("<section>") == 16
+}
+
 test "a long number fits on a small template" {
   pins = [Pin { label: Label { number: 1234, color: :clear }, at: point(5.0, 5.0) }]
   window = Panel.new(Design { frame: Frame { width: 15, height: 15 }, pins })
