@@ -180,26 +180,42 @@ test "in a real window, a template is its piece less the lead, with its number o
   }
 }
 
-test "in a real window, all of each template is on paper, and none is over another" (seed: u32) {
+// Every sheet has some glass, and each template's glass and caption are all on paper.
+fn expect_just_the_sheets_needed(page: Str) {
+  found = printed.templates(page)
+  expect Set.of(found.map(each => each.sheet)).size == page.count("<section>")
+  for _, tiles in found.group_by(each => copy each.number.text) {
+    areas = tiles.map(tile => tile.area_on_sheet())
+    expect areas.all(area => area > 1e-9) or (tiles.size == 1 and tiles[0].outline.area < 0.01)
+    expect areas.sum().is_near(tiles[0].outline.area, 0.01)
+    expect tiles.any(tile => tile.shows_caption())
+  }
+}
+
+test "in a real window, all of each template is on paper, on no empty sheet and over no other" (
+  seed: u32,
+) {
   set_time_limit(120s)
-  found = printed.templates(templates_html(window_of(seed, most_lines: 12)))
+  page = templates_html(window_of(seed, most_lines: 12))
+  expect_just_the_sheets_needed(page)
+
+  found = printed.templates(page)
   boxes = found.map(each => Bounds.around(each.outline.sides.map(side => side.from + each.shift)))
-  var shown = Map<Text, F64>()
   for i, each in found {
-    visible =
-      (boxes[i].high.min(sheet_size) - boxes[i].low.max(point(0.0, 0.0))).max(point(0.0, 0.0))
-    shown.get_or_insert(each.number.text, 0.0) += visible.x * visible.y
     for j, earlier in found[..i] {
       if earlier.sheet == each.sheet { expect not boxes[i].overlaps(boxes[j]) }
     }
   }
+}
 
-  for i, each in found {
-    expect (shown.get(each.number.text) else 0.0).is_near(
-      boxes[i].size().x * boxes[i].size().y,
-      0.01,
-    )
-  }
+test "glass that ends near a sheet's edge gets no sheet for just its margin or its caption" {
+  // With this lead, the glass of a 189 × 234 mm frame ends right on the edges of the first sheet.
+  frame = Frame { width: each(20, 187, 189, 190, 376), height: each(226, 229, 231, 234, 235, 466) }
+  expect_just_the_sheets_needed(templates_html(Panel.new(Design { frame, lead_width: 2.0 })))
+}
+
+test "a border's template has no sheet in its hole" {
+  expect_just_the_sheets_needed(templates_html(large_window(box(30, 30, 570, 870))))
 }
 
 test "a large template's sheets line up when they're taped as their headings say" {
@@ -224,6 +240,7 @@ test "a large triangle has just the sheets that its glass is on" {
   window = large_window([drawn(0, 0, 600, 900)])
   page = templates_html(window)
   expect page.count("<section>") == 23
+  expect_just_the_sheets_needed(page)
 
   // The first and last columns in each row.
   (inside, rows) = each(

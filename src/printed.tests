@@ -1,6 +1,6 @@
 // Reads the exported drawings back, as a browser would.
 import html
-import ./geometry { Point, point }
+import ./geometry { Point, Segment, point }
 import ./shape { Shape }
 
 // `foot` is the middle of the text's baseline.
@@ -26,6 +26,7 @@ pub data Template {
   ink: Text,
   number: Numeral,
   caption: Text,
+  caption_start: Point,  // The left end of its baseline.
 }
 
 // The glass may be in several parts, which Shape.contains doesn't allow for.
@@ -33,11 +34,43 @@ pub fn Template.covers(self, spot: Point) -> Bool {
   @outline.spans(spot.y).any(((left, right)) => left <= spot.x <= right)
 }
 
+const paper = point(190.0, 235.0)
+
+// How much of its glass is inside the sheet's box.
+pub fn Template.area_on_sheet(self) -> F64 {
+  edges = geometry.sides([point(0.0, 0.0), point(paper.x, 0.0), paper, point(0.0, paper.y)])
+  @outline.rings.sum(ring => {
+    var shown = ring.map(corner => corner + @shift)
+    for edge in edges { shown = part_right_of(edge, shown) }
+    shape.signed_area(shown)
+  })
+}
+
+fn part_right_of(edge: Segment, ring: [Point]) -> List<Point> {
+  var kept = List<Point>()
+  for side in geometry.sides(ring) {
+    start = edge.direction().cross(side.from - edge.from)
+    end = edge.direction().cross(side.to - edge.from)
+    if start > 0.0 { kept.push(side.from) }
+    if (start > 0.0) != (end > 0.0) { kept.push(side.from.mix(side.to, start / (start - end))) }
+  }
+
+  kept
+}
+
+// Whether all of its caption is inside the box. A letter takes about 2 mm, from 3 mm above the
+// baseline to 1 mm below.
+pub fn Template.shows_caption(self) -> Bool {
+  start = @caption_start + @shift
+  0.0 <= start.x <= paper.x - 2.0 * F64(@caption.size) and 3.0 <= start.y <= paper.y - 1.0
+}
+
 // A template that's spread over several sheets is listed for each.
 pub fn templates(page: Str) -> List<Template> {
   var found = List<Template>()
   for sheet, section in page.split_text("<section>").list()[1..] {
     for group in section.split_text("<g ").list()[1..] {
+      caption = "<text " + between(group, `class="caption"`, "/text>")
       found.push(Template {
         sheet,
         heading: between(section, "<p>", "</p>"),
@@ -46,7 +79,11 @@ pub fn templates(page: Str) -> List<Template> {
         fill: attribute(group, "path", "fill"),
         ink: attribute(group, "path", "stroke"),
         number: numerals(group)[0],
-        caption: between(between(group, `class="caption"`, "/text>"), ">", "<"),
+        caption: between(caption, ">", "<"),
+        caption_start: point(
+          number(attribute(caption, "text", "x")),
+          number(attribute(caption, "text", "y")),
+        ),
       })
     }
   }
