@@ -17,6 +17,7 @@
 6. A piece that's hard to cut is marked, and a line that I'm offered divides it and makes it easier.
 7. My saved window comes back as I left it, and a file that can't be read is never overwritten.
 8. A piece that only grew or only shrank when I moved a line keeps its number and its color, unless it merged with another.
+9. Every part of every template is on a printed sheet, and every sheet of templates holds some glass.
 
 ## Other rules
 - Lines that come within 0.1 mm of each other have met, and where they run that close they're one strip of lead.
@@ -29,5 +30,6 @@
 - The cursor snaps from up to three quarters of the grid's spacing away. The top of an arc counts as a joint.
 - Lead that divides nothing, such as a line with a loose end, counts toward the total but isn't cut out of a template. Lengths are rounded up to a millimeter, with no allowance for waste. Before that, an arc measures up to 0.05 mm short.
 - A window with flaws can still be exported. A piece that's too small to hold glass has a number but no template. Other numbers are printed on the glass, at least 2.5 mm in size, so one may overhang a sliver.
+- A template's caption, with its number and the name of its color, is whole on one of its sheets. It's below the template's left side, or by its number if that place is cut by a sheet's edge or isn't printed.
 - A pattern is saved within a quarter of a second of each change, unless the program is suspended or busy. If that fails, the screen says so and it's tried again, and if it still fails at the end, the pattern is printed. Undo doesn't reach back past the start of the run.
 - Only one copy of the program can have a window open.

@@ -27,7 +27,7 @@ A window lives in the folder that you name, and is saved as it changes. Sizes ar
 In the new window, type `JJJJJ LLLLLL ` (with its two spaces) for a horizon, and `H HHHH]]]]]]]]]] ` for a sun. The sky turns red, since its curve is too deep. Type `nf` and Space to divide it, and `e`.
 
 Exporting writes two files to the folder. Print them at 100%.
-- **templates.html** has the lengths of lead, any flaws that are left, and the numbered templates on sheets that fit A4 or Letter. A large template is spread over several sheets.
+- **templates.html** has the lengths of lead, any flaws that are left, and the numbered templates on sheets that fit A4 or Letter. A large template is spread over several sheets, each headed with its row and column. Those that would hold none of its glass are left out.
 - **window.svg** is the whole window at full size, colored and numbered.
 
 ## Numbers and colors when a line moves
@@ -67,5 +67,5 @@ The geometry is in floating point, and isn't proved. The proofs are about what's
 - The glass is half of the lead's width inside its piece.
 - A hard piece is marked. Tests look for missed curves, corners, points, needles and necks by their own measurements.
 - An offer leaves the other pieces alone, and a piece that one line can cure gets an offer. The search isn't complete, and can miss a line where loose lead crowds the flaw.
-- The exported files are read back, for each template's outline, number, color and place on its sheets, and for the lengths of lead. They haven't been tried in a browser or on a printer, so check a sheet's box with a ruler.
+- The exported files are read back, for each template's outline, number, color and place on its sheets, for the lengths of lead, and to see that every sheet has some glass. They haven't been tried in a browser or on a printer, so check a sheet's box with a ruler.
 - Saving, even on a disk that fails partway, and the keys and the screen.

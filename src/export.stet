@@ -1,7 +1,7 @@
 // The printed pattern. In each drawing one unit is a millimeter, so it prints at full size.
 import markup
 import ./color { Color }
-import ./geometry { Bounds, Point, point }
+import ./geometry { Bounds, Point, distance, point }
 import ./lead { Place }
 import ./panel { Panel, Piece }
 import ./shape { Shape }
@@ -113,7 +113,7 @@ fn place_name(place: Place) -> Text {
   }
 }
 
-// Each template has a caption below it, which may be wider than the glass.
+// Each template has room below it for a caption, which may be wider than the glass.
 const caption_size = point(22.0, 5.0)
 
 fn glass_bounds(piece: Piece) -> Bounds {
@@ -126,17 +126,61 @@ fn template_sheets(pieces: [Piece]) -> List<Html> {
     point(max(size.x, caption_size.x), size.y + caption_size.y)
   })
 
-  sheets.lay_out(sizes).map(sheet => template_sheet(sheet, pieces))
+  outlines = pieces.map(piece => piece.cut.glass.map(part => {
+    Shape.new(part.rings.map(ring => ring.map(corner => as_printed(corner))))
+  }))
+
+  needed = sheets.lay_out(sizes).filter(sheet => sheet.placements.any(each => {
+    // Glass that only touches the sheet's edge doesn't count.
+    inside = view_of(pieces[each.index], each.corner).grown(-1e-6)
+    outlines[each.index].any(part => part.meets(inside))
+  }))
+
+  var views = List.filled(pieces.size, List<Bounds>())
+  for sheet in needed {
+    for each in sheet.placements {
+      views[each.index].push(view_of(pieces[each.index], each.corner))
+    }
+  }
+
+  captions = List.filled_by(pieces.size, i => caption_corner(pieces[i], views[i]))
+  needed.map(sheet => template_sheet(sheet, pieces, captions))
 }
 
-fn template_sheet(sheet: Sheet, pieces: [Piece]) -> Html {
+// The part of the window that a sheet shows, if the template's top left is at `corner` on it.
+fn view_of(piece: Piece, corner: Point) -> Bounds {
+  low = as_printed(glass_bounds(piece).low - corner)
+  Bounds { low, high: low + sheet_size }
+}
+
+// The top left of the piece's caption. That's below the template, if it's all in one of the `views`
+// there. Otherwise it's by the number, on the side that has more of the sheet.
+fn caption_corner(piece: Piece, views: [Bounds]) -> Point {
+  bounds = glass_bounds(piece)
+  below = point(bounds.low.x, bounds.high.y)
+  if views.any(view => caption_within(view, below) == below) { return below }
+
+  number = piece.cut.glass[0].middle()
+  view =
+    views.min_by(each => distance(each.center(), number)) else panic("a template is on a sheet")
+  down = if number.y < view.center().y { 8.0 } else { -8.0 }
+  caption_within(view, number + point(0.0, down) - caption_size.scale(0.5))
+}
+
+// The nearest place to `corner` at which all of a caption is in the view.
+fn caption_within(view: Bounds, corner: Point) -> Point {
+  corner.max(view.low).min(view.high - caption_size)
+}
+
+fn template_sheet(sheet: Sheet, pieces: [Piece], captions: [Point]) -> Html {
   numbers = sheet.placements.map(each => pieces[each.index].label.number).sorted()
   var heading = "{if numbers.size == 1 { "Piece" } else { "Pieces" }} {numbers.map(number => "{number}").join(", ")}"
   if sheet.tile is some(tile) {
     heading.add(", row {tile.row}, column {tile.column}. Trim to the box, and tape edge to edge.")
   }
 
-  templates = sheet.placements.map(each => template(pieces[each.index], each.corner))
+  templates =
+    sheet.placements.map(each => template(pieces[each.index], each.corner, captions[each.index]))
   """
     <section><p>{heading}</p>
     <svg width="{sheet_size.x}mm" height="{sheet_size.y}mm" viewBox="0 0 {sheet_size.x} {sheet_size.y}">
@@ -146,12 +190,12 @@ fn template_sheet(sheet: Sheet, pieces: [Piece]) -> Html {
     """
 }
 
-fn template(piece: Piece, corner: Point) -> Html {
+fn template(piece: Piece, corner: Point, caption: Point) -> Html {
   bounds = glass_bounds(piece)
   """
     <g transform="translate({pair(corner - bounds.low)})">
     <path class="template" d="{path(piece.cut.glass)}" fill="{hex(piece.label.color)}" stroke="{ink(piece)}"/>
-    {number_on(piece)}<text class="caption" x="{fixed(bounds.low.x)}" y="{fixed(bounds.high.y + 4.0)}">{piece.label.number} {piece.label.color.name}</text></g>
+    {number_on(piece)}<text class="caption" x="{fixed(caption.x)}" y="{fixed(caption.y + 4.0)}">{piece.label.number} {piece.label.color.name}</text></g>
 
     """
 }
@@ -188,3 +232,7 @@ fn path(shapes: [Shape]) -> Text {
 fn pair(spot: Point) -> Text { "{fixed(spot.x)},{fixed(spot.y)}" }
 
 fn fixed(length: F64) -> Text { length.to_fixed(2) }
+
+fn as_printed(spot: Point) -> Point {
+  spot.map(length => fixed(length).to_float() else panic("a length is a number"))
+}

@@ -209,9 +209,12 @@ test "in a real window, all of each template is on paper, on no empty sheet and 
 }
 
 test "glass that ends near a sheet's edge gets no sheet for just its margin or its caption" {
-  // With this lead, the glass of a 189 × 234 mm frame ends right on the edges of the first sheet.
+  // With 2 mm lead, the glass of a 189 × 234 mm frame ends right on the edges of the first sheet.
   frame = Frame { width: each(20, 187, 189, 190, 376), height: each(226, 229, 231, 234, 235, 466) }
-  expect_just_the_sheets_needed(templates_html(Panel.new(Design { frame, lead_width: 2.0 })))
+  expect_just_the_sheets_needed(templates_html(Panel.new(Design {
+    frame,
+    lead_width: each(2.0, 1.99),
+  })))
 }
 
 test "a border's template has no sheet in its hole" {

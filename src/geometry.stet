@@ -90,6 +90,8 @@ pub fn Bounds.around(points: [Point]) -> Bounds {
 
 pub fn Bounds.size(self) -> Point { @high - @low }
 
+pub fn Bounds.center(self) -> Point { @low.mix(@high, 0.5) }
+
 pub fn Bounds.grown(self, margin: F64) -> Bounds {
   Bounds { low: @low - point(margin, margin), high: @high + point(margin, margin) }
 }
@@ -99,6 +101,14 @@ pub fn Bounds.overlaps(self, other: Bounds) -> Bool {
     and other.low.x <= @high.x
     and @low.y <= other.high.y
     and other.low.y <= @high.y
+}
+
+// Whether any of the segment is in the box.
+pub fn Segment.meets(self, box: Bounds) -> Bool {
+  corners = [box.low, point(box.high.x, box.low.y), box.high, point(box.low.x, box.high.y)]
+  @bounds().overlaps(box)
+    and corners.any(corner => @side_of(corner) <= 0.0)
+    and corners.any(corner => @side_of(corner) >= 0.0)
 }
 
 // The sides of the closed ring through these corners.

@@ -34,6 +34,11 @@ pub fn Shape.contains(self, spot: Point) -> Bool {
     and @spans(spot.y).any(((left, right)) => left <= spot.x < right)
 }
 
+// A box that no side meets is either all inside the shape or all outside it.
+pub fn Shape.meets(self, box: Bounds) -> Bool {
+  @sides.any(side => side.meets(box)) or @contains(box.low)
+}
+
 // The stretches of the level line at `y` that are inside the shape, from left to right.
 pub fn Shape.spans(self, y: F64) -> List<(F64, F64)> {
   var crossings = List<F64>()
