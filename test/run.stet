@@ -76,6 +76,9 @@ fn edit_a_large_window() {
   io.save("large/pattern.json", "\{{frame},\"lines\":[{lines.join(",")}]}")
   play("large", [
     ("", "1,600 pieces"),
+    ("LLLLLmJ", "in open glass"),
+    (" ", "1,599 pieces"),
+    ("uHHHHHK", "1,600 pieces"),
     ("LL JJ  HH ", "1,601 pieces"),
     ("nf", "would leave 2 easy and 0 hard"),
     (" e", "Exported"),
