@@ -1,18 +1,13 @@
 # Notes
 
 ## Open questions
-- **What is hard to cut?** The spec gives no figures, so the ones here are a hobbyist's rules of thumb for a hand cutter and a grinder. README.md lists them, and they're at the top of src/flaws.stet. They let a short tail pass, such as one that's 2.5 mm wide and 4 mm long.
-- **What if no line helps?** Cutting off a sharp point makes the rest of its piece easy, but no line can help the point itself. The program then says that it found no line. A piece with a hole is offered two lines, since one wouldn't divide it.
-- **May an offer leave a scrap that's too small to hold glass?** It may now, if that's the lesser flaw, and it counts the scrap as a hard part. The alternative is to offer a worse line, or none.
 - **If a move joins a piece to a larger one and cuts a new piece from that, did the first grow and the second shrink?** The outlines can't tell that from a merger and a new piece. It counts as growing and shrinking, as when a line's end goes round the frame, but for three cases in which the larger piece keeps its label where it was: the line passed over both the small piece and the new one, as when a leaf's edge is bent past its other edge; the move was too small to go over or round the larger one's middle; or the line missed that middle, and the new piece is a speck under 0.2 mm wide. The alternative is to go by the outlines alone, and then a nudge could give the whole background a leaf's number and color.
-- **Is a cusp in open glass a loose end?** Two arcs that meet there heading the same way are one strip of lead for their last few millimeters, so their tip is flagged, even though the ends were snapped together. That's an exception to rule 2, and a line from the tip clears it. The alternative is not to flag a point where two different lines end, which would miss a loose line that was retraced.
-- **Should an arc that's retraced by eye count as the same lead?** It does if it stays within 0.1 mm. One that's 0.1 to 0.25 mm away is partly welded, which can leave a row of specks, each a numbered piece that's marked as too small, and lead that's counted on both sides of them. That's an exception to rules 1 and 4. The alternative is to merge lines that are closer than the lead is wide.
 
 ## Rules that must always hold
 1. Every enclosed region is exactly one piece, and no two pieces have the same number.
-2. A line that ends in open glass is flagged, and an end that I snapped to other lead isn't.
+2. A line that ends in open glass is flagged, and an end that I snapped to other lead isn't, unless the two run together as one strip out to that tip.
 3. A piece that my edit didn't touch keeps its number and its color.
-4. An edge that two pieces share counts once toward the lead, even if I drew it twice.
+4. An edge that two pieces share counts once toward the lead, even if I drew it twice. Lines that are more than 0.1 mm apart are separate lead.
 5. A template is smaller than its piece by half of the lead's width all round, so the glass fits.
 6. A piece that's hard to cut is marked, and a line that I'm offered divides it and makes it easier.
 7. My saved window comes back as I left it, and a file that can't be read is never overwritten.
@@ -21,7 +16,12 @@
 
 ## Other rules
 - Lines that come within 0.1 mm of each other have met, and where they run that close they're one strip of lead.
+- Where two lines run together as one strip out to a tip in open glass, that tip is a loose end.
+- An arc that's retraced 0.1 to 0.25 mm away is partly welded. That can leave a row of specks, each a numbered piece that's marked as too small, with lead counted on both sides.
 - Where lines meet in that way, they may shift by 0.1 mm for up to 5 mm around. A piece whose gap that opens or closes counts as touched, and one that's right at a limit may gain or lose its red mark.
+- The limits for what's hard to cut are those in README.md. They let a short tail pass, such as one that's 2.5 mm wide and 4 mm long.
+- If no line is found that helps a piece, as for a sharp point that has been cut off, the program says so. A piece with a hole is offered two lines, since one wouldn't divide it.
+- An offer may leave a scrap that's too small to hold glass, if that's the lesser flaw. The scrap counts as a hard part.
 - A step or a nick in the glass that's under about 0.3 mm long can't be told from such a shift, and may not be marked.
 - When a new line divides a piece, all of its parts keep its color, and the part that has its middle keeps its number. When pieces merge, the largest one's number and color win. A new piece takes the lowest free number, so there may be gaps.
 - A move can merge two pieces even as it takes some of the larger one's glass elsewhere, by opening a gap between them or by passing right over the smaller. A piece that inherits no label is new, and has the color that was at its middle.

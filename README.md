@@ -42,6 +42,10 @@ These are measured on the glass, after it's shrunk to allow for the lead. Angles
 - A sliver: a point sharper than 25°, a strip under 6 mm wide, a tail that's under 6 mm wide for about 11 mm, or a needle that's under 1 mm wide for 3 mm.
 - A piece with a hole, or one that's too small to hold any glass.
 
+## Limits
+- Where two lines run together as one strip out to a tip in open glass, that tip is a loose end, even if you snapped them together there. Draw a line from the tip to other lead, or bend one of the two so that they meet at an angle.
+- Lines that are more than 0.1 mm apart are separate lead, even if one was meant to retrace the other. Both count toward the total, and the gap may become a sliver or a row of red specks. Erase one with `x`, or use `m` to give it the same ends and bend as the other.
+
 ## What's proved, and what's tested
 The geometry is in floating point, and isn't proved. The proofs are about what's done with its results, and say nothing of a call that panics.
 
