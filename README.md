@@ -31,7 +31,7 @@ Exporting writes two files to the folder. Print them at 100%.
 - **window.svg** is the whole window at full size, colored and numbered.
 
 ## Numbers and colors when a line moves
-A piece that only grows or only shrinks keeps its number and color. If pieces merge, the largest one's win.
+A piece that only grows or only shrinks keeps its number and color. If pieces merge, the largest one's win. Opening a gap into a piece merges it with its neighbor, and so does moving one of its edges right past the other, even if the line cuts out a new piece as well. NOTES.md says how that's told from growing.
 
 If a piece both gains and loses glass, or falls into parts, its number and color go with its middle. But if the line passed over its middle and joined that to other glass, they stay with its largest part that the line didn't pass over. If another piece has the better right to that part, they go to any other that's free.
 
