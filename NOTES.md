@@ -1,7 +1,7 @@
 # Notes
 
 ## Open questions
-- **If a move joins a piece to a larger one and cuts a new piece from that, did the first grow and the second shrink?** The outlines can't tell that from a merger and a new piece. It counts as growing and shrinking, as when a line's end goes round the frame, but for three cases in which the larger piece keeps its label where it was: the line passed over both the small piece and the new one, as when a leaf's edge is bent past its other edge; the move was too small to go over or round the larger one's middle; or the line missed that middle, and the new piece is a speck under 0.2 mm wide. The alternative is to go by the outlines alone, and then a nudge could give the whole background a leaf's number and color.
+- **In the size form, does a digit that's typed after Backspace replace the value?** It's the first digit typed there, but I took Backspace to mean that the value is being corrected, so 300, Backspace, 5 gives 305. The alternative gives 5.
 
 ## Rules that must always hold
 1. Every enclosed region is exactly one piece, and no two pieces have the same number.
@@ -13,6 +13,9 @@
 7. My saved window comes back as I left it, and a file that can't be read is never overwritten.
 8. A piece that only grew or only shrank when I moved a line keeps its number and its color, unless it merged with another.
 9. Every part of every template is on a printed sheet, and every sheet of templates holds some glass.
+10. Resizing keeps every piece with its number, color and neighbors, and opens no joint, or else it changes nothing.
+11. The finished window, border included, is smaller than my opening by just the gap on every side.
+12. Undo gives back exactly the window that I had.
 
 ## Other rules
 - Lines that come within 0.1 mm of each other have met, and where they run that close they're one strip of lead.
@@ -25,8 +28,14 @@
 - A step or a nick in the glass that's under about 0.3 mm long can't be told from such a shift, and may not be marked.
 - When a new line divides a piece, all of its parts keep its color, and the part that has its middle keeps its number. When pieces merge, the largest one's number and color win. A new piece takes the lowest free number, so there may be gaps.
 - A move can merge two pieces even as it takes some of the larger one's glass elsewhere, by opening a gap between them or by passing right over the smaller. A piece that inherits no label is new, and has the color that was at its middle.
+- If a move joins a piece to a larger one and cuts a new piece from that, the first grew and the second shrank, as when a line's end goes round the frame. But it's a merger, and the larger piece keeps its label where it was, in three cases: the line passed over both the small piece and the new one, as when a leaf's edge is bent past its other edge; the move was too small to go over or round the larger one's middle; or the line missed that middle, and the new piece is a speck under 0.2 mm wide.
 - A line can't leave the frame, or be shorter than 0.5 mm. A frame's sides are from 10 mm to 10 m.
-- A frame is a rectangle, and can't be resized once it's saved. Pieces at the border are shrunk as much as the others, and the lead's width is from 0.1 to 10 mm.
+- A frame is a rectangle, and once it's saved, only `s` resizes it. Pieces at the border are shrunk as much as the others, however wide the border is, and the lead's width is from 0.1 to 10 mm.
+- In the size form, Tab goes from the last field to the first, and the first digit replaces a field's value each time I come to it. The keys that don't edit the window still work, and quitting drops the form.
+- Applying the form is one step of undo. If it changes nothing, it's no step, and what was undone can still be redone.
+- Resizing makes no piece or loose end appear or disappear, and two pieces that meet only at a point aren't neighbors. If the frame's size stays the same, no line moves.
+- The cursor stays where it is when the frame changes, even by undo or redo, or goes to the nearest point in the new frame.
+- The screen and templates.html give the opening and the finished size unless border and gap are both 0. The border's lengths and its outer edge are exported unless the border is 0. Those lengths aren't added to the totals of lead.
 - The cursor snaps from up to three quarters of the grid's spacing away. The top of an arc counts as a joint.
 - Lead that divides nothing, such as a line with a loose end, counts toward the total but isn't cut out of a template. Lengths are rounded up to a millimeter, with no allowance for waste. Before that, an arc measures up to 0.05 mm short.
 - A window with flaws can still be exported. A piece that's too small to hold glass has a number but no template. Other numbers are printed on the glass, at least 2.5 mm in size, so one may overhang a sliver.
