@@ -46,15 +46,42 @@ pub type LeadWidth = F64 where 0.1 <= it <= 10.0
 
 pub const usual_lead_width: LeadWidth = 1.6
 
+// The width of the border lead's face. Half of it lies outside the frame.
+pub type Border = Int where 0 <= it <= 50
+
+// The room that's left on each side, between the border and the opening.
+pub type Gap = Int where 0 <= it <= 20
+
 // The pins are in order of their pieces' sizes, so when pieces merge, the largest one's label wins.
 pub data Design {
   frame: Frame,
+  border: Border = 0,
+  gap: Gap = 0,
   lead_width: LeadWidth = usual_lead_width,
   lines: List<Line> = [],
   pins: List<Pin> = [],
 }
 
 pub Design is Json { is_saved = true }
+
+pub data Extent { width: Int, height: Int }
+
+pub Extent is Shown {
+  fn text(self) -> Text { "{@width} × {@height} mm" }
+}
+
+// The window's size to the outer edge of its border.
+pub fn Design.finished(self) -> Extent {
+  Extent { width: @frame.width + @border, height: @frame.height + @border }
+}
+
+// The size of the opening that the window goes into.
+pub fn Design.opening(self) -> Extent {
+  finished = @finished()
+  Extent { width: finished.width + 2 * @gap, height: finished.height + 2 * @gap }
+}
+
+pub fn Design.has_border_or_gap(self) -> Bool { @border > 0 or @gap > 0 }
 
 // The frame's sides and then the lines, as they were drawn. Every line runs from left to right, so
 // that one which is drawn twice is rounded the same way both times.

@@ -324,7 +324,7 @@ pub data Snap { at: Point, onto: Target }
 // Where a line's end goes if it's put down at `spot`. A line that's being moved can't snap to where
 // it was, so `without` is its index.
 pub fn Panel.snap(self, spot: Point, reach: F64, without: Size? = none) -> Snap {
-  var others = Design { frame: @design.frame, lines: @design.lines }
+  var others = Design { ..@design, pins: [] }
   if without is some(index) { others.lines.remove(index) }
 
   nearby = others.segments().filter(segment => segment.distance_to(spot) <= reach)

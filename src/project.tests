@@ -1,5 +1,6 @@
 import system { FakeDisk }
 import ./color { Color }
+import ./design { Border, Gap }
 import ./sketches { Sketch, design_of, drawn, lines_of }
 import ./windows { window_of }
 
@@ -28,6 +29,19 @@ test "a real window comes back with the same pieces" (seed: u32) {
   expect loaded.design == window.design and loaded.pieces == window.pieces
 }
 
+test "the border and the gap are saved" (border: Border, gap: Gap) {
+  save(".", Design { ..design_of([]), border, gap })
+  expect load(".") is some(loaded) and (loaded.design.border, loaded.design.gap) == (border, gap)
+}
+
+test "a pattern from before there were borders has no border and no gap" {
+  io.save(
+    "pattern.json",
+    `{"frame":{"width":300,"height":400},"lead_width":1.6,"lines":[],"pins":[]}`,
+  )
+  expect load(".") is some(loaded) and (loaded.design.border, loaded.design.gap) == (0, 0)
+}
+
 test "a pattern that breaks a rule is refused" {
   good = to_json(Panel.new(design_of([drawn(0, 30, 100, 30)])).design)
   (from, to) = each(
@@ -36,6 +50,8 @@ test "a pattern that breaks a rule is refused" {
     (`"x": 100`, `"x": "NaN"`),
     (`"bend": 0`, `"bend": 101`),
     (`"lead_width": 1.6`, `"lead_width": 0`),
+    (`"border": 0`, `"border": 51`),
+    (`"gap": 0`, `"gap": -1`),
     (`"pins"`, `"pinz"`),
   )
 

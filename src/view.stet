@@ -123,6 +123,11 @@ fn show_sidebar(app: App) {
 fn show_totals(window: Panel) {
   frame = window.design.frame
   ui.label("Window {frame.width} × {frame.height} mm", style: bold)
+  if window.design.has_border_or_gap() {
+    ui.label("Finished {window.design.finished()}")
+    ui.label("Opening {window.design.opening()}")
+  }
+
   length = lead.millimeters(lead.total(window.mesh))
   ui.label("{window.pieces.size.with_noun("piece", "pieces")}, {length.with_commas()} mm lead")
 

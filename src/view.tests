@@ -262,3 +262,17 @@ test "pulling the horizon's end back merges the sea into the larger sky" {
   expect app.panel.pieces.size == 1 and app.label_at(150, 350) == "1 sky"
   expect app.panel.loose_ends == [point(200.0, 250.0)]
 }
+
+test "the finished size and the opening are shown if there's a border or a gap" {
+  (border, gap, finished, opening) = each(
+    (12, 2, "312 × 412", "316 × 416"),
+    (1, 0, "301 × 401", "301 × 401"),
+    (0, 1, "300 × 400", "302 × 402"),
+  )
+
+  var app = App.new(Panel.new(Design { ..new_app().panel.design, border, gap }))
+  screen = press(edit app, "").text()
+  expect screen.contains("Window 300 × 400 mm")
+  expect screen.contains("Finished {finished} mm") and screen.contains("Opening {opening} mm")
+  expect not screen_after("").contains("Finished") and not screen_after("").contains("Opening")
+}
