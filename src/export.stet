@@ -1,6 +1,7 @@
 // The printed pattern. In each drawing one unit is a millimeter, so it prints at full size.
 import markup
 import ./color { Color }
+import ./design { Design }
 import ./geometry { Bounds, Point, distance, point }
 import ./lead { Place }
 import ./panel { Panel, Piece }
@@ -28,11 +29,11 @@ pub fn templates_html(window: Panel) -> Text {
     <!doctype html><html lang="en"><meta charset="utf-8"><title>Templates</title>
     {style}
     <h1>Window, {frame.width} × {frame.height} mm</h1>
-    <p>{pieces.size.with_noun("piece", "pieces")}. Each template allows for {window.design.lead_width} mm of lead between pieces.
+    {outer_sizes(window.design)}<p>{pieces.size.with_noun("piece", "pieces")}. Each template allows for {window.design.lead_width} mm of lead between pieces.
     Print at 100%, and check a sheet's scale with a ruler.</p>
     <svg class="overview" viewBox="{view_box(window)}">{window_drawing(window)}</svg>
     {warnings(window, pieces)}
-    {lead_list(window)}
+    {lead_list(window)}{border_lengths(window.design)}
     {template_sheets(pieces.filter(piece => not piece.cut.glass.is_empty()))}
     </html>
 
@@ -40,16 +41,24 @@ pub fn templates_html(window: Panel) -> Text {
   page.into_text()
 }
 
-fn drawing_size(window: Panel) -> Point {
-  window.design.frame.far_corner() + point(2.0, 2.0).scale(drawing_margin)
+fn outer_sizes(design: Design) -> Html {
+  if not design.has_border_or_gap() { return "" }
+  "<p>The finished window is {design.finished()}, for an opening of {design.opening()}.</p>\n"
 }
 
-// This is enough for half of the widest lead.
-const drawing_margin = 5.0
+fn drawing_size(window: Panel) -> Point {
+  window.design.frame.far_corner() + point(2.0, 2.0).scale(drawing_margin(window.design))
+}
+
+// Beyond the border, there's room for half of the widest lead.
+fn drawing_margin(design: Design) -> F64 { overhang(design) + 5.0 }
+
+// How much of the border lies outside the frame.
+fn overhang(design: Design) -> F64 { F64(design.border) / 2.0 }
 
 fn view_box(window: Panel) -> Text {
-  size = drawing_size(window)
-  "{-drawing_margin} {-drawing_margin} {size.x} {size.y}"
+  (size, margin) = (drawing_size(window), drawing_margin(window.design))
+  "{-margin} {-margin} {size.x} {size.y}"
 }
 
 fn window_drawing(window: Panel) -> Html {
@@ -62,7 +71,18 @@ fn window_drawing(window: Panel) -> Html {
   numbers = window.pieces.map(piece => number_on(piece))
   """
     {glass}<path d="{strips}" stroke="#222" stroke-width="{window.design.lead_width}" stroke-linecap="round"/>
-    {numbers}
+    {outer_edge(window.design)}{numbers}
+    """
+}
+
+// It's blue and goes over the lead, since a narrow border's edge lies within the lead's width.
+fn outer_edge(design: Design) -> Html {
+  if design.border == 0 { return "" }
+
+  (corner, size) = (-overhang(design), design.finished())
+  """
+    <rect x="{corner}" y="{corner}" width="{size.width}" height="{size.height}" fill="none" stroke="#0087ff" stroke-width="0.3"/>
+
     """
 }
 
@@ -92,6 +112,17 @@ fn lead_list(window: Panel) -> Html {
     <p><b>In all: {length_text(border + inside)}</b>. Border: {length_text(border)}. Inside: {length_text(inside)}.</p>
     <p>Each length is along the middle of the lead, and is rounded up by itself. Add your own allowance for waste.</p>
     <ul class="strips">{rows}</ul>
+    """
+}
+
+fn border_lengths(design: Design) -> Html {
+  if design.border == 0 { return "" }
+
+  size = design.finished()
+  """
+    <h2>Border lead to cut</h2>
+    <p>Cut two lengths of {size.width.with_commas()} mm and two of {size.height.with_commas()} mm, from lead with a {design.border} mm face.
+    They're measured along the outer edge, and take the place of the border in the list above.</p>
     """
 }
 

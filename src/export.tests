@@ -1,5 +1,5 @@
 import ./arcs
-import ./design { Design, Frame, Pin }
+import ./design { Border, Design, Frame, Gap, Pin }
 import ./labels { Label }
 import ./geometry { Segment }
 import ./line { Line }
@@ -289,3 +289,42 @@ test "in a real window's drawing, each number is on its piece's glass" (seed: u3
 }
 
 test "a number isn't drawn on wide lead" { expect_numbers_on_glass(window_of(1329)) }
+
+fn bordered(border: Border, gap: Gap) -> Panel {
+  Panel.new(Design { ..design_of([drawn(0, 30, 100, 30)]), border, gap })
+}
+
+test "the opening and the finished size are given if there's a border or a gap" {
+  expect templates_html(bordered(12, 2)).contains("is 112 × 112 mm, for an opening of 116 × 116 mm")
+  expect templates_html(bordered(0, 1)).contains("is 100 × 100 mm, for an opening of 102 × 102 mm")
+  expect not templates_html(bordered(0, 0)).contains("opening")
+}
+
+test "the border to cut is the finished window's sides, and isn't added to the totals" {
+  window = Panel.new(Design { frame: Frame { width: 434, height: 1584 }, border: 12, gap: 2 })
+  page = templates_html(window)
+  expect page.contains("two lengths of 446 mm and two of 1,596 mm")
+  expect page.contains("In all: 4,036 mm</b>. Border: 4,036 mm.")
+}
+
+test "without a border there's none to cut, and no outer edge" {
+  window = bordered(0, each(0, 20))
+  expect not templates_html(window).contains("lengths of")
+  expect window_svg(window) == window_svg(bordered(0, 0))
+    and not window_svg(window).contains("<rect")
+}
+
+test "the window's drawing has all of the border's outer edge, at full size" {
+  border: Border = each(1, 12, 13, 50)
+  drawing = window_svg(bordered(border, 2))
+  edge = printed.rectangle(drawing)
+  expect edge == Bounds { low: point(0.0, 0.0), high: point(100.0, 100.0) }.grown(F64(border) / 2.0)
+
+  (view, paper) = printed.view(drawing)
+  expect view == edge.grown(5.0) and paper == view.size()
+}
+
+test "a border and a gap change no template" {
+  expect printed.templates(templates_html(bordered(50, 20)))
+    == printed.templates(templates_html(bordered(0, 0)))
+}

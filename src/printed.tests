@@ -1,6 +1,6 @@
 // Reads the exported drawings back, as a browser would.
 import html
-import ./geometry { Point, Segment, point }
+import ./geometry { Bounds, Point, Segment, point }
 import ./shape { Shape }
 
 // `foot` is the middle of the text's baseline.
@@ -104,6 +104,19 @@ pub fn numerals(drawing: Str) -> List<Numeral> {
   }
 
   found
+}
+
+// The part of the window that a drawing shows, and its size on paper.
+pub fn view(drawing: Str) -> (Bounds, Point) {
+  box = attribute(drawing, "svg", "viewBox").words().map(word => number(word))
+  low = point(box[0], box[1])
+  size = ["width", "height"].map(name => number(attribute(drawing, "svg", name).strip_suffix("mm")))
+  (Bounds { low, high: low + point(box[2], box[3]) }, point(size[0], size[1]))
+}
+
+pub fn rectangle(drawing: Str) -> Bounds {
+  box = ["x", "y", "width", "height"].map(name => number(attribute(drawing, "rect", name)))
+  Bounds { low: point(box[0], box[1]), high: point(box[0] + box[2], box[1] + box[3]) }
 }
 
 fn attribute(source: Str, element: Str, name: Str) -> Text {
