@@ -83,6 +83,11 @@ pub fn Design.opening(self) -> Extent {
 
 pub fn Design.has_border_or_gap(self) -> Bool { @border > 0 or @gap > 0 }
 
+// The frame's sides as lines, and then those that were drawn.
+pub fn Design.lead_lines(self) -> List<Line> {
+  @frame.sides().map(side => Line { from: side.from, to: side.to }) + @lines
+}
+
 // The frame's sides and then the lines, as they were drawn. Every line runs from left to right, so
 // that one which is drawn twice is rounded the same way both times.
 pub fn Design.segments(self) -> List<Segment> {

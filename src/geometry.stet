@@ -76,6 +76,10 @@ pub fn distance_to_any(segments: [Segment], spot: Point) -> F64 {
   distance(nearest_on_any(segments, spot) else return F64.infinity(), spot)
 }
 
+pub fn crossings(one: [Segment], other: [Segment]) -> List<Point> {
+  one.flat_map(segment => other.filter_map(each => segment.crossing(each)))
+}
+
 pub data Bounds { low: Point, high: Point }
 
 pub fn Segment.bounds(self) -> Bounds { Bounds { low: @from.min(@to), high: @from.max(@to) } }

@@ -1,0 +1,103 @@
+// Stretches a design's lines into a frame of another size.
+//
+// A stretched arc would be part of an ellipse, and the arc of a circle that stands in for it runs a
+// little differently. So the ends that met it partway along have to be put back on it.
+import ./design { Design, Frame }
+import ./geometry { Point, Segment, distance, distance_to_any }
+import ./line { Bend, Line }
+import ./panel { weld_distance }
+
+pub data Stretch { from: Frame, to: Frame }
+
+// Multiplying first takes a point on the old frame exactly onto the new one.
+pub fn Stretch.place_of(self, spot: Point) -> Point {
+  spot.times(@to.far_corner()).over(@from.far_corner())
+}
+
+// The bend at which an arc stands as far from its chord as the stretched curve would.
+fn Stretch.bend_of(self, line: Line) -> Bend {
+  if line.bend == 0 { return 0 }
+
+  chord = @place_of(line.to - line.from)
+  bow = @place_of(line.apex() - line.from.mix(line.to, 0.5))
+  exact = 200.0 * chord.cross(bow).abs() / chord.length_squared()
+  line.bend.sign() * exact.round().to_int_clamped(1, 100)
+}
+
+// A place where lines end, with the indexes of those that run on through it.
+data Joint { at: Point, hosts: List<Size> = [] }
+
+// A line between two joints, which are given by their indexes.
+data Span { from: Size, to: Size, bend: Bend }
+
+// Lines that end on one another in a ring never quite come to rest, but they soon come this close.
+const settled = 1e-6
+const spare_rounds = 100
+
+// The design's lines in the new frame, in the same order. They may not enclose the same pieces.
+pub fn Stretch.lines_of(self, design: Design) -> List<Line> {
+  lead = design.lead_lines()
+  var joints = List<Joint>(), spans = List<Span>()
+  paths = lead.map(line => line.segments())
+  for line in lead {
+    (from, to) = (join(edit joints, line.from, paths), join(edit joints, line.to, paths))
+    spans.push(Span { from, to, bend: @bend_of(line) })
+  }
+
+  for index, span in spans {
+    for end in [span.from, span.to] { joints[end].hosts.retain(host => host != index) }
+  }
+
+  // Moving a joint moves the lines that end there, and so the joints on those.
+  var places = joints.map(joint => @place_of(joint.at))
+  for _ in 0..joints.size + spare_rounds {
+    var is_settled = true
+    for index, joint in joints {
+      hosts = joint.hosts.map(host => spans[host].line(places, @to).segments())
+      place = meeting_near(@place_of(joint.at), hosts)
+      if distance(place, places[index]) > settled { is_settled = false }
+      places[index] = place
+    }
+
+    if is_settled { break }
+  }
+
+  spans.last_items(design.lines.size).map(span => span.line(places, @to))
+}
+
+// Returns the index of the joint that an end is at, after adding it if there's none.
+fn join(edit joints: List<Joint>, end: Point, paths: [List<Segment>]) -> Size {
+  index = joints.find_where(joint => distance(joint.at, end) < weld_distance) else joints.size
+  if index == joints.size { joints.push(Joint { at: end }) }
+  for host, path in paths {
+    if distance_to_any(path, end) < weld_distance { joints[index].hosts.push_unique(host) }
+  }
+
+  index
+}
+
+// An arc that would leave the frame is flattened until it doesn't.
+fn Span.line(self, places: [Point], frame: Frame) -> Line {
+  var line = Line { from: places[@from], to: places[@to], bend: @bend }
+  while line.bend.abs() > 1 and frame.refusal(line) is some(:leaves_frame) {
+    line.bend -= line.bend.sign()
+  }
+
+  line
+}
+
+// The nearest point to `spot` that's on all of the paths, or else on the first.
+fn meeting_near(spot: Point, paths: [List<Segment>]) -> Point {
+  if paths.all(path => distance_to_any(path, spot) < settled) { return spot }
+
+  var choices = paths.filter_map(path => geometry.nearest_on_any(path, spot))
+  for index, path in paths {
+    for other in paths[..index] { choices.extend(geometry.crossings(path, other)) }
+    choices.extend([path[0].from, path[path.size - 1].to])
+  }
+
+  choices
+      .filter(choice => paths.all(path => distance_to_any(path, choice) < weld_distance / 2.0))
+      .min_by(choice => distance(choice, spot))
+    else choices[0]
+}
