@@ -2,6 +2,7 @@
 
 ## Open questions
 - **In the size form, does a digit that's typed after Backspace replace the value?** It's the first digit typed there, but I took Backspace to mean that the value is being corrected, so 300, Backspace, 5 gives 305. The alternative gives 5.
+- **Are two pieces at opposite corners of a crossing neighbors, if a weld leaves a speck of lead between them?** About one crossing in a hundred has such a speck, which templates.html lists as 1 mm between the two, and any change of size moves it to other crossings. I don't count it as an edge if it's under 1 mm long and lies along two lines at once, so that entry can come or go in a resize. The alternative refuses about one window in ten, even when it keeps its proportions.
 
 ## Rules that must always hold
 1. Every enclosed region is exactly one piece, and no two pieces have the same number.

@@ -76,8 +76,20 @@ pub fn distance_to_any(segments: [Segment], spot: Point) -> F64 {
   distance(nearest_on_any(segments, spot) else return F64.infinity(), spot)
 }
 
-pub fn crossings(one: [Segment], other: [Segment]) -> List<Point> {
-  one.flat_map(segment => other.filter_map(each => segment.crossing(each)))
+// Where two paths cross, or a corner of one comes within `tolerance` of the other.
+pub fn meetings(one: [Segment], other: [Segment], tolerance: F64) -> List<Point> {
+  var found = List<Point>()
+  for first in one {
+    reach = first.bounds().grown(tolerance)
+    for second in other {
+      if not second.bounds().overlaps(reach) { continue }
+      if first.crossing(second) is some(spot) { found.push(spot) }
+      found.extend([first.from, first.to].filter(end => second.distance_to(end) < tolerance))
+      found.extend([second.from, second.to].filter(end => first.distance_to(end) < tolerance))
+    }
+  }
+
+  found
 }
 
 pub data Bounds { low: Point, high: Point }

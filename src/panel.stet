@@ -313,6 +313,19 @@ pub fn Panel.paint(edit self, index: Size, color: Color) {
   @design.pins[index].label.color = color
 }
 
+// Gives each piece the label at its index.
+pub fn Panel.relabel(edit self, given: [Label]) {
+  require given.size == @pieces.size
+  require every i in 0..given.size {
+    every j in 0..i { given[i].number != given[j].number }
+  }
+
+  for index, label in given {
+    @pieces[index].label = label
+    @design.pins[index].label = label
+  }
+}
+
 pub table Target | words: Literal {
   joint          | "on a joint"
   lead           | "on lead"

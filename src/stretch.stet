@@ -92,8 +92,9 @@ fn meeting_near(spot: Point, paths: [List<Segment>]) -> Point {
 
   var choices = paths.filter_map(path => geometry.nearest_on_any(path, spot))
   for index, path in paths {
-    for other in paths[..index] { choices.extend(geometry.crossings(path, other)) }
-    choices.extend([path[0].from, path[path.size - 1].to])
+    for other in paths[..index] {
+      choices.extend(geometry.meetings(path, other, weld_distance))
+    }
   }
 
   choices

@@ -22,6 +22,25 @@ pub fn window_of(seed: u32, most_lines: Int = 24) -> Panel {
   Panel.new(design)
 }
 
+// A 300 × 400 mm window of up to eight lines, which leave no sliver and no loose end.
+pub fn cuttable_window_of(seed: u32) -> Panel {
+  var rng = random.new(seed)
+  var window = Panel.new(Design { frame: Frame { width: 300, height: 400 } })
+  for _ in 0..30 {
+    (from, to) = (any_end(window.design, edit rng), any_end(window.design, edit rng))
+    line = Line { from, to, bend: any_bend(edit rng) }
+    next = window.with_lines(window.design.lines + [line]) catch _ { continue }
+    kinds = next.pieces.flat_map(piece => piece.cut.kinds())
+    if next.loose_ends.is_empty() and not (kinds.has(:sliver) or kinds.has(:no_glass)) {
+      window = next
+    }
+
+    if window.design.lines.size == 8 { break }
+  }
+
+  window
+}
+
 pub fn any_bend(edit rng: Rng) -> Bend {
   most = [0, 20, 60, 100][rng.below(4)]
   rng.between(-most, most)
