@@ -1,11 +1,13 @@
 // The state of the interface, and what the user can do to it. It uses neither the screen nor files.
 import ./color { Color }
 import ./design { Design }
+import ./form { Fit, Form }
 import ./geometry { Point, distance, point }
 import ./heirs { Move }
 import ./line { Bend, Line }
 import ./offer { Offer }
 import ./panel { Panel, Piece, Snap }
+import ./resize
 import ./viewport { Zoom }
 
 // How far apart the cursor's stops are.
@@ -20,7 +22,7 @@ pub table Grid | spacing: F64 | next: Grid {
 // `replaces` the line at that index.
 pub data Draft { from: Point, bend: Bend = 0, replaces: Size? = none }
 
-pub type Mode = pointing | drawing(Draft) | offering(Offer)
+pub type Mode = pointing | drawing(Draft) | offering(Offer) | sizing(Form)
 
 pub data App {
   panel: Frozen<Panel>,  // The interface copies an App for every key.
@@ -169,6 +171,43 @@ pub fn App.accept_offer(edit self) {
   if @mode is :offering(found) { @change_lines(@panel.design.lines + found.lines) }
 }
 
+pub fn App.open_form(edit self) { @mode = :sizing(Form.new(@panel.design)) }
+
+// A form that's refused stays open, to be corrected.
+pub fn App.apply_form(edit self) {
+  :sizing(form) = @mode else return
+  fit = form.fit(@panel.design.frame) catch reason {
+    @notice = reason.message()
+    return
+  }
+
+  @fit_window(fit) catch trouble {
+    @notice = "Not resized. {trouble.message()}"
+    return
+  }
+
+  hard_count = @panel.pieces.count(piece => piece.is_hard())
+  @notice = "The frame is {fit.frame.width} × {fit.frame.height} mm, and {hard_count.with_noun("piece is", "pieces are")} hard."
+  @mode = :pointing
+}
+
+// Fails with a Trouble if the drawing can't be stretched to the new frame.
+fn App.fit_window(edit self, fit: Fit) {
+  design = @panel.design
+  if fit == Fit { frame: design.frame, border: design.border, gap: design.gap } { return }
+
+  var fitted = if fit.frame == design.frame {
+    copy @panel.value
+  } else {
+    resize.to_frame(@panel.value, fit.frame)
+  }
+
+  fitted.set_border_and_gap(fit.border, fit.gap)
+  @remember()
+  @panel = Frozen.of(fitted)
+  @cursor = fit.frame.nearest(@cursor)
+}
+
 pub fn App.cancel(edit self) { @mode = :pointing }
 
 fn App.change_lines(edit self, lines: [Line], move: Move? = none) {
@@ -206,5 +245,6 @@ pub fn App.redo(edit self) {
 // Returns the design that was showing.
 fn App.swap_design(edit self, design: Design) -> Frozen<Design> {
   restored = Panel.new(design) catch _ { panic("a design in the history was accepted before") }
+  @cursor = design.frame.nearest(@cursor)
   Frozen.of(replace(edit @panel, Frozen.of(restored)).design)
 }

@@ -62,7 +62,7 @@ fn open(options: Options) -> State {
 
   if saved is not none and frame != before.frame {
     fail Failure {
-      message: "that window is {before.frame.width} by {before.frame.height} mm, and can't be resized",
+      message: "that window is {before.frame.width} by {before.frame.height} mm. To resize it, open it and press s",
     }
   }
 

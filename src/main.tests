@@ -70,7 +70,8 @@ test "a window whose horizon was bent opens with the labels that it had before" 
   })
 }
 
-test "a saved window's lead can be changed, but its frame can't" with scenarios {
+test "a saved window's lead can be changed, but not its frame from the command line"
+    with scenarios {
   scenarios.run(main, autostart: false, () => {
     expect quit(start("rose --width 100 --height 50")) == 0
     thicker = start("rose --lead 2")
@@ -79,6 +80,7 @@ test "a saved window's lead can be changed, but its frame can't" with scenarios 
 
     resized = run_command("rose --width 200")
     expect resized.exit_code == 1 and resized.stderr.contains("100 by 50 mm")
+    expect resized.stderr.contains("press s")
     expect run_command("tulip --width 9").exit_code == 2
   })
 }

@@ -1,6 +1,6 @@
 // A design, with all that follows from it.
 import ./color { Color }
-import ./design { Design, Frame, Pin }
+import ./design { Border, Design, Frame, Gap, Pin }
 import ./flaws { Cut }
 import ./geometry { Point, distance }
 import ./heirs { Move, Sample }
@@ -324,6 +324,11 @@ pub fn Panel.relabel(edit self, given: [Label]) {
     @pieces[index].label = label
     @design.pins[index].label = label
   }
+}
+
+pub fn Panel.set_border_and_gap(edit self, border: Border, gap: Gap) {
+  @design.border = border
+  @design.gap = gap
 }
 
 pub table Target | words: Literal {

@@ -3,6 +3,8 @@ import extra/term_ui as ui
 import extra/tui
 import ./app { App, Mode }
 import ./color { Color }
+import ./design { Frame }
+import ./form { Field, Form }
 import ./lead
 import ./panel { Panel, Piece }
 import ./picture
@@ -32,6 +34,7 @@ pub fn show(edit app: App) {
     :pointing => handle_pointing_keys(edit app)
     :drawing(_) => handle_drawing_keys(edit app)
     :offering(_) => handle_offer_keys(edit app)
+    :sizing(_) => handle_form_keys(edit app)
   }
 
   if ui.is_pressed(:char('v')) { app.shows_marks = not app.shows_marks }
@@ -73,6 +76,7 @@ fn handle_pointing_keys(edit app: App) {
   if ui.is_pressed(:char('x')) or ui.is_pressed(:delete) { app.erase_line() }
   if ui.is_pressed(:char('n')) { app.go_to_next_trouble() }
   if ui.is_pressed(:char('f')) { app.ask_for_offer() }
+  if ui.is_pressed(:char('s')) { app.open_form() }
   if ui.is_pressed(:char('u')) { app.undo() }
   if ui.is_pressed(:char('r')) { app.redo() }
   for color in Color.all {
@@ -94,6 +98,20 @@ fn handle_offer_keys(edit app: App) {
   if ui.is_pressed(:escape) { app.cancel() }
 }
 
+fn handle_form_keys(edit app: App) {
+  if edit app.mode is :sizing(form) {
+    for digit in "0123456789".chars {
+      if ui.is_pressed(:char(digit)) { form.add_digit(digit) }
+    }
+
+    if ui.is_pressed(:backspace) { form.remove_digit() }
+    if ui.is_pressed(:tab) { form.next_field() }
+  }
+
+  if ui.is_pressed(:enter) { app.apply_form() }
+  if ui.is_pressed(:escape) { app.cancel() }
+}
+
 fn hint(mode: Mode) -> Text {
   match mode {
     :pointing => "Space draw  x erase  0-9 color  n next flaw  f fix  e export  ? keys  q quit"
@@ -101,6 +119,7 @@ fn hint(mode: Mode) -> Text {
     :offering(offer) => {
       "The blue lead would leave {offer.easy_parts} easy and {offer.hard_parts} hard.  Space accept  Esc decline"
     }
+    :sizing(_) => "0-9 type  Backspace delete  Tab next field  Enter apply  Esc cancel"
   }
 }
 
@@ -115,9 +134,33 @@ fn show_sidebar(app: App) {
   ui.separator()
   show_cursor(app)
   ui.separator()
-  show_piece(app.piece())
-  ui.spacer()
-  show_palette()
+
+  // The form leaves the picture in view, since a refusal may name a piece or a spot in it.
+  if app.mode is :sizing(form) {
+    show_form(form, app.panel.design.frame)
+  } else {
+    show_piece(app.piece())
+    ui.spacer()
+    show_palette()
+  }
+}
+
+fn show_form(form: Form, present: Frame) {
+  ui.label("Fit to an opening, in mm", style: bold)
+  for field in Field.all {
+    has_focus = field == form.focus
+    ui.row(() => {
+      ui.label("{if has_focus { ">" } else { " " }} {field.title}", width: :fixed(17))
+      ui.label(form.entry(field), style: tui.Style { reverse: has_focus }, width: :fill)
+    })
+  }
+
+  fit = form.fit(present) catch reason {
+    ui.text(reason.message())
+    return
+  }
+
+  ui.label("Frame {fit.frame.width} × {fit.frame.height} mm", style: bold)
 }
 
 fn show_totals(window: Panel) {
@@ -183,6 +226,7 @@ const help = """
   0-9           color the piece at the cursor
   n             go to the next loose end or hard piece
   f             offer a line to fix that piece
+  s             fit the window to an opening, with a border
   u  r          undo, redo
   v             hide the numbers and marks, or show them
   e             export the templates

@@ -213,7 +213,7 @@ test "? lists the keys, which do nothing until it's closed" {
   expect app_after("?L\x1bJ").cursor == point(0.0, 50.0)
 }
 
-const any_key = "  LLJJHKljhk[]}gmxnfur37v+-?\x1b"
+const any_key = "  LLJJHKljhk[]}gmxnfur37v+-?\x1bs\t\r\x7f"
 
 test "whatever keys are pressed, undo leads back to the empty frame" (choices: List<u8>) {
   var app = new_app()
@@ -275,4 +275,60 @@ test "the finished size and the opening are shown if there's a border or a gap" 
   expect screen.contains("Window 300 × 400 mm")
   expect screen.contains("Finished {finished} mm") and screen.contains("Opening {opening} mm")
   expect not screen_after("").contains("Finished") and not screen_after("").contains("Opening")
+}
+
+// Backspace, often enough to empty a field.
+const erase = "\x7f\x7f\x7f\x7f\x7f"
+
+test "the form starts with the present values, and shows the frame as it's typed" {
+  screen = screen_after("s")
+  expect screen.contains("> Opening width  300") and screen.contains("  Opening height 400")
+  expect screen.contains("Frame 300 × 400 mm")
+  expect screen_after("s45").contains("Frame 45 × 400 mm")
+  expect screen_after("s450\t{erase}\t12\t2").contains("Frame 434 × 579 mm")
+  expect screen_after("s4").contains("width would be 4")
+    and not screen_after("s4").contains("Frame ")
+}
+
+test "Esc drops the form, and no key edits the window while it's open" {
+  expect app_after("{cross}Ks xmnfur3[]\x1b[3~\x1b").panel.design == app_after(cross).panel.design
+  expect screen_after("s450\x1bs").contains("Frame 300 × 400 mm")
+}
+
+test "s does nothing while a line is drawn or offered" {
+  expect app_after("L s").mode is :drawing(_)
+  expect app_after("{bite}JJJJfs").mode is :offering(_)
+}
+
+test "a form that's refused says why, and stays open" {
+  (keys, reason) = each(
+    ("25\t\t12\t2", "would be 9 mm"),
+    ("10001", "would be 10,001 mm"),
+    ("\t\t51", "from 0 to 50"),
+    ("\t\t\t{erase}", "gap can't be empty"),
+    ("{erase}\t{erase}", "can't both be empty"),
+  )
+
+  var app = new_app()
+  expect press(edit app, "s{keys}\r").text().contains(reason) and app.notice.contains(reason)
+  expect app.mode is :sizing(_)
+    and app.panel.design == new_app().panel.design
+    and app.past.is_empty()
+}
+
+test "a refused form can be corrected" {
+  app = app_after("s25\t\t12\t2\r\t26\r")
+  expect app.mode is :pointing and app.panel.design.frame == Frame { width: 10, height: 384 }
+}
+
+test "the cursor stays in the frame through a resize, and its undo and redo" {
+  corner = "LLLLLLLLLJJJJJJJJJ"
+  expect app_after("{corner}s100\r").cursor == point(100.0, 400.0)
+  expect app_after("s450\r{corner}u").cursor == point(300.0, 400.0)
+  expect app_after("s\t200\ru{corner}r").cursor == point(300.0, 200.0)
+}
+
+test "a form that changes nothing is no step of undo, and leaves what can be redone" {
+  expect screen_after("s\ru").contains("nothing to undo")
+  expect app_after("7us\rr").panel.design == app_after("7").panel.design
 }
