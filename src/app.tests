@@ -2,7 +2,7 @@ import random { Rng }
 import ./labels { Label }
 import ./windows { any_bend, any_end, window_of }
 
-type Edit = draw | move | erase | paint | undo | redo
+type Edit = draw | move | erase | paint | resize | undo | redo
 
 // Makes the edit as the keys would, somewhere in the window. It may be refused.
 fn App.try_edit(edit self, kind: Edit, edit rng: Rng) {
@@ -12,6 +12,14 @@ fn App.try_edit(edit self, kind: Edit, edit rng: Rng) {
     :move => @pick_up_line()
     :erase => @erase_line()
     :paint => @paint(Color.all[rng.below(Color.all.size)])
+    :resize => {
+      entries =
+        [(150, 900), (150, 1200), (0, 50), (0, 20)].map(((low, high)) => rng.between(low, high))
+      @mode =
+        :sizing(Form { entries: ["{entries[0]}", "{entries[1]}", "{entries[2]}", "{entries[3]}"] })
+      @apply_form()
+      @cancel()
+    }
     :undo => @undo()
     :redo => @redo()
   }

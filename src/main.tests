@@ -7,6 +7,8 @@ import sockets { FakeSignals }
 import system { FakeDisk, FakeEnv, FakeLog, FakeStdin, FakeStdout }
 import unix { FakeTerminal }
 import ./color { Color }
+import ./geometry { Bounds, point }
+import ./printed
 
 fn screen(program: HostProcess) -> Text {
   var pane = tui.Pane.new(80, 24, 0)
@@ -200,5 +202,34 @@ test "opening a window and exporting it leave its pattern as it was" with scenar
     program = start("rose")
     press(program, "e", "Exported")
     expect quit(program) == 0 and read_file("rose/pattern.json") == saved
+  })
+}
+
+test "a window that's fitted to an opening is exported with its border, and opens again as it was"
+    with scenarios {
+  scenarios.run(main, autostart: false, () => {
+    first = start("rose")
+    press(first, "s450\t600\t12\t2\r", "Window 434 × 584 mm")
+    for text in ["Finished 446 × 596 mm", "Glass 432.4 × 582.4 mm", "2,036 mm lead"] {
+      expect screen(first).contains(text)
+    }
+
+    press(first, "e", "Exported")
+    expect quit(first) == 0
+    page = read_file("rose/templates.html") else ""
+    expect page.contains("In all: 2,036 mm")
+      and page.contains("two lengths of 446 mm and two of 596 mm")
+
+    drawing = read_file("rose/window.svg") else ""
+    edge = Bounds { low: point(-6.0, -6.0), high: point(440.0, 590.0) }
+    expect printed.rectangle(drawing) == edge and printed.view(drawing).0 == edge.grown(5.0)
+
+    second = start("rose --lead 2")
+    press(second, "s", "Frame 434 × 584 mm")
+    for text in ["width  450", "height 600", "Border         12", "Gap            2"] {
+      expect screen(second).contains(text)
+    }
+
+    expect quit(second) == 0
   })
 }

@@ -1,8 +1,10 @@
 // A Session runs the view with no terminal.
 import json
 import ./design { Design, Frame }
+import ./export
 import ./geometry { point }
 import ./line { Line }
+import ./printed
 
 fn new_app() -> App {
   App.new(Panel.new(Design { frame: Frame { width: 300, height: 400 } }))
@@ -331,4 +333,99 @@ test "the cursor stays in the frame through a resize, and its undo and redo" {
 test "a form that changes nothing is no step of undo, and leaves what can be redone" {
   expect screen_after("s\ru").contains("nothing to undo")
   expect app_after("7us\rr").panel.design == app_after("7").panel.design
+}
+
+fn tulip_app() -> App { App.new(Panel.new(json.decode_saved<Design>(tulip))) }
+
+fn labels_of(window: Panel) -> List<Text> {
+  window.pieces.map(piece => "{piece.label.number} {piece.label.color.name}").sorted()
+}
+
+fn neighbors_in(window: Panel) -> Set<lead.Place> {
+  Set.of(lead.strips(window).keys().filter(place => place is :between(_, _)))
+}
+
+test "the tulip keeps its proportions if the height is empty, and the resize can be undone" {
+  var app = tulip_app()
+  small = app.panel
+  screen = press(edit app, "s500\t{erase}\t12\t2\r").text()
+  expect screen.contains("Window 484 × 645 mm") and screen.contains("Opening 500 × 661 mm")
+  expect app.panel.design.lines[2].to == point(242.0, 645.0)
+  expect app.label_at(240, 640) == "1 brown" and app.label_at(244, 640) == "2 brown"
+
+  large = app.panel
+  _ = press(edit app, "u")
+  expect app.panel.design == small.design and app.panel.pieces == small.pieces
+  _ = press(edit app, "r")
+  expect app.panel.design == large.design and app.panel.pieces == large.pieces
+}
+
+const sunrise = "JJJJJ LLLLLL H HHHH]]]]]]]]]] nf "
+
+test "the tulip and the sunrise keep their pieces and neighbors in frames of many shapes" {
+  set_time_limit(120s)
+  (width, height) = each((305, 400), (450, 400), (300, 800), (150, 200), (3000, 4000))
+  for (before, piece_count, pair_count) in [(tulip_app(), 13, 23), (app_after(sunrise), 4, 6)] {
+    var app = copy before
+    _ = press(edit app, "s{width}\t{height}\r")
+    window = app.panel.value
+    expect window.design.frame == Frame { width, height } and window.loose_ends.is_empty()
+    expect window.pieces.size == piece_count and labels_of(window) == labels_of(before.panel.value)
+    expect neighbors_in(window).size == pair_count
+    expect neighbors_in(window) == neighbors_in(before.panel.value)
+  }
+}
+
+test "an arc is bent with the frame, and the piece above it becomes hard" {
+  var app = app_after("JJJJ LLLLLL[[[[ ")
+  expect app.panel.design.lines[0].apex() == point(150.0, 140.0)
+  expect app.panel.pieces.all(piece => not piece.is_hard())
+
+  screen = press(edit app, "s\t600\r").text()
+  [arc] = app.panel.design.lines else panic("one line")
+  expect (arc.from, arc.apex(), arc.to)
+    == (point(0.0, 300.0), point(150.0, 210.0), point(300.0, 300.0))
+  expect screen.contains("2,168 mm lead") and screen.contains("1 piece is hard")
+
+  above = press(edit app, "KKK").text()
+  expect above.contains("Piece 2") and above.contains("! deep inward curve")
+}
+
+const strip = "JJJJ LLLLLL j HHHHHH "
+
+test "the lead doesn't shrink with the frame, so a strip becomes a sliver" {
+  var app = app_after(strip)
+  expect app.panel.pieces.all(piece => not piece.is_hard())
+
+  screen = press(edit app, "s150\t200\rn").text()
+  expect screen.contains("Piece 3") and screen.contains("Glass 148.4 × 3.4 mm")
+  expect screen.contains("! sharp or narrow sliver") and screen.contains("1,000 mm lead")
+}
+
+test "a resize that would lose a strip is refused, and is no step of undo" {
+  var app = App.new(Panel.new(Design { frame: Frame { width: 300, height: 4000 } }))
+  _ = press(edit app, strip)
+  before = app.panel
+  expect press(edit app, "s300\t20\r").text().contains("Not resized. Piece 3 would disappear.")
+  expect app.mode is :sizing(_)
+
+  _ = press(edit app, "\x1b")
+  expect app.panel.design == before.design and app.panel.pieces == before.pieces
+  _ = press(edit app, "u")
+  expect app.panel.design.lines == before.design.lines[..1]
+}
+
+test "a border and a gap that leave the frame as it is move no line and change no template" {
+  var app = tulip_app()
+  before = app.panel
+  expect press(edit app, "s\ru").text().contains("nothing to undo")
+  expect app.panel.design == before.design
+
+  expect press(edit app, "s316\t416\t12\t2\r").text().contains("Finished 312 × 412 mm")
+  expect app.panel.design == Design { ..before.design, border: 12, gap: 2 }
+  expect printed.templates(export.templates_html(app.panel.value))
+    == printed.templates(export.templates_html(before.value))
+
+  _ = press(edit app, "u")
+  expect app.panel.design == before.design
 }
