@@ -4,7 +4,7 @@ import ./design { Design }
 import ./form { Fit, Form }
 import ./geometry { Point, distance, point }
 import ./heirs { Move }
-import ./line { Bend, Line }
+import ./line { Bend, Line, Trim }
 import ./offer { Offer }
 import ./panel { Panel, Piece, Snap }
 import ./resize
@@ -20,7 +20,7 @@ pub table Grid | spacing: F64 | next: Grid {
 
 // A line that has been started, and whose other end follows the cursor. If it was picked up, it
 // `replaces` the line at that index.
-pub data Draft { from: Point, bend: Bend = 0, replaces: Size? = none }
+pub data Draft { from: Point, bend: Bend = 0, trim: Trim? = none, replaces: Size? = none }
 
 pub type Mode = pointing | drawing(Draft) | offering(Offer) | sizing(Form)
 
@@ -97,14 +97,17 @@ pub fn App.paint(edit self, color: Color) {
 // The line that would be drawn if it ended now.
 pub fn App.draft_line(self) -> Line? {
   :drawing(draft) = @mode else return none
-  Line { from: draft.from, to: @aim().at, bend: draft.bend }
+  Line { from: draft.from, to: @aim().at, bend: draft.bend, trim: draft.trim }
 }
 
 pub fn App.start_line(edit self) { @mode = :drawing(Draft { from: @aim().at }) }
 
 // Bends the draft, as far as a half circle.
 pub fn App.bend_by(edit self, change: Int) {
-  if edit @mode is :drawing(draft) { draft.bend = (draft.bend + change).clamp(-100, 100) }
+  if edit @mode is :drawing(draft) {
+    draft.bend = (draft.bend + change).clamp(-100, 100)
+    draft.trim = none
+  }
 }
 
 // A line that's refused stays a draft, to be corrected.
@@ -152,7 +155,7 @@ pub fn App.pick_up_line(edit self) {
   }
 
   @cursor = @panel.design.frame.nearest(line.to)
-  @mode = :drawing(Draft { from: line.from, bend: line.bend, replaces: index })
+  @mode = :drawing(Draft { from: line.from, bend: line.bend, trim: line.trim, replaces: index })
 }
 
 pub fn App.ask_for_offer(edit self) {

@@ -3,7 +3,9 @@ import ./geometry { Point, distance, rotated }
 import ./line { Line }
 
 // How many radians the line turns to the left.
-pub fn sweep(line: Line) -> F64 { 4.0 * (F64(line.bend) / 100.0).atan() }
+pub fn sweep(line: Line) -> F64 {
+  4.0 * ((F64(line.bend) + (line.trim else 0.0)) / 100.0).atan()
+}
 
 pub fn length(line: Line) -> F64 {
   (chord, half) = (distance(line.from, line.to), sweep(line) / 2.0)

@@ -5,7 +5,12 @@ import ./geometry { Point, Segment, distance }
 // negative bend bows to the left.
 pub type Bend = Int where -100 <= it <= 100
 
-pub data Line { from: Point, to: Point, bend: Bend = 0 }
+// A fraction that's added to a bend. The keys can't set one, but a resize may need it.
+pub type Trim = F64 where -0.5 <= it <= 0.5
+
+pub data Line { from: Point, to: Point, bend: Bend = 0, trim: Trim? = none }
+
+fn Line.exact_bend(self) -> F64 { F64(@bend) + (@trim else 0.0) }
 
 // How far a line's segments may stray from its true arc.
 pub const flatness = 0.04
@@ -16,7 +21,7 @@ pub fn Line.points(self) -> List<Point> {
   chord = distance(@from, @to)
   if @bend == 0 or chord < flatness { return [@from, @to] }
 
-  half_angle = 2.0 * (F64(@bend) / 100.0).atan()
+  half_angle = 2.0 * (@exact_bend() / 100.0).atan()
   radius = chord / 2.0 / half_angle.sin()  // This has the bend's sign.
   along = (@to - @from).scale(1.0 / chord)
   center = @from.mix(@to, 0.5) - along.perpendicular().scale(radius * half_angle.cos())
@@ -43,7 +48,9 @@ pub fn Line.length(self) -> F64 { @segments().sum(segment => segment.length()) }
 
 // The point half way along the line.
 pub fn Line.apex(self) -> Point {
-  @from.mix(@to, 0.5) + (@to - @from).perpendicular().scale(F64(@bend) / 200.0)
+  @from.mix(@to, 0.5) + (@to - @from).perpendicular().scale(@exact_bend() / 200.0)
 }
 
-pub fn Line.reversed(self) -> Line { Line { from: @to, to: @from, bend: -@bend } }
+pub fn Line.reversed(self) -> Line {
+  Line { from: @to, to: @from, bend: -@bend, trim: @trim.map(trim => -trim) }
+}

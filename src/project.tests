@@ -1,6 +1,7 @@
 import system { FakeDisk }
 import ./color { Color }
 import ./design { Border, Gap }
+import ./line { Line }
 import ./sketches { Sketch, design_of, drawn, lines_of }
 import ./windows { window_of }
 
@@ -32,6 +33,15 @@ test "a real window comes back with the same pieces" (seed: u32) {
 test "the border and the gap are saved" (border: Border, gap: Gap) {
   save(".", Design { ..design_of([]), border, gap })
   expect load(".") is some(loaded) and (loaded.design.border, loaded.design.gap) == (border, gap)
+}
+
+test "an arc's trim is saved, and isn't mentioned if it has none" {
+  arc = drawn(0, 30, 100, 30, bend: 20)
+  expect not to_json(design_of([arc])).contains("trim")
+
+  trimmed = Line { ..arc, trim: 1.0 / 3.0 }
+  save(".", design_of([trimmed]))
+  expect load(".") is some(loaded) and loaded.design.lines == [trimmed]
 }
 
 test "a pattern from before there were borders has no border and no gap" {

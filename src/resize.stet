@@ -45,7 +45,14 @@ fn spot_text(spot: Point) -> Text { "{spot.x.abs().round()}, {spot.y.abs().round
 
 // The window in another frame. Fails with a Trouble if it wouldn't be the same pattern there.
 pub fn to_frame(window: Panel, frame: Frame) -> Panel {
-  lines = Stretch { from: window.design.frame, to: frame }.lines_of(window.design)
+  // Whole bends come first, since the keys can draw them again. But an arch that touches other lead
+  // with its top needs its bend exactly.
+  stretch = Stretch { from: window.design.frame, to: frame }
+  stretched(window, stretch) catch _ { stretched(window, Stretch { ..stretch, uses_trim: true }) }
+}
+
+fn stretched(window: Panel, stretch: Stretch) -> Panel {
+  (frame, lines) = (stretch.to, stretch.lines_of(window.design))
   for index, line in lines {
     if frame.refusal(line) is some(reason) {
       fail Trouble.bad_line(window.design.lines[index], reason)

@@ -63,6 +63,19 @@ test "an end that would have nowhere to meet both of its lines is refused" {
   expect refusal(lines, 100, 200) == "The joint at 50, 0 would open."
 }
 
+test "an arch that touches the top of the frame still does" {
+  (y, bend) = each((20, -40), (50, -100))
+  frame = Frame { width: each(484, 700), height: each(483, 401) }
+  window = to_frame(Panel.new(design_of([drawn(0, y, 100, y, bend)])), frame)
+  expect window.pieces.size == 3 and window.design.lines[0].apex().y.is_near(0.0, 1e-6)
+}
+
+test "bends stay whole if that spoils nothing" {
+  window =
+    to_frame(Panel.new(design_of([drawn(0, 30, 100, 30, -40)])), Frame { width: 130, height: 100 })
+  expect window.design.lines == [drawn(0, 30, 130, 30, -31)]
+}
+
 test "a speck of lead that a weld leaves at a crossing makes no neighbors" {
   cross = Panel.new(design_of([drawn(0, 11, 100, 48), drawn(11, 0, 94, 100)]))
   wider = to_frame(cross, Frame { width: 148, height: 100 })

@@ -4,10 +4,11 @@
 // little differently. So the ends that met it partway along have to be put back on it.
 import ./design { Design, Frame }
 import ./geometry { Point, Segment, distance, distance_to_any }
-import ./line { Bend, Line }
+import ./line { Bend, Line, Trim }
 import ./panel { weld_distance }
 
-pub data Stretch { from: Frame, to: Frame }
+// Unless it `uses_trim`, bends are rounded to whole numbers.
+pub data Stretch { from: Frame, to: Frame, uses_trim: Bool = false }
 
 // Multiplying first takes a point on the old frame exactly onto the new one.
 pub fn Stretch.place_of(self, spot: Point) -> Point {
@@ -15,20 +16,22 @@ pub fn Stretch.place_of(self, spot: Point) -> Point {
 }
 
 // The bend at which an arc stands as far from its chord as the stretched curve would.
-fn Stretch.bend_of(self, line: Line) -> Bend {
-  if line.bend == 0 { return 0 }
+fn Stretch.bend_of(self, line: Line) -> (Bend, Trim?) {
+  if line.bend == 0 { return (0, none) }
 
   chord = @place_of(line.to - line.from)
   bow = @place_of(line.apex() - line.from.mix(line.to, 0.5))
-  exact = 200.0 * chord.cross(bow).abs() / chord.length_squared()
-  line.bend.sign() * exact.round().to_int_clamped(1, 100)
+  size = (200.0 * chord.cross(bow).abs() / chord.length_squared()).clamp(1.0, 100.0)
+  exact = F64(line.bend.sign()) * size
+  whole = exact.round().to_int() else panic("a bend is finite")
+  (whole, if @uses_trim { exact - F64(whole) } else { none })
 }
 
 // A place where lines end, with the indexes of those that run on through it.
 data Joint { at: Point, hosts: List<Size> = [] }
 
 // A line between two joints, which are given by their indexes.
-data Span { from: Size, to: Size, bend: Bend }
+data Span { from: Size, to: Size, bend: Bend, trim: Trim? }
 
 // Lines that end on one another in a ring never quite come to rest, but they soon come this close.
 const settled = 1e-6
@@ -41,7 +44,8 @@ pub fn Stretch.lines_of(self, design: Design) -> List<Line> {
   paths = lead.map(line => line.segments())
   for line in lead {
     (from, to) = (join(edit joints, line.from, paths), join(edit joints, line.to, paths))
-    spans.push(Span { from, to, bend: @bend_of(line) })
+    (bend, trim) = @bend_of(line)
+    spans.push(Span { from, to, bend, trim })
   }
 
   for index, span in spans {
@@ -78,7 +82,7 @@ fn join(edit joints: List<Joint>, end: Point, paths: [List<Segment>]) -> Size {
 
 // An arc that would leave the frame is flattened until it doesn't.
 fn Span.line(self, places: [Point], frame: Frame) -> Line {
-  var line = Line { from: places[@from], to: places[@to], bend: @bend }
+  var line = Line { from: places[@from], to: places[@to], bend: @bend, trim: @trim }
   while line.bend.abs() > 1 and frame.refusal(line) is some(:leaves_frame) {
     line.bend -= line.bend.sign()
   }

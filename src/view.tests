@@ -429,3 +429,12 @@ test "a border and a gap that leave the frame as it is move no line and change n
   _ = press(edit app, "u")
   expect app.panel.design == before.design
 }
+
+test "an arch that was trimmed to touch the frame can be picked up, and bending it drops the trim" {
+  arch = "Jj LLLLLL[[[[ s305\r"
+  expect screen_after(arch).contains("Window 305 × 400 mm")
+    and screen_after(arch).contains("3 pieces")
+  expect lines_after("{arch}m ") == lines_after(arch)
+  expect lines_after("{arch}HHHHHHHm ") == [lines_after(arch)[0].reversed()]
+  expect lines_after("{arch}m} ")[0].trim is none
+}
