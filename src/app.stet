@@ -176,8 +176,26 @@ pub fn App.accept_offer(edit self) {
 
 pub fn App.open_form(edit self) { @mode = :sizing(Form.new(@panel.design)) }
 
+spec fn App.has_same_work_as(self, other: App) -> Bool {
+  identical(@panel, other.panel)
+    and identical(@past, other.past)
+    and identical(@undone, other.undone)
+}
+
 // A form that's refused stays open, to be corrected.
 pub fn App.apply_form(edit self) {
+  // If the form stays open, the window and its history are as they were.
+  claim if @mode is :sizing(_) { @has_same_work_as(old self) }
+
+  // Otherwise the window is the one that was asked for.
+  claim if (old @mode) is :sizing(asked) and @mode is not :sizing(_) {
+    asked.asks_for(Fit {
+      frame: @panel.design.frame,
+      border: @panel.design.border,
+      gap: @panel.design.gap,
+    })
+  }
+
   :sizing(form) = @mode else return
   fit = form.fit(@panel.design.frame) catch reason {
     @notice = reason.message()
@@ -196,6 +214,20 @@ pub fn App.apply_form(edit self) {
 
 // Fails with a Trouble if the drawing can't be stretched to the new frame.
 fn App.fit_window(edit self, fit: Fit) {
+  claim if fails { identical(self, old self) }
+  claim if succeeds {
+    Fit { frame: @panel.design.frame, border: @panel.design.border, gap: @panel.design.gap } == fit
+  }
+
+  claim resize.is_same_pattern((old @panel).value, @panel.value)
+  claim if fit.frame == (old @panel).design.frame {
+    identical(@panel.design.lines, (old @panel).design.lines)
+      and identical(@panel.pieces, (old @panel).pieces)
+  }
+
+  // It's one step of undo, which leads back to the design that was there, or it's no change at all.
+  claim identical(self, old self) or identical(@past, old @past + [Frozen.of((old @panel).design)])
+
   design = @panel.design
   if fit == Fit { frame: design.frame, border: design.border, gap: design.gap } { return }
 

@@ -16,6 +16,8 @@ data Pairing { before: Size, after: Size, odd_banks: Int, offset: F64 }
 // For each piece of `after`, the index of the one in `before` that it was, if any. Both windows
 // have the same lines, in the same order.
 pub fn find(before: Panel, after: Panel) -> List<Size?> {
+  claim result.size == after.pieces.size
+
   var found: List<Size?> = List.filled(after.pieces.size, none)
   var is_found = List.filled(before.pieces.size, false)
   for pairing in pairings(before, after).sorted_by(each => (each.odd_banks, each.offset)) {

@@ -81,6 +81,14 @@ pub fn Design.opening(self) -> Extent {
   Extent { width: finished.width + 2 * @gap, height: finished.height + 2 * @gap }
 }
 
+// The finished window is the frame and its border, and leaves just the gap on each side.
+pub proof fn fits_its_opening(design: Design) {
+  claim design.finished().width == design.frame.width + design.border
+  claim design.finished().height == design.frame.height + design.border
+  claim design.opening().width == design.gap + design.finished().width + design.gap
+  claim design.opening().height == design.gap + design.finished().height + design.gap
+}
+
 pub fn Design.has_border_or_gap(self) -> Bool { @border > 0 or @gap > 0 }
 
 // The frame's sides as lines, and then those that were drawn.

@@ -54,8 +54,43 @@ pub fn BadForm.message(self) -> Text {
   }
 }
 
+// Whether the border and the gap are as typed, and each side of the opening that was typed has room
+// for just the frame, the border and a gap at each end.
+pub spec fn Form.asks_for(self, fit: Fit) -> Bool {
+  @entry(:border).to_int() == some(fit.border)
+    and @entry(:gap).to_int() == some(fit.gap)
+    and fills(fit.gap + fit.frame.width + fit.border + fit.gap, @entry(:width))
+    and fills(fit.gap + fit.frame.height + fit.border + fit.gap, @entry(:height))
+}
+
+spec fn fills(length: Int, entry: Str) -> Bool {
+  entry.is_empty() or (entry.to_int() is some(typed) and typed == length)
+}
+
+spec fn is_in_proportion(side: Int, other: Int, old_side: Int, old_other: Int) -> Bool {
+  -old_other < 2 * (side * old_other - old_side * other) <= old_other
+}
+
 // An empty width or height keeps the proportions of the `present` frame. Fails with a BadForm.
 pub fn Form.fit(self, present: Frame) -> Fit {
+  claim if succeeds { @asks_for(result) }
+
+  // A side that's left empty is within half a millimeter of its proportion, and halves go up.
+  claim if succeeds and @entry(:height).is_empty() {
+    is_in_proportion(result.frame.height, result.frame.width, present.height, present.width)
+  }
+
+  claim if succeeds and @entry(:width).is_empty() {
+    is_in_proportion(result.frame.width, result.frame.height, present.width, present.height)
+  }
+
+  // A form that's filled in with the numbers of some window isn't refused.
+  claim every wanted: Fit {
+    if @asks_for(wanted) and not @entry(:width).is_empty() and not @entry(:height).is_empty() {
+      succeeds
+    }
+  }
+
   border = Border.of(@required(:border)) else fail BadForm.out_of_range(:border)
   gap = Gap.of(@required(:gap)) else fail BadForm.out_of_range(:gap)
   margin = border + 2 * gap

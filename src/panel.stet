@@ -320,6 +320,9 @@ pub fn Panel.relabel(edit self, given: [Label]) {
     every j in 0..i { given[i].number != given[j].number }
   }
 
+  claim @pieces.size == given.size and every i in 0..given.size { @pieces[i].label == given[i] }
+  claim identical(@design, Design { ..old @design, pins: @design.pins })
+
   for index, label in given {
     @pieces[index].label = label
     @design.pins[index].label = label
@@ -327,6 +330,8 @@ pub fn Panel.relabel(edit self, given: [Label]) {
 }
 
 pub fn Panel.set_border_and_gap(edit self, border: Border, gap: Gap) {
+  claim identical(self, Panel { ..old self, design: Design { ..old @design, border, gap } })
+
   @design.border = border
   @design.gap = gap
 }

@@ -43,8 +43,26 @@ pub fn Trouble.message(self) -> Text {
 
 fn spot_text(spot: Point) -> Text { "{spot.x.abs().round()}, {spot.y.abs().round()}" }
 
+// Whether they have the same numbers and colors, the same lead and as many loose ends.
+pub spec fn is_same_pattern(one: Panel, other: Panel) -> Bool {
+  has_labels_of(one, other)
+    and has_labels_of(other, one)
+    and one.loose_ends.size == other.loose_ends.size
+    and identical(one.design.lead_width, other.design.lead_width)
+}
+
+spec fn has_labels_of(one: Panel, other: Panel) -> Bool {
+  every i in 0..other.pieces.size {
+    any j in 0..one.pieces.size { one.pieces[j].label == other.pieces[i].label }
+  }
+}
+
 // The window in another frame. Fails with a Trouble if it wouldn't be the same pattern there.
 pub fn to_frame(window: Panel, frame: Frame) -> Panel {
+  claim if succeeds {
+    result.design.frame == frame and is_same_pattern(window, result)
+  }
+
   // Whole bends come first, since the keys can draw them again. But an arch that touches other lead
   // with its top needs its bend exactly.
   stretch = Stretch { from: window.design.frame, to: frame }
@@ -52,6 +70,10 @@ pub fn to_frame(window: Panel, frame: Frame) -> Panel {
 }
 
 fn stretched(window: Panel, stretch: Stretch) -> Panel {
+  claim if succeeds {
+    result.design.frame == stretch.to and is_same_pattern(window, result)
+  }
+
   (frame, lines) = (stretch.to, stretch.lines_of(window.design))
   for index, line in lines {
     if frame.refusal(line) is some(reason) {
@@ -99,18 +121,35 @@ fn is_near(one: Point, other: Point) -> Bool { distance(one, other) < weld_dista
 fn is_on(path: [Segment], spot: Point) -> Bool { distance_to_any(path, spot) < weld_distance }
 
 fn pass_on_labels(before: Panel, edit after: Panel) {
+  claim if succeeds {
+    has_labels_of(before, after) and has_labels_of(after, before)
+  }
+
+  claim identical(after.design, Design { ..(old after).design, pins: after.design.pins })
+
   found = counterparts.find(before, after)
   for index, piece in before.pieces {
-    if not found.has(some(index)) { fail Trouble.lost_piece(piece.label.number) }
+    invariant every i in 0..index { found.find(some(i)) is not none }
+
+    if found.find(some(index)) is none { fail Trouble.lost_piece(piece.label.number) }
   }
 
   var inherited = List<Label>()
   for index, piece in after.pieces {
+    invariant inherited.size == index and every i in 0..index {
+      found[i] is some(source)
+        and source < before.pieces.size
+        and inherited[i] == before.pieces[source].label
+    }
+
     earlier = found[index] else fail Trouble.new_piece(place_before(piece.middle, before, after))
     inherited.push(before.pieces[earlier].label)
   }
 
   after.relabel(inherited)
+  prove every i in 0..before.pieces.size {
+    found.find(some(i)) is some(heir) and after.pieces[heir].label == before.pieces[i].label
+  }
 }
 
 fn place_before(spot: Point, before: Panel, after: Panel) -> Point {
@@ -151,9 +190,13 @@ fn outline(window: Panel, number: Number) -> [Segment] {
 
 // The same ends of the same lines have to be loose.
 fn check_loose_ends(before: Panel, after: Panel) {
+  claim if succeeds { before.loose_ends.size == after.loose_ends.size }
+
   (ends, moved) = (ends_of(before.design), ends_of(after.design))
   var unmatched = copy after.loose_ends
-  for loose in before.loose_ends {
+  for done, loose in before.loose_ends {
+    invariant done + unmatched.size == after.loose_ends.size
+
     end = ends.find_min_by(each => distance(each, loose)) else panic("a loose end is a line's")
     index =
       unmatched.find_where(each => is_near(each, moved[end])) else fail Trouble.closed_end(loose)
