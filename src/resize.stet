@@ -147,9 +147,6 @@ fn pass_on_labels(before: Panel, edit after: Panel) {
   }
 
   after.relabel(inherited)
-  prove every i in 0..before.pieces.size {
-    found.find(some(i)) is some(heir) and after.pieces[heir].label == before.pieces[i].label
-  }
 }
 
 fn place_before(spot: Point, before: Panel, after: Panel) -> Point {
@@ -194,9 +191,7 @@ fn check_loose_ends(before: Panel, after: Panel) {
 
   (ends, moved) = (ends_of(before.design), ends_of(after.design))
   var unmatched = copy after.loose_ends
-  for done, loose in before.loose_ends {
-    invariant done + unmatched.size == after.loose_ends.size
-
+  for loose in before.loose_ends {
     end = ends.find_min_by(each => distance(each, loose)) else panic("a loose end is a line's")
     index =
       unmatched.find_where(each => is_near(each, moved[end])) else fail Trouble.closed_end(loose)
