@@ -87,7 +87,18 @@ fn edit_a_large_window() {
   expect_exported("large", "Border: 40,000 mm")
 }
 
+fn resize_the_large_window() {
+  play("large", [
+    ("s10090\t9090\t50\t20\r", "The frame is 10000 × 9000 mm"),
+    ("", "1,602 pieces"),
+    ("e", "Exported"),
+  ])
+
+  expect_exported("large", "two lengths of 10,050 mm and two of 9,050 mm")
+}
+
 fn main() {
   draw_a_sunrise()
   edit_a_large_window()
+  resize_the_large_window()
 }
