@@ -19,6 +19,7 @@ A window lives in the folder that you name, and is saved as it changes. Sizes ar
 | `0` to `9` | Color the piece at the cursor |
 | `n` | Go to the next loose end (a red `?`) or hard piece (hatched in red, with `!` at the trouble) |
 | `f` | Offer a line that makes the piece easier. Space accepts it |
+| `s` | Fit the window to an opening, with a border |
 | `u`, `r` | Undo, redo |
 | `v` | Hide the numbers and marks, or show them |
 | `e` | Export |
@@ -29,6 +30,19 @@ In the new window, type `JJJJJ LLLLLL ` (with its two spaces) for a horizon, and
 Exporting writes two files to the folder. Print them at 100%.
 - **templates.html** has the lengths of lead, any flaws that are left, and the numbered templates on sheets that fit A4 or Letter. A large template is spread over several sheets, each headed with its row and column. Those that would hold none of its glass are left out.
 - **window.svg** is the whole window at full size, colored and numbered.
+
+## Fitting a window to its opening
+`--width` and `--height` only set a new frame. To change one, press `s` and give these in whole millimeters:
+- The opening's **width** and **height**. Leave one empty to keep the frame's proportions.
+- **Border**, from 0 to 50: the width of the border lead's face. Half of it lies outside the frame.
+- **Gap**, from 0 to 20: the room on each side, between the border and the opening.
+
+Tab goes to the next field, Enter applies the form and Esc drops it. Each side of the finished window is the opening's less two gaps, and each side of the frame is that less the border. With a border, templates.html gives the four lengths of it to cut, and window.svg has its outer edge as a thin blue line to nail your battens along.
+
+The drawing stretches with the frame, and the lead keeps its width.
+- Ends go to their stretched places. One that met a line partway along goes to the nearest point of that line, or to where its lines still meet if it was on several.
+- A stretched arc would be part of an ellipse. It becomes the arc of a circle that stands as far from its chord as that would, so a level arc in a frame that's half as tall again goes from bend 40 to 60. Its bend is at least 1 and at most 100, a half circle, and it's flattened if it would leave the frame.
+- Bends are rounded to whole numbers, unless that would spoil something, such as an arch that touches the frame. Then they keep their fractions, until you next bend them.
 
 ## Numbers and colors when a line moves
 A piece that only grows or only shrinks keeps its number and color. If pieces merge, the largest one's win. Opening a gap into a piece merges it with its neighbor, and so does moving one of its edges right past the other, even if the line cuts out a new piece as well. NOTES.md says how that's told from growing.
@@ -45,6 +59,10 @@ These are measured on the glass, after it's shrunk to allow for the lead. Angles
 ## Limits
 - Where two lines run together as one strip out to a tip in open glass, that tip is a loose end, even if you snapped them together there. Draw a line from the tip to other lead, or bend one of the two so that they meet at an angle.
 - Lines that are more than 0.1 mm apart are separate lead, even if one was meant to retrace the other. Both count toward the total, and the gap may become a sliver or a row of red specks. Erase one with `x`, or use `m` to give it the same ends and bend as the other.
+- A resize is refused if it would change the pieces, their neighbors or the loose ends, open a joint, or leave a line too short or outside the frame. The notice names the piece, line or spot, as it is now. Press Esc, move or erase a line there, resize, and draw it again. It happens in these ways:
+  - Shrinking brings lead within 0.1 mm of other lead, or makes a line shorter than 0.5 mm. Enlarging can likewise part lines that had run together.
+  - A change of proportions makes an arc cross or miss a line that it only just cleared or crossed, as at a sharp point or where three lines cross at one spot. Of random windows with no slivers, about 3 in 100 were refused at half as wide again, 13 at twice as tall, and none at the same proportions.
+  - An arch that touches the frame or a line would need more than a half circle to reach it. So a half circle that touches the top can be made wider, but not taller.
 
 ## What's proved, and what's tested
 The geometry is in floating point, and isn't proved. The proofs are about what's done with its results, and say nothing of a call that panics.
@@ -59,17 +77,21 @@ The geometry is in floating point, and isn't proved. The proofs are about what's
 - A window that's rebuilt from its design, as on opening it or on undo, has the same pieces, numbers and colors. That the design is accepted again, that it comes through its file unchanged and that undo picks the right one are only tested.
 - Once the lines are welded into edges, the loose ends are just the points that have one edge. The welding, and the marks on the screen, are only tested.
 - No edge between two points of the lead is listed twice, the strips of lead add up to each edge counted once, the total for the screen is the same sum, and a length is rounded up by less than a millimeter. That overlapping lines become the same edges is only tested, and so are an edge's length and what's printed.
+- When the form is applied, the window has the border and gap that were typed, and each side of the opening that was typed is just the frame, the border and two gaps. The finished size and the opening are worked out to match. The form finds an empty side to the nearest millimeter, halves up, and its own checks pass any four numbers that describe a frame within the limits. Typing them, and the sizes on the screen and in the exports, are only tested.
+- A form that's refused leaves the window and its history as they were. One that's applied adds the former design as one step of undo, or changes nothing. If the frame's size stays the same, so do the lines and the pieces.
 - No pattern is saved until a lock has been taken, and a pattern has been read or found to be missing. A window that's opened has the frame, lead and lines that were decoded from the file. That all three steps are in the same folder, that the lock is kept, and that exporting leaves the pattern alone are only tested.
 
 **Checked on every call:**
 - Each piece's number and color are pinned to a point, which lies in that piece and in no other. A pin from before an edit lies in at most one piece, and so does each point by which glass is followed through a move. If either is false, the program panics, and that edit isn't made.
+- A resized window has the same numbers and colors, the same pairs of neighbors and the same loose ends, and lines that met still do. Otherwise the resize is refused. A speck of lead under 1 mm long where two lines are welded doesn't make two pieces neighbors.
 - An offered line divides its piece into as many easy and hard parts as it says, which is at least two in all, and adds no other piece. It lessens the window's flaws by the program's own weighing, and doesn't add to the number of loose ends.
 
 **Only tested,** mostly on generated drawings. Some crowd a 100 mm square with near misses. Others are up to 900 × 1,200 mm, with lead from 0.1 to 10 mm and up to 24 lines, most of which end partway along arcs.
 - Every enclosed region is exactly one piece, and a snapped end meets the lead.
 - A piece that only grows or shrinks in a move keeps its number and color, and a small move loses none that would have stayed with its piece's middle.
+- A resize puts the lines where the rules above say, leaves each number and color on the right piece, and is seldom refused. Undo and redo bring back the window from before and after it, and the cursor stays in the frame.
 - The glass is half of the lead's width inside its piece.
 - A hard piece is marked. Tests look for missed curves, corners, points, needles and necks by their own measurements.
 - An offer leaves the other pieces alone, and a piece that one line can cure gets an offer. The search isn't complete, and can miss a line where loose lead crowds the flaw.
-- The exported files are read back, for each template's outline, number, color and place on its sheets, for the lengths of lead, and to see that every sheet has some glass. They haven't been tried in a browser or on a printer, so check a sheet's box with a ruler.
+- The exported files are read back, for each template's outline, number, color and place on its sheets, for the lengths of lead and the border's outer edge, and to see that every sheet has some glass. They haven't been tried in a browser or on a printer, so check a sheet's box with a ruler.
 - Saving, even on a disk that fails partway, and the keys and the screen.
