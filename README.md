@@ -61,8 +61,8 @@ These are measured on the glass, after it's shrunk to allow for the lead. Angles
 - Lines that are more than 0.1 mm apart are separate lead, even if one was meant to retrace the other. Both count toward the total, and the gap may become a sliver or a row of red specks. Erase one with `x`, or use `m` to give it the same ends and bend as the other.
 - A resize is refused if it would change the pieces, their neighbors or the loose ends, open a joint, or leave a line too short or outside the frame. The notice names the piece, line or spot, as it is now. Press Esc, move or erase a line there, resize, and draw it again. It happens in these ways:
   - Shrinking brings lead within 0.1 mm of other lead, or makes a line shorter than 0.5 mm. Enlarging can likewise part lines that had run together.
-  - A change of proportions makes an arc cross or miss a line that it only just cleared or crossed, as at a sharp point or where three lines cross at one spot. Of random windows with no slivers, about 3 in 100 were refused at half as wide again, 13 at twice as tall, and none at the same proportions.
-  - An arch that touches the frame or a line would need more than a half circle to reach it. So a half circle that touches the top can be made wider, but not taller.
+  - A change of proportions makes an arc cross or miss a line that it only just cleared or crossed, as at a sharp point or where three lines cross at one spot. Of random windows with no slivers, about 3 in 100 were refused at half as wide again, 12 at twice as tall, and none at the same proportions.
+  - An arch that touches the frame or a line would need more than a half circle to reach it. So a half circle that touches the top can be made wider for its height, but not taller, even by the rounding of an empty side. Then try a height that's 1 mm less.
 
 ## What's proved, and what's tested
 The geometry is in floating point, and isn't proved. The proofs are about what's done with its results, and say nothing of a call that panics.
