@@ -1,8 +1,7 @@
 # Notes
 
 ## Open questions
-- **In the size form, does a digit that's typed after Backspace replace the value?** It's the first digit typed there, but I took Backspace to mean that the value is being corrected, so 300, Backspace, 5 gives 305. The alternative gives 5.
-- **Are two pieces at opposite corners of a crossing neighbors, if a weld leaves a speck of lead between them?** About one crossing in a hundred has such a speck, which templates.html lists as 1 mm between the two, and any change of size moves it to other crossings. I don't count it as an edge if it's under 1 mm long and lies along two lines at once, so that entry can come or go in a resize. The alternative refuses about one window in ten, even when it keeps its proportions.
+- **With the mirror on, should a line be offered if its twin would spoil a different piece?** That can happen where the two sides differ: the twin may end in open glass, or make a piece over there hard. I offer it, since the twin is shown first and `w` takes it away. The alternative finds no offer for many pieces in such a window.
 
 ## Rules that must always hold
 1. Every enclosed region is exactly one piece, and no two pieces have the same number.
@@ -17,6 +16,8 @@
 10. Resizing keeps every piece with its number, color and neighbors, and opens no joint, or else it changes nothing.
 11. The finished window, border included, is smaller than my opening by just the gap on every side.
 12. Undo gives back exactly the window that I had.
+13. With the mirror on, a window whose lines are the same on both sides stays so, whatever line I add.
+14. One undo takes back both a line and its twin.
 
 ## Other rules
 - Lines that come within 0.1 mm of each other have met, and where they run that close they're one strip of lead.
@@ -32,9 +33,14 @@
 - If a move joins a piece to a larger one and cuts a new piece from that, the first grew and the second shrank, as when a line's end goes round the frame. But it's a merger, and the larger piece keeps its label where it was, in three cases: the line passed over both the small piece and the new one, as when a leaf's edge is bent past its other edge; the move was too small to go over or round the larger one's middle; or the line missed that middle, and the new piece is a speck under 0.2 mm wide.
 - A line can't leave the frame, or be shorter than 0.5 mm. A frame's sides are from 10 mm to 10 m.
 - A frame is a rectangle, and once it's saved, only `s` resizes it. Pieces at the border are shrunk as much as the others, however wide the border is, and the lead's width is from 0.1 to 10 mm.
-- In the size form, Tab goes from the last field to the first, and the first digit replaces a field's value each time I come to it. The keys that don't edit the window still work, and quitting drops the form.
+- In the size form, Tab goes from the last field to the first, and the first digit replaces a field's value each time I come to it. A digit after Backspace adds to the value, so 300, Backspace, 5 gives 305. The keys that don't edit the window still work, and quitting drops the form.
 - Applying the form is one step of undo. If it changes nothing, it's no step, and what was undone can still be redone.
 - Resizing makes no piece or loose end appear or disappear, and two pieces that meet only at a point aren't neighbors. If the frame's size stays the same, no line moves.
+- A weld may leave a speck of lead between two pieces at opposite corners of a crossing, which templates.html lists as 1 mm. If it's under 1 mm long and lies along two lines at once, it doesn't make them neighbors, so that entry can come or go in a resize.
+- The mirror stands upright, halfway across the present frame. It starts off in each run, and `w` turns it on or off, even in the size form or while a line is drawn or offered. That's no edit and no step of undo. Its guide shows even when `v` hides the marks, and is never exported.
+- With the mirror on, a line that I draw or accept comes with its mirror image as a twin, unless that's the same as a line that's there or is being added. Two lines are the same if their ends and their middles are within 0.1 mm, in either direction. The frame's sides don't count as lines, and a line that I move gets no twin.
+- Pieces are numbered and colored as if the line were added and then its twin. An offer of two lines adds both, and then each twin in turn.
+- With the mirror on, an offer is judged with its twin, since that may cut the same piece. Together they have to make the piece easier, and the parts that it promises are that piece's, after both. Pressing `w` during an offer looks again for the same piece, so the line may change, or there may be none.
 - The cursor stays where it is when the frame changes, even by undo or redo, or goes to the nearest point in the new frame.
 - The screen and templates.html give the opening and the finished size unless border and gap are both 0. The border's lengths and its outer edge are exported unless the border is 0. Those lengths aren't added to the totals of lead.
 - The cursor snaps from up to three quarters of the grid's spacing away. The top of an arc counts as a joint.
