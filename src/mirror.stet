@@ -1,0 +1,39 @@
+// The twins that lines get from a mirror that stands upright, halfway across the frame.
+import ./design { Design, Frame }
+import ./geometry { Point, distance, point }
+import ./line { Line }
+
+// Two lines are the same if their ends and their middles are no further apart than this.
+const tolerance = 0.1
+
+// Rounding may add this much to a distance that's just the tolerance.
+const slack = 1e-9
+
+// The twins that come with lines that are added to the design, in the same order. A line has none
+// if its image is there already, even as the line itself or another that's being added.
+pub fn twins(design: Design, added: [Line]) -> List<Line> {
+  present = design.lines + added
+  added
+    .map(line => image(line, design.frame))
+    .filter(twin => not present.any(line => is_same(line, twin)))
+}
+
+// A mirror swaps right and left, so the image bows to the other side.
+fn image(line: Line, frame: Frame) -> Line {
+  Line {
+    from: opposite(line.from, frame),
+    to: opposite(line.to, frame),
+    bend: -line.bend,
+    trim: line.trim.map(trim => -trim),
+  }
+}
+
+fn opposite(spot: Point, frame: Frame) -> Point { point(F64(frame.width) - spot.x, spot.y) }
+
+fn is_same(one: Line, other: Line) -> Bool {
+  is_forward = is_close(one.from, other.from) and is_close(one.to, other.to)
+  is_backward = is_close(one.from, other.to) and is_close(one.to, other.from)
+  (is_forward or is_backward) and is_close(one.apex(), other.apex())
+}
+
+fn is_close(one: Point, other: Point) -> Bool { distance(one, other) <= tolerance + slack }
