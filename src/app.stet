@@ -31,6 +31,7 @@ pub data App {
   zoom: Zoom = 0,
   shows_marks: Bool = true,  // Without them, the window looks as it will when it's made.
   shows_help: Bool = false,
+  is_mirrored: Bool = false,
   mode: Mode = :pointing,
   past: List<Frozen<Design>> = [],
   undone: List<Frozen<Design>> = [],
@@ -56,6 +57,8 @@ fn grid_stop(from: F64, steps: Int, spacing: F64) -> F64 {
 pub fn App.zoom_by(edit self, levels: Int) {
   if Zoom.of(@zoom + levels) is some(zoom) { @zoom = zoom }
 }
+
+pub fn App.toggle_mirror(edit self) { @is_mirrored = not @is_mirrored }
 
 // The cursor reaches over half way across a square of the grid, so that there's a stop within reach
 // of every point.

@@ -53,6 +53,20 @@ pub fn Canvas.fill(edit self, shape: Shape, limits: Bounds, character: Char, sty
   }
 }
 
+// Puts a character in each cell down an upright segment, apart from those that have dots.
+pub fn Canvas.rule(edit self, upright: Segment, character: Char, ink: tui.Color) {
+  (column, top) = @viewport.cell_at(upright.from)
+  (_, bottom) = @viewport.cell_at(upright.to)
+  for row in top..=bottom {
+    if not @viewport.shows(column, row) { continue }
+
+    edit cell = @cells[row * @viewport.columns + column]
+    if cell.dots == 0 {
+      cell = Cell { character, style: tui.Style { ..cell.style, color: ink } }
+    }
+  }
+}
+
 // Writes text that's centered on `spot`, in place of the dots there. Without a background of its
 // own, it keeps the cells'.
 pub fn Canvas.write(edit self, spot: Point, text: Str, style: tui.Style) {

@@ -1,6 +1,6 @@
 // The twins that lines get from a mirror that stands upright, halfway across the frame.
 import ./design { Design, Frame }
-import ./geometry { Point, distance, point }
+import ./geometry { Point, Segment, distance, point }
 import ./line { Line }
 
 // Two lines are the same if their ends and their middles are no further apart than this.
@@ -8,6 +8,12 @@ const tolerance = 0.1
 
 // Rounding may add this much to a distance that's just the tolerance.
 const slack = 1e-9
+
+// Where the mirror stands, from the top of the frame to the bottom.
+pub fn axis(frame: Frame) -> Segment {
+  middle = F64(frame.width) / 2.0
+  Segment { from: point(middle, 0.0), to: point(middle, F64(frame.height)) }
+}
 
 // The twins that come with lines that are added to the design, in the same order. A line has none
 // if its image is there already, even as the line itself or another that's being added.

@@ -4,6 +4,7 @@ import ./app { App }
 import ./canvas { Canvas }
 import ./color { Color }
 import ./geometry { Bounds, Segment, point }
+import ./mirror
 import ./panel { Panel, Piece, Target }
 import ./viewport { Viewport }
 
@@ -12,9 +13,13 @@ const black: tui.Color = :numbered(16)
 const white: tui.Color = :numbered(231)
 const red: tui.Color = :numbered(160)
 const blue: tui.Color = :numbered(21)
+const gray: tui.Color = :numbered(242)
 
 // A diagonal stroke. It leaves a piece's own color showing, and works on a terminal with no colors.
 const hatching: Char = '\u{2571}'
+
+// A thin, dashed stroke for the mirror. It isn't made of dots, so it can't be taken for lead.
+const guide: Char = '\u{250A}'
 
 const cursor_style = tui.Style { color: white, background: black, bold: true }
 const alarm_style = tui.Style { color: white, background: red, bold: true }
@@ -38,6 +43,7 @@ pub fn draw(edit screen: tui.Frame, app: App) {
   // An offered line would be hard to see among the marks.
   shows_marks = app.shows_marks and app.mode is not :offering(_)
   draw_window(edit canvas, app.panel.value, shows_marks)
+  if app.is_mirrored { canvas.rule(mirror.axis(frame), guide, gray) }
   if shows_marks { draw_marks(edit canvas, app) }
   if app.draft_line() is some(line) { draw_path(edit canvas, line.segments(), blue) }
   if app.mode is :offering(offer) {

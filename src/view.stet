@@ -37,6 +37,7 @@ pub fn show(edit app: App) {
     :sizing(_) => handle_form_keys(edit app)
   }
 
+  if ui.is_pressed(:char('w')) { app.toggle_mirror() }
   if ui.is_pressed(:char('v')) { app.shows_marks = not app.shows_marks }
   if ui.is_pressed(:char('?')) { app.shows_help = true }
   if ui.is_pressed(:char('q')) { ui.quit() }
@@ -187,6 +188,7 @@ fn show_cursor(app: App) {
   aim = app.aim()
   ui.label("At {aim.at.x.round()}, {aim.at.y.round()} {aim.onto.words}")
   ui.label("Grid {app.grid.spacing} mm, zoom ×{1 << app.zoom}")
+  if app.is_mirrored { ui.label("Mirror on", style: bold) }
   if app.draft_line() is some(line) {
     ui.label("Line {line.length().round()} mm, bend {line.bend}")
   }
@@ -222,6 +224,7 @@ const help = """
   Space         start a line, and finish it
   [ ]  \{ }      bend it, or bend it a little
   Esc           drop it
+  w             turn the mirror on or off, to give new lines a twin
   m  x          move the line at the cursor, or erase it
   0-9           color the piece at the cursor
   n             go to the next loose end or hard piece

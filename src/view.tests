@@ -215,7 +215,7 @@ test "? lists the keys, which do nothing until it's closed" {
   expect app_after("?L\x1bJ").cursor == point(0.0, 50.0)
 }
 
-const any_key = "  LLJJHKljhk[]}gmxnfur37v+-?\x1bs\t\r\x7f"
+const any_key = "  LLJJHKljhk[]}gmxnfur37vw+-?\x1bs\t\r\x7f"
 
 test "whatever keys are pressed, undo leads back to the empty frame" (choices: List<u8>) {
   var app = new_app()
@@ -437,4 +437,42 @@ test "an arch that was trimmed to touch the frame can be picked up, and bending 
   expect lines_after("{arch}m ") == lines_after(arch)
   expect lines_after("{arch}HHHHHHHm ") == [lines_after(arch)[0].reversed()]
   expect lines_after("{arch}m} ")[0].trim is none
+}
+
+test "w turns the mirror on and off, whatever else is going on" {
+  keys = each("", "L J", "{bite}JJJJf", "s", "v")
+  screen = screen_after("{keys}w")
+  expect screen.contains("Mirror on") and screen.contains("┊")
+  expect not screen_after(keys).contains("Mirror") and not screen_after(keys).contains("┊")
+  expect screen_after("{keys}ww") == screen_after(keys)
+}
+
+test "w is in the list of keys" {
+  expect screen_after("?").contains("turn the mirror on or off")
+}
+
+test "turning the mirror on or off changes neither the window nor what can be undone and redone" {
+  (before, after) = (app_after("{cross}7u"), app_after("{cross}7u{each("w", "ww")}"))
+  expect after.panel.design == before.panel.design
+  expect after.past == before.past and after.undone == before.undone
+}
+
+fn is_dots(character: Char) -> Bool { character is '\u{2801}'..='\u{28FF}' }
+
+test "the guide stands halfway across the present frame, and hides no lead" {
+  keys = each("", "s400\r", "s400\ru", "s305\t150\r", "JJ LLLLLL ")
+  screen = screen_after("w{keys}")
+  rows = screen.lines().map(row => row.char_list()).filter(row => row.has('┊'))
+  expect rows.size >= 8
+  for row in rows {
+    left = row.find_where(is_dots) else panic("the guide is in the frame")
+    right = row.find_last_where(is_dots) else panic("the guide is in the frame")
+    expect row.find('┊') is some(column) and (2 * column - left - right).abs() <= 1
+  }
+
+  expect screen.char_list().filter(is_dots) == screen_after(keys).char_list().filter(is_dots)
+}
+
+test "the guide keeps its place in the window when that's zoomed" {
+  expect not screen_after("w+++").contains("┊") and screen_after("w+++LLL").contains("┊")
 }
