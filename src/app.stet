@@ -5,6 +5,7 @@ import ./form { Fit, Form }
 import ./geometry { Point, distance, point }
 import ./heirs { Move }
 import ./line { Bend, Line, Trim }
+import ./mirror
 import ./offer { Offer }
 import ./panel { Panel, Piece, Snap }
 import ./resize
@@ -103,6 +104,18 @@ pub fn App.draft_line(self) -> Line? {
   Line { from: draft.from, to: @aim().at, bend: draft.bend, trim: draft.trim }
 }
 
+fn App.twins(self, added: [Line]) -> List<Line> {
+  if @is_mirrored { mirror.twins(@panel.design, added) } else { [] }
+}
+
+// The lines that Space would put down, with any twins. A line that's being moved has none.
+pub fn App.pending_lines(self) -> List<Line> {
+  if @mode is :offering(found) { return found.lines + @twins(found.lines) }
+
+  lines: List<Line> = [@draft_line() else return []]
+  if @mode is :drawing(draft) and draft.replaces is none { lines + @twins(lines) } else { lines }
+}
+
 pub fn App.start_line(edit self) { @mode = :drawing(Draft { from: @aim().at }) }
 
 // Bends the draft, as far as a half circle.
@@ -116,13 +129,13 @@ pub fn App.bend_by(edit self, change: Int) {
 // A line that's refused stays a draft, to be corrected.
 pub fn App.finish_line(edit self) {
   line = @draft_line() else return
-  var lines = copy @panel.design.lines
   if @mode is :drawing(draft) and draft.replaces is some(index) {
+    var lines = copy @panel.design.lines
     drawn = replace(edit lines[index], line)
     before = if drawn.from == line.from { drawn } else { drawn.reversed() }
     @change_lines(lines, Move { before, after: line })
   } else {
-    @change_lines(lines + [line])
+    @add_lines([line])
   }
 }
 
@@ -174,7 +187,7 @@ pub fn App.ask_for_offer(edit self) {
 }
 
 pub fn App.accept_offer(edit self) {
-  if @mode is :offering(found) { @change_lines(@panel.design.lines + found.lines) }
+  if @mode is :offering(found) { @add_lines(found.lines) }
 }
 
 pub fn App.open_form(edit self) { @mode = :sizing(Form.new(@panel.design)) }
@@ -248,8 +261,12 @@ fn App.fit_window(edit self, fit: Fit) {
 
 pub fn App.cancel(edit self) { @mode = :pointing }
 
-fn App.change_lines(edit self, lines: [Line], move: Move? = none) {
-  changed = @panel.with_lines(lines, move) catch reason {
+fn App.add_lines(edit self, added: [Line]) {
+  @change_lines(@panel.design.lines + added, twins: @twins(added))
+}
+
+fn App.change_lines(edit self, lines: [Line], move: Move? = none, twins: [Line] = []) {
+  changed = @panel.with_lines(lines, move).with_each(twins) catch reason {
     @notice = "{reason.message}"
     return
   }

@@ -233,3 +233,32 @@ test "a window that's fitted to an opening is exported with its border, and open
     expect quit(second) == 0
   })
 }
+
+const tulip: [u8] = embed "../examples/tulip/pattern.json"
+
+fn exports() -> List<Text> {
+  ["templates.html", "window.svg"].map(
+    name => read_file("tulip/{name}") else panic("it was exported")
+  )
+}
+
+test "twins are saved, but the mirror is neither saved nor exported" with scenarios {
+  scenarios.run(main, autostart: false, () => {
+    write_file("tulip/pattern.json", tulip)
+    first = start("tulip")
+    press(first, "e", "Exported")
+    unmirrored = exports()
+    press(first, "wu", "nothing to undo")
+    press(first, "e", "Exported")
+    expect screen(first).contains("Mirror on") and exports() == unmirrored
+
+    press(first, "JJJJJJJ JL ", "15 pieces, 3,602 mm")
+    expect quit(first) == 0
+
+    second = start("tulip")
+    expect screen(second).contains("15 pieces, 3,602 mm") and not screen(second).contains("Mirror")
+    press(second, "JJJJJJJJ", "Piece 14, brown")
+    press(second, "LLLLLL", "Piece 15, brown")
+    expect quit(second) == 0
+  })
+}

@@ -131,7 +131,17 @@ pub fn Panel.with_lines(self, lines: [Line], move: Move? = none) -> Panel {
   // A move doesn't lose the label of a piece that it only made smaller.
   claim if succeeds and move is not none { keeps_labels_of_shrunk(result.pieces, @pieces) }
 
-  build(Design { ..@design, lines: copy lines }, @pieces, move)
+  build(Design { ..copy @design, lines: copy lines }, @pieces, move)
+}
+
+// Adds the lines one at a time, so that pieces get the labels that they would if each were drawn.
+pub fn Panel.with_each(take self, added: [Line]) -> Panel {
+  var window = self
+  for line in added {
+    window = window.with_lines(copy window.design.lines + [line])
+  }
+
+  window
 }
 
 fn build(design: Design, earlier: [Piece], move: Move?) -> Panel {

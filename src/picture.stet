@@ -45,10 +45,7 @@ pub fn draw(edit screen: tui.Frame, app: App) {
   draw_window(edit canvas, app.panel.value, shows_marks)
   if app.is_mirrored { canvas.rule(mirror.axis(frame), guide, gray) }
   if shows_marks { draw_marks(edit canvas, app) }
-  if app.draft_line() is some(line) { draw_path(edit canvas, line.segments(), blue) }
-  if app.mode is :offering(offer) {
-    draw_path(edit canvas, offer.lines.flat_map(line => line.segments()), blue)
-  }
+  for line in app.pending_lines() { draw_path(edit canvas, line.segments(), blue) }
 
   // The cursor chooses the piece, so it's shown even when its aim has snapped to another cell.
   canvas.write(app.cursor, "+", tui.Style { color: black })

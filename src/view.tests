@@ -5,6 +5,7 @@ import ./export
 import ./geometry { point }
 import ./line { Line }
 import ./printed
+import ./sketches { drawn }
 
 fn new_app() -> App {
   App.new(Panel.new(Design { frame: Frame { width: 300, height: 400 } }))
@@ -475,4 +476,86 @@ test "the guide stands halfway across the present frame, and hides no lead" {
 
 test "the guide keeps its place in the window when that's zoomed" {
   expect not screen_after("w+++").contains("┊") and screen_after("w+++LLL").contains("┊")
+}
+
+test "a line and its twin are one step of undo, and are then erased one at a time" {
+  corners = "w7JJ KKLL "
+  app = app_after("{corners}{each("", "ur")}")
+  expect app.panel.design.lines == [drawn(0, 100, 100, 0), drawn(300, 100, 200, 0)]
+  expect app.label_at(150, 200) == "1 blue"
+  expect app.label_at(10, 10) == "2 blue" and app.label_at(290, 10) == "3 blue"
+  expect screen_after(corners).contains("3 pieces, 1,683 mm")
+
+  expect screen_after("{corners}u").contains("1 piece, 1,400 mm")
+  expect app_after("{corners}u").label_at(10, 10) == "1 blue"
+  expect lines_after("{corners}urx") == [drawn(300, 100, 200, 0)]
+  expect screen_after("{corners}urx").contains("1,542 mm")
+}
+
+test "an arc along the mirror and its twin enclose a piece" {
+  var app = new_app()
+  expect press(edit app, "wLLLJJ JJJJ]]]] ").text().contains("2 pieces, 1,842 mm")
+  expect app.panel.loose_ends.is_empty()
+
+  leaf = app.panel.pieces[1].region.bounds
+  expect leaf.low.x.is_near(110.0, 1e-6) and leaf.high.x.is_near(190.0, 1e-6)
+}
+
+test "a line down the middle, or an arch right across, is added only once" {
+  (keys, length) = each(("wLLL JJJJJJJJ ", "1,800"), ("wJJJJ LLLLLL[[[[ ", "1,732"))
+  expect screen_after(keys).contains("2 pieces, {length} mm")
+  expect screen_after("{keys}x").contains("1 piece, 1,400 mm")
+}
+
+test "a twin that was drawn by hand isn't added again" {
+  keys = "JJ KKLL wLLLLJJ KKHH "
+  expect screen_after(keys).contains("3 pieces, 1,683 mm")
+  expect screen_after("{keys}xHHx").contains("1 piece, 1,400 mm")
+}
+
+test "a diagonal crosses its twin" {
+  expect screen_after("w LLLLLLJJJJJJJJ ").contains("4 pieces, 2,400 mm")
+}
+
+test "a line has a twin if the mirror is on when it's finished" {
+  expect screen_after("JJ LLw ").contains("1,600 mm")
+  expect app_after("JJ LLw ").panel.loose_ends == [point(100.0, 100.0), point(200.0, 100.0)]
+  expect lines_after("wJJ LLw ") == [drawn(0, 100, 100, 100)]
+}
+
+test "twins follow the present frame, even if its width is odd" {
+  var odd = App.new(Panel.new(Design { frame: Frame { width: 305, height: 400 } }))
+  expect press(edit odd, "wJJ KKLL ").text().contains("1,693 mm")
+  expect odd.panel.design.lines[1] == drawn(305, 100, 205, 0)
+
+  expect screen_after("ws400\rJJ KKLL ").contains("1,883 mm")
+  expect lines_after("ws400\rJJ KKLL ")[1] == drawn(400, 100, 300, 0)
+  expect lines_after("ws400\ruJJ KKLL ")[1] == drawn(300, 100, 200, 0)
+}
+
+test "a line that's refused adds no twin, and can be corrected" {
+  expect screen_after("wL L[ ").contains("can't leave the frame")
+  expect lines_after("wL L[ ").is_empty() and app_after("wL L[ ").past.is_empty()
+  expect lines_after("wL L[ ]] ") == [drawn(50, 0, 100, 0, 10), drawn(250, 0, 200, 0, -10)]
+}
+
+// Each cell's dots, as bits.
+fn dots_after(keys: Str) -> List<u8> {
+  screen_after(keys)
+    .lines()
+    .flat_map(row => row.pad_end(80).char_list())
+    .map(character => if is_dots(character) { u8(Int(character) - 0x2800) } else { 0 })
+}
+
+test "before Space is pressed, a twin looks just as it would if it were being drawn" {
+  (left, right) = ("JJ LLLJ]]]", "JJLLLLLL HHHJ[[[")
+  (both, line, twin) = (dots_after("w{left}"), dots_after(left), dots_after(right))
+  expect both != line and both == List.filled_by(line.size, i => line[i] | twin[i])
+  expect lines_after("w{left} ") == lines_after("{left} ") + lines_after("{right} ")
+}
+
+test "moving, erasing and coloring take no notice of the mirror" {
+  (corners, keys) = ("wJJ KKLL ", each("mJ", "mJ ", "LLmJ ", "LLx", "Hj3"))
+  expect app_after("{corners}{keys}").panel.design == app_after("{corners}w{keys}").panel.design
+  expect dots_after("{corners}{keys}") == dots_after("{corners}w{keys}")
 }
