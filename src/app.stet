@@ -23,7 +23,8 @@ pub table Grid | spacing: F64 | next: Grid {
 // `replaces` the line at that index.
 pub data Draft { from: Point, bend: Bend = 0, trim: Trim? = none, replaces: Size? = none }
 
-pub type Mode = pointing | drawing(Draft) | offering(Offer) | sizing(Form)
+// An offer is for the piece at that index, wherever the cursor has gone since.
+pub type Mode = pointing | drawing(Draft) | offering(Offer, piece: Size) | sizing(Form)
 
 pub data App {
   panel: Frozen<Panel>,  // The interface copies an App for every key.
@@ -59,7 +60,12 @@ pub fn App.zoom_by(edit self, levels: Int) {
   if Zoom.of(@zoom + levels) is some(zoom) { @zoom = zoom }
 }
 
-pub fn App.toggle_mirror(edit self) { @is_mirrored = not @is_mirrored }
+// A line that helps with its twin may not help without it, or the other way round, so an offer is
+// looked for again.
+pub fn App.toggle_mirror(edit self) {
+  @is_mirrored = not @is_mirrored
+  if @mode is :offering(_, index) { @make_offer(index) }
+}
 
 // The cursor reaches over half way across a square of the grid, so that there's a stop within reach
 // of every point.
@@ -110,7 +116,7 @@ fn App.twins(self, added: [Line]) -> List<Line> {
 
 // The lines that Space would put down, with any twins. A line that's being moved has none.
 pub fn App.pending_lines(self) -> List<Line> {
-  if @mode is :offering(found) { return found.lines + @twins(found.lines) }
+  if @mode is :offering(found, _) { return found.lines + @twins(found.lines) }
 
   lines: List<Line> = [@draft_line() else return []]
   if @mode is :drawing(draft) and draft.replaces is none { lines + @twins(lines) } else { lines }
@@ -174,20 +180,28 @@ pub fn App.pick_up_line(edit self) {
   @mode = :drawing(Draft { from: line.from, bend: line.bend, trim: line.trim, replaces: index })
 }
 
-pub fn App.ask_for_offer(edit self) {
-  piece = @piece()
+pub fn App.ask_for_offer(edit self) { @make_offer(@panel.piece_at(@cursor)) }
+
+fn App.make_offer(edit self, index: Size) {
+  piece = @panel.pieces[index]
+  @mode = :pointing
   if not piece.is_hard() {
     @notice = "Piece {piece.label.number} is already easy to cut. Press n to find one that isn't."
-  } else if offer.suggest(@panel.value, piece) is some(found) {
-    @mode = :offering(found)
+  } else if offer.suggest(@panel.value, piece, @is_mirrored) is some(found) {
+    @mode = :offering(found, index)
   } else {
-    @notice =
-      "Found no line that helps piece {piece.label.number}. Try moving or erasing one of its lines."
+    advice = if @is_mirrored {
+      "it with the mirror off"
+    } else {
+      "moving or erasing one of its lines"
+    }
+
+    @notice = "Found no line that helps piece {piece.label.number}. Try {advice}."
   }
 }
 
 pub fn App.accept_offer(edit self) {
-  if @mode is :offering(found) { @add_lines(found.lines) }
+  if @mode is :offering(found, _) { @add_lines(found.lines) }
 }
 
 pub fn App.open_form(edit self) { @mode = :sizing(Form.new(@panel.design)) }

@@ -3,17 +3,21 @@
 // It tries straight lines from the piece's flaws in every direction, on that piece alone. The best
 // are then drawn on the whole panel, and one is offered only if it helps there. Other lead may
 // spoil all of those, so if none helps, it tries again from points all round the piece.
+//
+// With the mirror on, a line's twin may cut the same piece, so the two are judged together.
 import math { tau }
 import ./flaws
 import ./geometry { Point, Segment, distance, point }
 import ./line { Line }
 import ./mesh { Mesh }
+import ./mirror
 import ./panel { Panel, Piece, weld_distance }
 import ./regions
 import ./shape { Shape }
 
-// It takes two lines to divide a piece that has a hole, and otherwise one.
-pub data Offer { lines: List<Line>, easy_parts: Size, hard_parts: Size }
+// It takes two lines to divide a piece that has a hole, and otherwise one. The parts are those
+// that the piece is in once the twins have been added too.
+pub data Offer { lines: List<Line>, twins: List<Line> = [], easy_parts: Size, hard_parts: Size }
 
 const direction_count = 24
 const flaws_to_try = 4
@@ -25,13 +29,13 @@ const weight_step = 0.05
 
 spec fn is_part(part: Piece, whole: Piece) -> Bool { whole.region.contains(part.middle) }
 
-pub fn suggest(window: Panel, piece: Piece) -> Offer? {
+pub fn suggest(window: Panel, piece: Piece, is_mirrored: Bool = false) -> Offer? {
   claim if result is some(offer) {
     helps(window, piece, offer) and offer.easy_parts + offer.hard_parts >= 2
   }
 
   // Once it's accepted, this very piece is in the parts that she was told, and no other is divided.
-  claim if result is some(offer) {
+  claim if result is some(offer) and not is_mirrored {
     window.with_lines(window.design.lines + offer.lines) returns after
       and after.pieces.count(each => is_part(each, piece) and each.is_hard()) == offer.hard_parts
       and after.pieces.count(each => is_part(each, piece) and not each.is_hard())
@@ -39,14 +43,18 @@ pub fn suggest(window: Panel, piece: Piece) -> Offer? {
       and after.pieces.size == window.pieces.size - 1 + offer.easy_parts + offer.hard_parts
   }
 
-  best_of(lines_from_flaws(window, piece) + lines_past_holes(window, piece.region), window, piece)
-    else best_of(lines_from_all_round(window, piece.region), window, piece)
+  likely = lines_from_flaws(window, piece) + lines_past_holes(window, piece.region)
+  best_of(likely, window, piece, is_mirrored)
+    else best_of(lines_from_all_round(window, piece.region), window, piece, is_mirrored)
 }
 
-fn best_of(candidates: [List<Line>], window: Panel, piece: Piece) -> Offer? {
+fn best_of(candidates: [List<Line>], window: Panel, piece: Piece, is_mirrored: Bool) -> Offer? {
   lead = window.mesh.segments().filter(each => is_inside(piece.region, each)) + piece.region.sides
   trials = candidates
-    .filter_map(lines => try_lines(lines, lead, piece.region, window.design.lead_width))
+    .filter_map(lines => {
+      twins: List<Line> = if is_mirrored { mirror.twins(window.design, lines) } else { [] }
+      try_lines(lines, twins, lead, piece.region, window.design.lead_width)
+    })
     .filter(trial => trial.weight < piece.cut.weight() - weight_step)
     .sorted_by(
       trial => ((trial.weight / weight_step).round(), trial.offer.lines.sum(line => line.length()))
@@ -61,14 +69,27 @@ fn best_of(candidates: [List<Line>], window: Panel, piece: Piece) -> Offer? {
 
 // Whether the offer makes just the parts that it promises, lessens the flaws and leaves no new end
 // loose. A trial can be wrong about that where a line grazes other lead, or a flaw is at its limit.
+// Twins are judged only by what they do to this piece, since the window's two sides may differ.
 pub fn helps(window: Panel, piece: Piece, offer: Offer) -> Bool {
-  after = window.with_lines(window.design.lines + offer.lines) catch _ { return false }
+  alone = window.with_lines(window.design.lines + offer.lines) catch _ { return false }
+  part_count = alone.pieces.count(each => piece.region.contains(each.middle))
+  if alone.pieces.size != window.pieces.size - 1 + part_count { return false }
+  if alone.loose_ends.size > window.loose_ends.size { return false }
+
+  after = alone.with_each(offer.twins) catch _ { return false }
   hard = after.pieces.count(each => piece.region.contains(each.middle) and each.is_hard())
   easy = after.pieces.count(each => piece.region.contains(each.middle) and not each.is_hard())
-  (easy, hard) == (offer.easy_parts, offer.hard_parts)
-    and after.pieces.size == window.pieces.size - 1 + offer.easy_parts + offer.hard_parts
-    and after.loose_ends.size <= window.loose_ends.size
-    and total_weight(after) < total_weight(window)
+  is_easier = if offer.twins.is_empty() {
+    total_weight(after) < total_weight(window)
+  } else {
+    weight_within(piece.region, after) < piece.cut.weight()
+  }
+
+  (easy, hard) == (offer.easy_parts, offer.hard_parts) and is_easier
+}
+
+fn weight_within(region: Shape, window: Panel) -> F64 {
+  window.pieces.sum(piece => if region.contains(piece.middle) { piece.cut.weight() } else { 0.0 })
 }
 
 fn total_weight(window: Panel) -> F64 { window.pieces.sum(piece => piece.cut.weight()) }
@@ -134,13 +155,25 @@ fn line_across(window: Panel, region: Shape, start: Point, direction: Point) -> 
 data Trial { offer: Offer, weight: F64 }
 
 // `lead` is all the lead that's in or around the region. Returns none if the lines don't divide it.
-fn try_lines(lines: [Line], lead: [Segment], region: Shape, lead_width: F64) -> Trial? {
-  mesh = Mesh.new(lead + lines.flat_map(line => line.segments()), weld_distance)
+fn try_lines(
+  lines: [Line],
+  twins: [Line],
+  lead: [Segment],
+  region: Shape,
+  lead_width: F64,
+) -> Trial? {
+  mesh = Mesh.new(lead + (lines + twins).flat_map(line => line.segments()), weld_distance)
   parts = regions.find(mesh).filter(part => region.contains(part.middle()))
   if parts.size < 2 { return none }
 
   cuts = parts.map(part => flaws.inspect(part, lead_width))
   hard_parts = cuts.count(cut => not cut.flaws.is_empty())
-  offer = Offer { lines: copy lines, easy_parts: parts.size - hard_parts, hard_parts }
+  offer = Offer {
+    lines: copy lines,
+    twins: copy twins,
+    easy_parts: parts.size - hard_parts,
+    hard_parts,
+  }
+
   Trial { offer, weight: cuts.sum(cut => cut.weight()) }
 }

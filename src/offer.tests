@@ -167,3 +167,29 @@ test "a long sliver is cut off too, but isn't then cut in half" {
   [tip] = window.pieces.filter(piece => piece.is_hard()) else panic("one piece is still hard")
   expect window.pieces.size == 3 and suggest(window, tip) is none
 }
+
+test "the last check refuses a line whose twin would spoil the same piece" {
+  window = Panel.new(design_of([drawn(20, 0, 80, 0, bend: 50)]))
+  piece = window.pieces[0]
+  slanted = Offer { lines: [drawn(50, 15, 48, 100)], easy_parts: 2, hard_parts: 0 }
+  expect helps(window, piece, slanted)
+
+  twinned = Offer { ..slanted, twins: [drawn(50, 15, 52, 100)] }
+  expect not helps(window, piece, Offer { ..twinned, hard_parts: each(0, 1) })
+
+  splayed = Offer { ..slanted, lines: [drawn(50, 15, 0, 100)], twins: [drawn(50, 15, 100, 100)] }
+  expect not helps(window, piece, splayed)
+    and helps(window, piece, Offer { ..splayed, easy_parts: 3 })
+}
+
+test "with the mirror on, a piece with an island is divided into the parts that were promised" {
+  before = Panel.new(design_of(each(box(30, 30, 70, 70), box(15, 30, 40, 70))))
+  ring = before.pieces[0]
+  offer = suggest(before, ring, is_mirrored: true) else panic("there's an offer")
+  expect offer.twins == mirror.twins(before.design, offer.lines)
+
+  after = before.with_lines(before.design.lines + offer.lines + offer.twins)
+  parts = after.pieces.filter(piece => ring.region.contains(piece.middle))
+  expect parts.size == offer.easy_parts + offer.hard_parts
+  expect parts.sum(piece => piece.cut.weight()) < ring.cut.weight()
+}

@@ -41,7 +41,7 @@ pub fn draw(edit screen: tui.Frame, app: App) {
   var canvas = Canvas.new(Viewport.new(screen.columns, screen.rows, frame, app.zoom, app.cursor))
 
   // An offered line would be hard to see among the marks.
-  shows_marks = app.shows_marks and app.mode is not :offering(_)
+  shows_marks = app.shows_marks and app.mode is not :offering(_, _)
   draw_window(edit canvas, app.panel.value, shows_marks)
   if app.is_mirrored { canvas.rule(mirror.axis(frame), guide, gray) }
   if shows_marks { draw_marks(edit canvas, app) }

@@ -33,7 +33,7 @@ pub fn show(edit app: App) {
   match app.mode {
     :pointing => handle_pointing_keys(edit app)
     :drawing(_) => handle_drawing_keys(edit app)
-    :offering(_) => handle_offer_keys(edit app)
+    :offering(_, _) => handle_offer_keys(edit app)
     :sizing(_) => handle_form_keys(edit app)
   }
 
@@ -117,7 +117,7 @@ fn hint(mode: Mode) -> Text {
   match mode {
     :pointing => "Space draw  x erase  0-9 color  n next flaw  f fix  e export  ? keys  q quit"
     :drawing(_) => "Arrows move the end  [ ] bend  \{ } bend a little  Space finish  Esc cancel"
-    :offering(offer) => {
+    :offering(offer, _) => {
       "The blue lead would leave {offer.easy_parts} easy and {offer.hard_parts} hard.  Space accept  Esc decline"
     }
     :sizing(_) => "0-9 type  Backspace delete  Tab next field  Enter apply  Esc cancel"

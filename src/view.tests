@@ -300,7 +300,7 @@ test "Esc drops the form, and no key edits the window while it's open" {
 
 test "s does nothing while a line is drawn or offered" {
   expect app_after("L s").mode is :drawing(_)
-  expect app_after("{bite}JJJJfs").mode is :offering(_)
+  expect app_after("{bite}JJJJfs").mode is :offering(_, _)
 }
 
 test "a form that's refused says why, and stays open" {
@@ -558,4 +558,36 @@ test "moving, erasing and coloring take no notice of the mirror" {
   (corners, keys) = ("wJJ KKLL ", each("mJ", "mJ ", "LLmJ ", "LLx", "Hj3"))
   expect app_after("{corners}{keys}").panel.design == app_after("{corners}w{keys}").panel.design
   expect dots_after("{corners}{keys}") == dots_after("{corners}w{keys}")
+}
+
+test "an offer's twin is shown with it, mends the other side and is undone with it" {
+  arcs = "wLLL JJJJJJJJ HHHKK KKKK]]]]]]] "
+  expect screen_after(arcs).contains("4 pieces, 2,320 mm")
+  expect screen_after(arcs).contains("2 hard to cut")
+  expect dots_after("{arcs}nf") != dots_after("{arcs}nfw")
+
+  mended = screen_after("{arcs}{each("nf ", "wnfw ")}")
+  expect mended.contains("6 pieces") and not mended.contains("hard to cut")
+  expect app_after("{arcs}nf u").panel.design == app_after(arcs).panel.design
+  expect screen_after("{arcs}nfw ").contains("5 pieces")
+}
+
+test "a line that would cross its twin is offered only while the mirror is off" {
+  leaf = "wLLL HJJJJJ[[ LKKKKw"
+  (plain, mirrored) = (app_after("{leaf}f").mode, app_after("{leaf}wf").mode)
+  expect plain is :offering(slanted, _) and slanted.lines[0].from.y != slanted.lines[0].to.y
+  expect mirrored is :offering(level, _) and level.twins.is_empty()
+
+  // The cursor leaves the piece before the mirror is turned.
+  expect app_after("{leaf}fHHw").mode == mirrored and app_after("{leaf}wfHHw").mode == plain
+}
+
+test "where the sides differ, a line is offered even if its twin ends in open glass" {
+  corner = "JJJJJJ L  KKKKKK LJ"
+  expect app_after("{corner}f ").panel.loose_ends.is_empty()
+  expect screen_after("{corner}wf ").contains("? 1 loose end")
+}
+
+test "if no line helps with the mirror on, the notice suggests turning it off" {
+  expect screen_after("gl JJh wnf").contains("Try it with the mirror off")
 }
