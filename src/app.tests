@@ -43,7 +43,7 @@ test "a piece that has the same outline after an edit has the same number and co
   var rng = random.stream(seed, 1), window = window_of(seed, most_lines: 12)
   for index in 0..window.pieces.size { window.paint(index, Color.all[index % Color.all.size]) }
 
-  var app = App.new(window)
+  var app = App { ..App.new(window), is_mirrored: each(false, true) }
   for _ in 0..8 {
     before = app.panel
     app.try_edit([Edit.draw, :move, :move, :erase][rng.below(4)], edit rng)
@@ -80,6 +80,7 @@ test "going from trouble to trouble comes to every loose end and hard piece" (se
 test "undo and redo bring back the very pieces that were there" (seed: u32) {
   set_time_limit(120s)
   var rng = random.stream(seed, 1), app = App.new(window_of(seed, most_lines: 8))
+  app.is_mirrored = each(false, true)
   var history: List<Frozen<Panel>> = [app.panel], at = 0
   for _ in 0..12 {
     kind = Edit.all[rng.below(Edit.all.size)]
@@ -97,4 +98,94 @@ test "undo and redo bring back the very pieces that were there" (seed: u32) {
 
     expect app.panel.design == history[at].design and app.panel.pieces == history[at].pieces
   }
+}
+
+// This doesn't use the program's mirror. The ticket's 0.1 mm is for a twin that was there already.
+fn are_opposite(one: Line, other: Line, width: Int) -> Bool {
+  [(other.from, other.to), (other.to, other.from)].any(((from, to)) => {
+    [(one.from, from), (one.apex(), other.apex()), (one.to, to)].all(((left, right)) => {
+      point(left.x + right.x - F64(width), left.y - right.y).length() <= 0.1 + 1e-6
+    })
+  })
+}
+
+fn has_equal_sides(design: Design) -> Bool {
+  design.lines.all(one => design.lines.any(other => are_opposite(one, other, design.frame.width)))
+}
+
+// An empty window of any size, with the mirror on.
+fn mirrored_app(seed: u32) -> App {
+  App { ..App.new(window_of(seed, most_lines: 2).with_lines([])), is_mirrored: true }
+}
+
+// Many lines end on the mirror, or opposite their other end, or just miss.
+fn App.draw_by_mirror(edit self, edit rng: Rng) {
+  frame = @panel.design.frame
+  @grid = Grid.all[rng.below(Grid.all.size)]
+  for is_last in [false, true] {
+    anywhere = any_end(@panel.design, edit rng)
+    miss = F64(rng.below(3)) * 0.06
+    @cursor = frame.nearest(match rng.below(4) {
+      0 => point(F64(frame.width) / 2.0 + miss, anywhere.y)
+      1 => point(F64(frame.width) - @cursor.x + miss, @cursor.y)
+      else => anywhere
+    })
+
+    if not is_last { @start_line() }
+  }
+
+  @bend_by(any_bend(edit rng))
+  @finish_line()
+  @cancel()
+}
+
+test "with the mirror on, the two sides stay the same, and one undo takes back what was drawn" (
+  seed: u32,
+) {
+  set_time_limit(120s)
+  var rng = random.stream(seed, 1), app = mirrored_app(seed)
+  for _ in 0..8 {
+    before = app.panel
+    app.draw_by_mirror(edit rng)
+    expect has_equal_sides(app.panel.design)
+    if app.panel.design == before.design { continue }
+
+    var undone = copy app
+    undone.undo()
+    expect undone.panel.design == before.design and undone.panel.pieces == before.pieces
+  }
+}
+
+test "a line and its twin give the numbers and colors that drawing them in turn would" (seed: u32) {
+  set_time_limit(120s)
+  var rng = random.stream(seed, 1), by_hand = window_of(seed, most_lines: 6)
+  for index in 0..by_hand.pieces.size { by_hand.paint(index, Color.all[index % Color.all.size]) }
+
+  var app = App { ..App.new(by_hand), is_mirrored: true }
+  for _ in 0..4 {
+    app.draw_by_mirror(edit rng)
+    for line in app.panel.design.lines[by_hand.design.lines.size..] {
+      by_hand = by_hand.with_lines(copy by_hand.design.lines + [line])
+    }
+
+    expect app.panel.pieces == by_hand.pieces
+  }
+}
+
+test "an offer and its twin keep the sides the same, and ease the piece as promised" (seed: u32) {
+  set_time_limit(120s)
+  var rng = random.stream(seed, 1), app = mirrored_app(seed)
+  while not app.panel.pieces.any(piece => piece.is_hard()) { app.draw_by_mirror(edit rng) }
+
+  chosen = copy app.panel.pieces.filter(piece => piece.is_hard())[0]
+  app.cursor = chosen.middle
+  app.ask_for_offer()
+  :offering(promised, _) = copy app.mode else return
+  app.accept_offer()
+  expect has_equal_sides(app.panel.design)
+
+  parts = app.panel.pieces.filter(piece => chosen.region.contains(piece.middle))
+  expect parts.size == promised.easy_parts + promised.hard_parts and parts.size >= 2
+  expect parts.count(piece => piece.is_hard()) == promised.hard_parts
+  expect parts.sum(piece => piece.cut.weight()) < chosen.cut.weight()
 }
