@@ -63,6 +63,8 @@ pub fn App.zoom_by(edit self, levels: Int) {
 // A line that helps with its twin may not help without it, or the other way round, so an offer is
 // looked for again.
 pub fn App.toggle_mirror(edit self) {
+  claim @has_same_work_as(old self)
+
   @is_mirrored = not @is_mirrored
   if @mode is :offering(_, index) { @make_offer(index) }
 }
@@ -132,8 +134,22 @@ pub fn App.bend_by(edit self, change: Int) {
   }
 }
 
+spec fn App.is_symmetric(self) -> Bool {
+  mirror.is_symmetric(@panel.design.lines, @panel.design.frame)
+}
+
+// Whether there's one more step of undo than `earlier` had, which holds its design.
+spec fn App.is_one_step_after(self, earlier: App) -> Bool {
+  identical(@past, earlier.past + [Frozen.of(earlier.panel.design)])
+}
+
 // A line that's refused stays a draft, to be corrected.
 pub fn App.finish_line(edit self) {
+  claim @has_same_work_as(old self) or @is_one_step_after(old self)
+  claim if (old @mode) is :drawing(begun) and begun.replaces is none {
+    if old @is_mirrored and (old self).is_symmetric() { @is_symmetric() }
+  }
+
   line = @draft_line() else return
   if @mode is :drawing(draft) and draft.replaces is some(index) {
     var lines = copy @panel.design.lines
@@ -201,6 +217,9 @@ fn App.make_offer(edit self, index: Size) {
 }
 
 pub fn App.accept_offer(edit self) {
+  claim @has_same_work_as(old self) or @is_one_step_after(old self)
+  claim if old @is_mirrored and (old self).is_symmetric() { @is_symmetric() }
+
   if @mode is :offering(found, _) { @add_lines(found.lines) }
 }
 
@@ -276,6 +295,10 @@ fn App.fit_window(edit self, fit: Fit) {
 pub fn App.cancel(edit self) { @mode = :pointing }
 
 fn App.add_lines(edit self, added: [Line]) {
+  // The lines and their twins go in together, or not at all.
+  claim @has_same_work_as(old self)
+    or identical(@panel.design.lines, (old @panel).design.lines + added + (old self).twins(added))
+
   @change_lines(@panel.design.lines + added, twins: @twins(added))
 }
 

@@ -15,9 +15,33 @@ pub fn axis(frame: Frame) -> Segment {
   Segment { from: point(middle, 0.0), to: point(middle, F64(frame.height)) }
 }
 
+// Whether each line is the image of one of the lines, or its own image is one or the same as one.
+pub spec fn is_symmetric(lines: [Line], frame: Frame) -> Bool {
+  every line in lines {
+    any other in lines {
+      identical(line, image(other, frame)) or stands_for(other, image(line, frame))
+    }
+  }
+}
+
+spec fn stands_for(line: Line, twin: Line) -> Bool { identical(line, twin) or is_same(line, twin) }
+
 // The twins that come with lines that are added to the design, in the same order. A line has none
 // if its image is there already, even as the line itself or another that's being added.
 pub fn twins(design: Design, added: [Line]) -> List<Line> {
+  claim if is_symmetric(design.lines, design.frame) {
+    is_symmetric(design.lines + added + result, design.frame)
+  }
+
+  // Each twin is the image of an added line, and repeats none of the window's lines or those added.
+  claim every twin in result {
+    any line in added { identical(twin, image(line, design.frame)) }
+  }
+
+  claim every twin in result {
+    every line in design.lines + added { not is_same(line, twin) }
+  }
+
   present = design.lines + added
   added
     .map(line => image(line, design.frame))

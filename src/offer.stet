@@ -34,7 +34,20 @@ pub fn suggest(window: Panel, piece: Piece, is_mirrored: Bool = false) -> Offer?
     helps(window, piece, offer) and offer.easy_parts + offer.hard_parts >= 2
   }
 
-  // Once it's accepted, this very piece is in the parts that she was told, and no other is divided.
+  claim if result is some(offer) {
+    identical(offer.twins, twins_of(offer.lines, window, is_mirrored))
+  }
+
+  // Once it's accepted with its twins, this very piece is in the parts that she was told.
+  claim if result is some(offer) {
+    window.with_lines(window.design.lines + offer.lines) returns alone
+      and alone.with_each(offer.twins) returns after
+      and after.pieces.count(each => is_part(each, piece) and each.is_hard()) == offer.hard_parts
+      and after.pieces.count(each => is_part(each, piece) and not each.is_hard())
+        == offer.easy_parts
+  }
+
+  // So it is with the mirror off, and then no other piece is divided.
   claim if result is some(offer) and not is_mirrored {
     window.with_lines(window.design.lines + offer.lines) returns after
       and after.pieces.count(each => is_part(each, piece) and each.is_hard()) == offer.hard_parts
@@ -49,10 +62,16 @@ pub fn suggest(window: Panel, piece: Piece, is_mirrored: Bool = false) -> Offer?
 }
 
 fn best_of(candidates: [List<Line>], window: Panel, piece: Piece, is_mirrored: Bool) -> Offer? {
+  claim if result is some(offer) {
+    helps(window, piece, offer)
+      and offer.easy_parts + offer.hard_parts >= 2
+      and identical(offer.twins, twins_of(offer.lines, window, is_mirrored))
+  }
+
   lead = window.mesh.segments().filter(each => is_inside(piece.region, each)) + piece.region.sides
   trials = candidates
     .filter_map(lines => {
-      twins: List<Line> = if is_mirrored { mirror.twins(window.design, lines) } else { [] }
+      twins = twins_of(lines, window, is_mirrored)
       try_lines(lines, twins, lead, piece.region, window.design.lead_width)
     })
     .filter(trial => trial.weight < piece.cut.weight() - weight_step)
@@ -67,25 +86,34 @@ fn best_of(candidates: [List<Line>], window: Panel, piece: Piece, is_mirrored: B
   none
 }
 
+fn twins_of(lines: [Line], window: Panel, is_mirrored: Bool) -> List<Line> {
+  if is_mirrored { mirror.twins(window.design, lines) } else { [] }
+}
+
 // Whether the offer makes just the parts that it promises, lessens the flaws and leaves no new end
 // loose. A trial can be wrong about that where a line grazes other lead, or a flaw is at its limit.
 // Twins are judged only by what they do to this piece, since the window's two sides may differ.
 pub fn helps(window: Panel, piece: Piece, offer: Offer) -> Bool {
   alone = window.with_lines(window.design.lines + offer.lines) catch _ { return false }
-  part_count = alone.pieces.count(each => piece.region.contains(each.middle))
-  if alone.pieces.size != window.pieces.size - 1 + part_count { return false }
+  (easy, hard) = count_parts(piece, alone)
+  if alone.pieces.size != window.pieces.size - 1 + easy + hard { return false }
   if alone.loose_ends.size > window.loose_ends.size { return false }
 
   after = alone.with_each(offer.twins) catch _ { return false }
-  hard = after.pieces.count(each => piece.region.contains(each.middle) and each.is_hard())
-  easy = after.pieces.count(each => piece.region.contains(each.middle) and not each.is_hard())
   is_easier = if offer.twins.is_empty() {
     total_weight(after) < total_weight(window)
   } else {
     weight_within(piece.region, after) < piece.cut.weight()
   }
 
-  (easy, hard) == (offer.easy_parts, offer.hard_parts) and is_easier
+  count_parts(piece, after) == (offer.easy_parts, offer.hard_parts) and is_easier
+}
+
+// How many easy parts the piece is in after an edit, and how many hard ones.
+fn count_parts(piece: Piece, after: Panel) -> (Size, Size) {
+  easy = after.pieces.count(each => piece.region.contains(each.middle) and not each.is_hard())
+  hard = after.pieces.count(each => piece.region.contains(each.middle) and each.is_hard())
+  (easy, hard)
 }
 
 fn weight_within(region: Shape, window: Panel) -> F64 {

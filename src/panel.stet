@@ -136,6 +136,16 @@ pub fn Panel.with_lines(self, lines: [Line], move: Move? = none) -> Panel {
 
 // Adds the lines one at a time, so that pieces get the labels that they would if each were drawn.
 pub fn Panel.with_each(take self, added: [Line]) -> Panel {
+  claim if succeeds {
+    identical(result.design, Design {
+      ..(old self).design,
+      lines: result.design.lines,
+      pins: result.design.pins,
+    }) and identical(result.design.lines, (old self).design.lines + added)
+  }
+
+  claim if added.is_empty() { succeeds and identical(result, old self) }
+
   var window = self
   for line in added {
     window = window.with_lines(copy window.design.lines + [line])
