@@ -97,8 +97,13 @@ fn resize_the_large_window() {
   expect_exported("large", "two lengths of 10,050 mm and two of 9,050 mm")
 }
 
+fn mirror_a_line_in_the_large_window() {
+  play("large", [("w", "Mirror on"), ("JJJJJJ LLJJJJ ", "1,604 pieces"), ("u", "1,602 pieces")])
+}
+
 fn main() {
   draw_a_sunrise()
   edit_a_large_window()
   resize_the_large_window()
+  mirror_a_line_in_the_large_window()
 }
