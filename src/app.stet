@@ -295,9 +295,14 @@ fn App.fit_window(edit self, fit: Fit) {
 pub fn App.cancel(edit self) { @mode = :pointing }
 
 fn App.add_lines(edit self, added: [Line]) {
-  // The lines and their twins go in together, or not at all.
-  claim @has_same_work_as(old self)
-    or identical(@panel.design.lines, (old @panel).design.lines + added + (old self).twins(added))
+  spec wanted = (old @panel).design.lines + added + (old self).twins(added)
+
+  // The lines and their twins go in together, unless one can't be drawn, and then nothing changes.
+  claim if wanted.any(line => (old @panel).design.frame.refusal(line) is not none) {
+    @has_same_work_as(old self)
+  } else {
+    identical(@panel.design.lines, wanted) and @is_one_step_after(old self)
+  }
 
   @change_lines(@panel.design.lines + added, twins: @twins(added))
 }

@@ -144,6 +144,11 @@ pub fn Panel.with_each(take self, added: [Line]) -> Panel {
     }) and identical(result.design.lines, (old self).design.lines + added)
   }
 
+  claim if not added.is_empty() {
+    fails
+      == ((old @design).lines + added).any(line => (old @design).frame.refusal(line) is not none)
+  }
+
   claim if added.is_empty() { succeeds and identical(result, old self) }
 
   var window = self
