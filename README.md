@@ -15,6 +15,7 @@ A window lives in the folder that you name, and is saved as it changes. Sizes ar
 | `g`, `+`, `-` | Change the grid, zoom in, zoom out |
 | Space | Start a line, and finish it. Its ends snap to lead (`o`) and to joints (`@`) |
 | `[` `]`, `{` `}`, Esc | Bend the line as far as a half circle, bend it a little, or drop it |
+| `w` | Turn the mirror on or off, to give new lines a twin |
 | `m`, `x` | Move the line at the cursor, or erase it |
 | `0` to `9` | Color the piece at the cursor |
 | `n` | Go to the next loose end (a red `?`) or hard piece (hatched in red, with `!` at the trouble) |
@@ -30,6 +31,13 @@ In the new window, type `JJJJJ LLLLLL ` (with its two spaces) for a horizon, and
 Exporting writes two files to the folder. Print them at 100%.
 - **templates.html** has the lengths of lead, any flaws that are left, and the numbered templates on sheets that fit A4 or Letter. A large template is spread over several sheets, each headed with its row and column. Those that would hold none of its glass are left out.
 - **window.svg** is the whole window at full size, colored and numbered.
+
+## Drawing both sides at once
+`w` turns on a mirror, which stands upright halfway across the frame. A faint dashed guide shows its place, wherever lead doesn't cover it. In a new window, `wJJ KKLL ` cuts off both top corners.
+- Each line that you draw or accept comes with its mirror image as a twin, which you see before you press Space. One `u` takes back both.
+- There's no twin if the line is its own mirror image, or the window already has that twin, to within 0.1 mm at the ends and the middle.
+- Once it's added, a twin is an ordinary line. Moving, erasing and coloring work on one line or piece.
+- `f` judges a line together with its twin, since both may cut the same piece, so it may offer another line than it would with the mirror off. Where the window's sides differ, look at the twin before you accept: it may end in open glass, or make another piece hard.
 
 ## Fitting a window to its opening
 `--width` and `--height` only set a new frame. To change one, press `s` and give these in whole millimeters:
@@ -70,8 +78,10 @@ The geometry is in floating point, and isn't proved. The proofs are about what's
 **Proved:**
 - No two pieces have the same number.
 - A change of lines gives a window with just those lines, in the same frame and lead. It's refused only if one of them fails the test for being too short or leaving the frame. That test, and which lines the keys ask for, are only tested.
-- A piece that covers the same points after lines are drawn, moved or erased keeps its number and color. This rests on the check of the pins, below. That an edit leaves other pieces' outlines alone is only tested, and so is a piece whose outline shifts by a weld or by rounding.
+- A piece that covers the same points after lines are drawn, moved or erased keeps its number and color. For a line with a twin, that's proved of each in turn. This rests on the check of the pins, below. That an edit leaves other pieces' outlines alone is only tested, and so is a piece whose outline shifts by a weld or by rounding.
 - If a move leaves a piece that's made of just one earlier piece's glass, that one's number and color are still in use. That they're on the right piece is only tested.
+- With the mirror on, if each line has its mirror image in the window, that's still so after a line is drawn or an offer accepted. A twin is the image of an added line, and isn't the same as a line that's there. Working out an image, and telling whether two lines are the same, are only tested.
+- Lines and their twins go in together, and add the former design as one step of undo. If one of them can't be drawn, nothing changes. Turning the mirror on or off leaves the window and its history as they were.
 - Coloring a piece changes no other piece's color, and no number.
 - The pieces, their glass and their flaws are always those worked out from the current lines and lead width.
 - A window that's rebuilt from its design, as on opening it or on undo, has the same pieces, numbers and colors. That the design is accepted again, that it comes through its file unchanged and that undo picks the right one are only tested.
@@ -84,14 +94,15 @@ The geometry is in floating point, and isn't proved. The proofs are about what's
 **Checked on every call:**
 - Each piece's number and color are pinned to a point, which lies in that piece and in no other. A pin from before an edit lies in at most one piece, and so does each point by which glass is followed through a move. If either is false, the program panics, and that edit isn't made.
 - A resized window has the same numbers and colors, the same pairs of neighbors and the same loose ends, and lines that met still do. Otherwise the resize is refused. A speck of lead under 1 mm long where two lines are welded doesn't make two pieces neighbors.
-- An offered line divides its piece into as many easy and hard parts as it says, which is at least two in all, and adds no other piece. It lessens the window's flaws by the program's own weighing, and doesn't add to the number of loose ends.
+- An offered line divides its piece into as many easy and hard parts as it says, which is at least two in all, and adds no other piece. It lessens the window's flaws by the program's own weighing, and doesn't add to the number of loose ends. If it has a twin, the parts are counted with both in place, and it's that piece's flaws that are lessened. The twin may divide other pieces, or leave a loose end.
 
 **Only tested,** mostly on generated drawings. Some crowd a 100 mm square with near misses. Others are up to 900 × 1,200 mm, with lead from 0.1 to 10 mm and up to 24 lines, most of which end partway along arcs.
 - Every enclosed region is exactly one piece, and a snapped end meets the lead.
 - A piece that only grows or shrinks in a move keeps its number and color, and a small move loses none that would have stayed with its piece's middle.
 - A resize puts the lines where the rules above say, leaves each number and color on the right piece, and is seldom refused. Undo and redo bring back the window from before and after it, and the cursor stays in the frame.
+- A line and its twin give new pieces the numbers and colors that drawing them in turn would.
 - The glass is half of the lead's width inside its piece.
 - A hard piece is marked. Tests look for missed curves, corners, points, needles and necks by their own measurements.
-- An offer leaves the other pieces alone, and a piece that one line can cure gets an offer. The search isn't complete, and can miss a line where loose lead crowds the flaw.
+- With the mirror off, an offer leaves the other pieces alone, and a piece that one line can cure gets an offer. The search isn't complete, and can miss a line where loose lead crowds the flaw.
 - The exported files are read back, for each template's outline, number, color and place on its sheets, for the lengths of lead and the border's outer edge, and to see that every sheet has some glass. They haven't been tried in a browser or on a printer, so check a sheet's box with a ruler.
 - Saving, even on a disk that fails partway, and the keys and the screen.
