@@ -73,28 +73,28 @@ These are measured on the glass, after it's shrunk to allow for the lead. Angles
   - An arch that touches the frame or a line would need more than a half circle to reach it. So a half circle that touches the top can be made wider for its height, but not taller, even by the rounding of an empty side. Then try a height that's 1 mm less.
 
 ## What's proved, and what's tested
-The geometry is in floating point, and isn't proved. The proofs are about what's done with its results, and say nothing of a call that panics.
+The geometry isn't proved. Joining lines that meet, finding and shrinking the pieces, judging what's hard, measuring lengths and working out a mirror image are only tested. So are the keys, the screen and the exports. The proofs are about what's done with the geometry's results, and say nothing of an edit that stops with an internal error (a panic).
 
 **Proved:**
-- No two pieces have the same number.
-- A change of lines gives a window with just those lines, in the same frame and lead. It's refused only if one of them fails the test for being too short or leaving the frame. That test, and which lines the keys ask for, are only tested.
-- A piece that covers the same points after lines are drawn, moved or erased keeps its number and color. For a line with a twin, that's proved of each in turn. This rests on the check of the pins, below. That an edit leaves other pieces' outlines alone is only tested, and so is a piece whose outline shifts by a weld or by rounding.
-- If a move leaves a piece that's made of just one earlier piece's glass, that one's number and color are still in use. That they're on the right piece is only tested.
-- With the mirror on, if each line has its mirror image in the window, that's still so after a line is drawn or an offer accepted. A twin is the image of an added line, and isn't the same as a line that's there. Working out an image, and telling whether two lines are the same, are only tested.
-- Lines and their twins go in together, and add the former design as one step of undo. If one of them can't be drawn, nothing changes. Turning the mirror on or off leaves the window and its history as they were.
-- Coloring a piece changes no other piece's color, and no number.
+- No two pieces have the same number, and coloring a piece changes no other piece's color, and no number.
+- A change of lines gives a window with just those lines, in the same frame and lead. It's refused only if one of them is found to be too short or to leave the frame.
+- A piece that covers exactly the same area after a line is drawn, moved or erased keeps its number and color. For a line with a twin, that's proved of each in turn. That an edit leaves other pieces' outlines alone is only tested, and so is a piece whose outline shifts by a hair.
+- If a move only makes a piece smaller, its number and color are still in use. That they're on the right piece is only tested.
+- With the mirror on, if each line has its mirror image in the window, that's still so after a line is drawn or an offer accepted. A twin is the image of an added line, and doesn't repeat a line that's there. Telling whether two lines are the same is only tested. None of this covers a resize, which can make the two sides differ.
+- Lines and their twins go in together, as one step of undo. If one of them can't be drawn, nothing changes. Turning the mirror on or off leaves the window and its history as they were.
 - The pieces, their glass and their flaws are always those worked out from the current lines and lead width.
-- A window that's rebuilt from its design, as on opening it or on undo, has the same pieces, numbers and colors. That the design is accepted again, that it comes through its file unchanged and that undo picks the right one are only tested.
-- Once the lines are welded into edges, the loose ends are just the points that have one edge. The welding, and the marks on the screen, are only tested.
-- No edge between two points of the lead is listed twice, the strips of lead add up to each edge counted once, the total for the screen is the same sum, and a length is rounded up by less than a millimeter. That overlapping lines become the same edges is only tested, and so are an edge's length and what's printed.
-- When the form is applied, the window has the border and gap that were typed, and each side of the opening that was typed is just the frame, the border and two gaps. The finished size and the opening are worked out to match. The form finds an empty side to the nearest millimeter, halves up, and its own checks pass any four numbers that describe a frame within the limits. Typing them, and the sizes on the screen and in the exports, are only tested.
-- A form that's refused leaves the window and its history as they were. One that's applied adds the former design as one step of undo, or changes nothing. If the frame's size stays the same, so do the lines and the pieces.
-- No pattern is saved until a lock has been taken, and a pattern has been read or found to be missing. A window that's opened has the frame, lead and lines that were decoded from the file. That all three steps are in the same folder, that the lock is kept, and that exporting leaves the pattern alone are only tested.
+- Once the lines are joined, the loose ends are just the points where a strip of lead stops without meeting another.
+- The lengths of lead add up to each edge counted once, even if two pieces share it, and the total for the screen is the same sum. A length is rounded up by less than a millimeter. That overlapping lines become one edge is only tested.
+- When the size form is applied, the window has the border and gap that were typed, and each side of the opening that was typed is just the frame, the border and two gaps. The finished size is the opening less two gaps. The form finds an empty side to the nearest millimeter, halves up. It takes any four numbers that describe a frame within the limits, though the resize may still be refused.
+- A form that's refused leaves the window and its history as they were. One that's applied is one step of undo, or changes nothing. If the frame's size stays the same, so do the lines and the pieces.
+- What's kept of a window for saving and for undo is enough to give back the same pieces, numbers and colors. That undo, redo and opening it again do give them back is only tested.
+- No pattern is saved until a lock has been taken, and a pattern has been read or found to be missing. Reading a pattern gives the frame, lead and lines in the file, and never a blank window in place of a damaged one. That it's the same folder each time, that the lock is kept, and that exporting leaves the pattern alone are only tested. **The folder is only checked when you open it.** If you replace it or its pattern.json while the window is open, the next edit overwrites what you put there.
 
 **Checked on every call:**
-- Each piece's number and color are pinned to a point, which lies in that piece and in no other. A pin from before an edit lies in at most one piece, and so does each point by which glass is followed through a move. If either is false, the program panics, and that edit isn't made.
-- A resized window has the same numbers and colors, the same pairs of neighbors and the same loose ends, and lines that met still do. Otherwise the resize is refused. A speck of lead under 1 mm long where two lines are welded doesn't make two pieces neighbors.
-- An offered line divides its piece into as many easy and hard parts as it says, which is at least two in all, and adds no other piece. It lessens the window's flaws by the program's own weighing, and doesn't add to the number of loose ends. If it has a twin, the parts are counted with both in place, and it's that piece's flaws that are lessened. The twin may divide other pieces, or leave a loose end.
+- Each piece's number and color are tied to a point, which lies in that piece and in no other. No point that's used to follow a piece through an edit lies in two pieces. If either is false, the program reports a panic, and that edit isn't made.
+- A resized window has the same numbers and colors, the same pairs of neighbors and the same loose ends, and lines that met still do. Otherwise the resize is refused. A speck of lead under 1 mm long where two lines cross doesn't make two pieces neighbors.
+- An offered line divides its piece into as many easy and hard parts as it says, which is at least two in all. It adds no other piece, and doesn't add to the number of loose ends. It lowers the program's own score for the window's flaws, though every part may still be hard, or even too small to hold glass.
+- If an offered line has a twin, the parts are counted with both in place, and only that piece's flaws are scored. The twin may divide other pieces, make them hard or leave a loose end.
 
 **Only tested,** mostly on generated drawings. Some crowd a 100 mm square with near misses. Others are up to 900 × 1,200 mm, with lead from 0.1 to 10 mm and up to 24 lines, most of which end partway along arcs.
 - Every enclosed region is exactly one piece, and a snapped end meets the lead.
