@@ -1,7 +1,8 @@
 // These tests run the real main on a simulated machine, where waiting takes no time.
 import extra/tui
 import server/scenarios {
-  HostProcess, becomes_true, read_file, run_command, start_command, write_file,
+  HostProcess, becomes_true, read_file, read_file_bytes, remove_file, run_command, start_command,
+  write_file,
 }
 import sockets { FakeSignals }
 import system { FakeDisk, FakeEnv, FakeLog, FakeStdin, FakeStdout }
@@ -260,5 +261,74 @@ test "twins are saved, but the mirror is neither saved nor exported" with scenar
     press(second, "JJJJJJJJ", "Piece 14, brown")
     press(second, "LLLLLL", "Piece 15, brown")
     expect quit(second) == 0
+  })
+}
+
+// Starts a window called win, and waits until its first line has been saved.
+fn start_with_a_line() -> HostProcess {
+  program = start("win")
+  press(program, "JJ KKLL ", "2 pieces")
+  expect becomes_true(2s, () => (read_file("win/pattern.json") else "").contains("bend"))
+  program
+}
+
+const changed = "pattern was changed by something else"
+
+test "a window that takes the place of an open one isn't overwritten or exported to"
+    with scenarios {
+  scenarios.run(main, autostart: false, () => {
+    first = start_with_a_line()
+    write_file("tulip/pattern.json", tulip)
+    io.rename("win", "old")
+    io.rename("tulip", "win")
+    second = start("win")
+    press(second, "", "13 pieces")
+
+    press(first, "3", "Not saved: the {changed}")
+    press(first, "e", "Can't export: the {changed}")
+    expect quit(first) == 1 and quit(second) == 0
+    expect first.terminal_output().contains(`"yellow"`)
+    expect read_file_bytes("win/pattern.json") == copy tulip
+    expect io.list_names("win") == ["pattern.json"]
+  })
+}
+
+test "a pattern that's copied over an open one is left alone, until it's deleted" with scenarios {
+  scenarios.run(main, autostart: false, () => {
+    program = start_with_a_line()
+    other = each(tulip, "oops".bytes, "".bytes)
+    write_file("win/pattern.json", other)
+    press(program, "3", "Not saved: the {changed}")
+    scenarios.wait(1s)
+    expect read_file_bytes("win/pattern.json") == copy other
+
+    remove_file("win/pattern.json")
+    press(program, "4", ", lime")
+    expect becomes_true(2s, () => not screen(program).contains("Not saved"))
+    expect (read_file("win/pattern.json") else "").contains("lime")
+    expect quit(program) == 0 and not program.terminal_output().contains(`"lines"`)
+  })
+}
+
+test "a window whose pattern was replaced is printed, even if it's just as it was saved"
+    with scenarios {
+  scenarios.run(main, autostart: false, () => {
+    program = start_with_a_line()
+    write_file("win/pattern.json", tulip)
+    match each(0..3) {
+      0 => {}
+      1 => {
+        press(program, "e", "Can't export: the {changed}")
+        press(program, "l", "Not saved: the {changed}")
+      }
+      else => {
+        press(program, "3", "Not saved")
+        press(program, "u", ", clear")
+      }
+    }
+
+    expect quit(program) == 1 and program.terminal_output().contains(`"lines"`)
+    expect read_file_bytes("win/pattern.json") == copy tulip
+    expect io.list_names("win") == ["pattern.json"]
   })
 }
