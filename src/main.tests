@@ -332,3 +332,67 @@ test "a window whose pattern was replaced is printed, even if it's just as it wa
     expect io.list_names("win") == ["pattern.json"]
   })
 }
+
+// What she does, and what something else does to the folder meanwhile.
+type Event = key(Key) | pause | put(Intruder) | remove_pattern
+type Events = List<Event> where it.size <= 12
+
+table Key | text: Str {
+  rose    | "1"
+  blue    | "7"
+  undo    | "u"
+  export  | "e"
+}
+
+// The last two differ from the window's own pattern by very little.
+type Intruder = other_window | damaged | empty | same_size | longer
+
+fn Intruder.contents(self, own: Str) -> List<u8> {
+  match self {
+    :other_window => copy tulip
+    :damaged => [0xFF, '{']
+    :empty => []
+    :same_size => own.replace("1.6", "1.7").into_bytes()
+    :longer => "{own}\n".into_bytes()
+  }
+}
+
+test "whatever else is put in the pattern's place stays there, and the window isn't lost" (
+  events: Events,
+) with scenarios {
+  set_time_limit(120s)
+  scenarios.run(main, autostart: false, () => {
+    program = start_with_a_line()
+    own = read_file("win/pattern.json") else panic("it was saved")
+    var foreign: List<u8>? = none
+    for event in events {
+      match event {
+        :key(key) => program.type_text(key.text)
+        :pause => scenarios.wait(1s)
+        :put(intruder) => {
+          foreign = intruder.contents(own)
+          write_file("win/pattern.json", intruder.contents(own))
+          for name in ["templates.html", "window.svg"] { io.remove("win/{name}") }
+        }
+        :remove_pattern => {
+          foreign = none
+          io.remove("win/pattern.json")
+        }
+      }
+
+      scenarios.wait(70ms)
+      if foreign is not none {
+        expect read_file_bytes("win/pattern.json") == foreign
+        expect io.list_names("win") == ["pattern.json"]
+      }
+    }
+
+    exit_code = quit(program, "9q")
+    if foreign is none {
+      expect exit_code == 0 and (read_file("win/pattern.json") else "").contains("brown")
+    } else {
+      expect exit_code == 1 and program.terminal_output().contains(`"brown"`)
+      expect read_file_bytes("win/pattern.json") == foreign
+    }
+  })
+}
