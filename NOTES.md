@@ -18,6 +18,7 @@
 12. Undo gives back exactly the window that I had.
 13. With the mirror on, a window whose lines are the same on both sides stays so, whatever line I add.
 14. One undo takes back both a line and its twin.
+15. A pattern that something else put in my window's folder is never overwritten.
 
 ## Other rules
 - Lines that come within 0.1 mm of each other have met, and where they run that close they're one strip of lead.
@@ -48,4 +49,5 @@
 - A window with flaws can still be exported. A piece that's too small to hold glass has a number but no template. Other numbers are printed on the glass, at least 2.5 mm in size, so one may overhang a sliver.
 - A template's caption, with its number and the name of its color, is whole on one of its sheets. It's below the template's left side, or by its number if that place is cut by a sheet's edge or isn't printed.
 - A pattern is saved within a quarter of a second of each change, unless the program is suspended or busy. If that fails, the screen says so and it's tried again, and if it still fails at the end, the pattern is printed. Undo doesn't reach back past the start of the run.
+- A pattern has been changed by something else if any byte differs from what this run last read or saved, or has tried to save since. That counts as a failed save, even if I find it by exporting or quitting with nothing left to save. A pattern that's missing is saved again at the next change, or at once if a save is still being tried.
 - Only one copy of the program can have a window open.

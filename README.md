@@ -65,6 +65,8 @@ These are measured on the glass, after it's shrunk to allow for the lead. Angles
 - A piece with a hole, or one that's too small to hold any glass.
 
 ## Limits
+- If something else changes or replaces an open window's pattern.json, or its whole folder, that pattern is left alone, even if it's damaged. Saving and exporting are refused until you remove it or put back the one that was there, and if you quit before then, your window is printed. To keep it, save that text as pattern.json in a new folder.
+  - The pattern is looked at when there's a change to save, when you export and when you quit. One that's put there in the instant between that last look and the writing can still be overwritten, or get your exports beside it.
 - Where two lines run together as one strip out to a tip in open glass, that tip is a loose end, even if you snapped them together there. Draw a line from the tip to other lead, or bend one of the two so that they meet at an angle.
 - Lines that are more than 0.1 mm apart are separate lead, even if one was meant to retrace the other. Both count toward the total, and the gap may become a sliver or a row of red specks. Erase one with `x`, or use `m` to give it the same ends and bend as the other.
 - A resize is refused if it would change the pieces, their neighbors or the loose ends, open a joint, or leave a line too short or outside the frame. The notice names the piece, line or spot, as it is now. Press Esc, move or erase a line there, resize, and draw it again. It happens in these ways:
@@ -88,7 +90,8 @@ The geometry isn't proved. Joining lines that meet, finding and shrinking the pi
 - When the size form is applied, the window has the border and gap that were typed, and each side of the opening that was typed is just the frame, the border and two gaps. The finished size is the opening less two gaps. The form finds an empty side to the nearest millimeter, halves up. It takes any four numbers that describe a frame within the limits, though the resize may still be refused.
 - A form that's refused leaves the window and its history as they were. One that's applied is one step of undo, or changes nothing. If the frame's size stays the same, so do the lines and the pieces.
 - What's kept of a window for saving and for undo is enough to give back the same pieces, numbers and colors. That undo, redo and opening it again do give them back is only tested.
-- No pattern is saved until a lock has been taken, and a pattern has been read or found to be missing. Reading a pattern gives the frame, lead and lines in the file, and never a blank window in place of a damaged one. That it's the same folder each time, that the lock is kept, and that exporting leaves the pattern alone are only tested. **The folder is only checked when you open it.** If you replace it or its pattern.json while the window is open, the next edit overwrites what you put there.
+- No pattern is saved until a lock has been taken, and a pattern has been read or found to be missing. Reading a pattern gives the frame, lead and lines in the file, and never a blank window in place of a damaged one. That it's the same folder each time, that the lock is kept, and that exporting leaves the pattern alone are only tested.
+- A save or an export goes ahead only if the pattern has just been found missing, or to be one that the run has on record as its own. A save adds nothing to that record but what it writes. That the record starts with just what was read and drops older saves, and that a window which can't be saved is printed, are only tested.
 
 **Checked on every call:**
 - Each piece's number and color are tied to a point, which lies in that piece and in no other. No point that's used to follow a piece through an edit lies in two pieces. If either is false, the program reports a panic, and that edit isn't made.

@@ -9,15 +9,16 @@ import extra/term_ui as ui
 import ./app { App }
 import ./design { Design, Frame, LeadWidth, Side }
 import ./panel { Panel }
-import ./project
+import ./project { Changed, Known }
 import ./view
 
 // Nothing is saved until the folder has been locked, and its pattern read or found to be missing.
-claim before project.save(_, _) { project.load returned _ }
-claim before project.load(_) { io.lock returned _ }
+claim before project.save(_, _, _) { project.load returned _ }
+claim before project.load(_, _) { io.lock returned _ }
 
 claim never uses files except [
   project.load,
+  project.check,
   project.save,
   project.export_to,
   io.make_folders,
@@ -45,12 +46,13 @@ const time_to_stop = 5s
 type Failure { message: LogLine }
 
 // `saved` is the design that the folder is known to hold.
-type State { app: App, saved: Frozen<Design>?, save_error: Text? = none }
+type State { app: App, known: Known, saved: Frozen<Design>?, save_error: Text? = none }
 
 fn State.is_saved(self) -> Bool { @saved is some(design) and design.value == @app.panel.design }
 
 fn open(options: Options) -> State {
-  saved = project.load(options.folder.path()) catch e {
+  var known = Known.new()
+  saved = project.load(options.folder.path(), edit known) catch e {
     fail Failure { message: "can't read the pattern in {options.folder}: {e.reason}" }
   }
 
@@ -68,14 +70,14 @@ fn open(options: Options) -> State {
 
   wanted = Design { ..before, frame, lead_width: options.lead else before.lead_width }
   window = Panel.new(wanted) catch _ { panic("its lines were accepted in this frame") }
-  State { app: App.new(window), saved: saved.map(loaded => Frozen.of(loaded.design)) }
+  State { app: App.new(window), known, saved: saved.map(loaded => Frozen.of(loaded.design)) }
 }
 
 fn save_changes(folder: Path, edit state: State) {
   if state.is_saved() { return }
 
   state.saved = none  // A save that fails may have replaced the file all the same.
-  project.save(folder, state.app.panel.design)
+  project.save(folder, state.app.panel.design, edit state.known)
   state.saved = Frozen.of(state.app.panel.design)
 }
 
@@ -91,8 +93,10 @@ fn autosave(folder: Path, edit state: State) {
   if state.save_error is some(message) { view.show_alarm(message) }
 }
 
-fn export(folder: Path, edit app: App) {
-  project.export_to(folder, app.panel.value) catch e {
+fn export(folder: Path, edit state: State) {
+  edit app = state.app
+  project.export_to(folder, app.panel.value, state.known) catch e {
+    if e is Changed(_) { state.saved = none }
     app.notice = "Can't export: {e}"
     return
   }
@@ -109,7 +113,7 @@ fn run_on_screen(folder: Path, edit state: State) -> ui.Ending {
     options = ui.Options { uses_mouse: false, uses_alt: false }
     ui.run(edit state, options, (edit draft, edit provider) => with ui.View = edit provider {
       view.show(edit draft.app)
-      if ui.is_pressed(:char('e')) { export(folder, edit draft.app) }
+      if ui.is_pressed(:char('e')) { export(folder, edit draft) }
       autosave(folder, edit draft)
     })
   }) catch e {
@@ -137,7 +141,11 @@ fn run(options: Options) -> ui.Ending {
   _lock = lock(folder)
   var state = open(options)
   ending = run_on_screen(folder, edit state)
-  save_changes(folder, edit state) catch e {
+  {
+    // The pattern may have been replaced since the last save.
+    _ = project.check(folder, state.known)
+    save_changes(folder, edit state)
+  } catch e {
     Console.print(project.to_json(state.app.panel.design))
     fail Failure { message: "can't save pattern.json, so it's printed above: {e}" }
   }

@@ -141,7 +141,8 @@ type Step = paint(Color) | undo | redo | save | broken_save(DiskChanges)
 
 test "whichever saves fail, a window that counts as saved is the one on disk" (steps: List<Step>)
     with Fs, Disk, FileInfo, FileControl = FakeDisk.new() {
-  var state = State { app: App.new(Panel.new(Design { frame: usual_frame })), saved: none }
+  blank = App.new(Panel.new(Design { frame: usual_frame }))
+  var state = State { app: blank, known: Known.new(), saved: none }
   for step in [Step.save] + steps {
     Fs.failing_changes = if step is :broken_save(count) { [count] } else { [] }
     match step {
@@ -153,7 +154,10 @@ test "whichever saves fail, a window that counts as saved is the one on disk" (s
     }
 
     if step is :save { expect state.is_saved() }
-    if state.is_saved() { expect project.load(".")?.design == state.app.panel.design }
+    var read_back = Known.new()
+    if state.is_saved() {
+      expect project.load(".", edit read_back)?.design == state.app.panel.design
+    }
   }
 }
 
@@ -393,6 +397,29 @@ test "whatever else is put in the pattern's place stays there, and the window is
     } else {
       expect exit_code == 1 and program.terminal_output().contains(`"brown"`)
       expect read_file_bytes("win/pattern.json") == foreign
+    }
+  })
+}
+
+test "of two copies that come to share a folder, one saves and the other prints its window"
+    with scenarios {
+  scenarios.run(main, autostart: false, () => {
+    first = start_with_a_line()
+    io.rename("win", "old")
+    write_file("win/pattern.json", io.read("old/pattern.json"))
+    second = start("win")
+    first.type_text("1")
+    scenarios.wait(each(0ms, 1ms, 100ms))
+    second.type_text("7")
+    scenarios.wait(1s)
+
+    codes = [quit(first), quit(second)]
+    saved = read_file("win/pattern.json") else ""
+    if saved.contains("rose") {
+      expect codes == [0, 1] and second.terminal_output().contains(`"blue"`)
+    } else {
+      expect codes == [1, 0] and first.terminal_output().contains(`"rose"`)
+      expect saved.contains("blue")
     }
   })
 }

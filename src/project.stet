@@ -1,4 +1,5 @@
 // A window's folder on disk, which holds its pattern and what's exported from it.
+import file_changes { Snapshot }
 import io
 import json
 import ./design { Design }
@@ -8,8 +9,27 @@ import ./panel { Panel }
 // The pattern is there but can't be used, so it mustn't be overwritten.
 pub type Unreadable { pub reason: LogLine }
 
+// The pattern isn't the one that this run last read or saved, so it mustn't be overwritten either.
+pub type Changed {}
+
+pub Changed is Shown {
+  fn text(self) -> LogLine { "the pattern was changed by something else" }
+}
+
+// What the pattern holds, unless something else has changed it. There's more than one choice after
+// a save that failed, since that may have replaced the file all the same.
+pub type Known { pub readonly contents: List<Frozen<List<u8>>> = [] }
+
+pub fn Known.new() -> Known { Known {} }
+
+// Whether the file was missing, or was one that's known.
+pub fn Known.allows(self, found: Snapshot) -> Bool {
+  bytes = found.bytes else return true
+  @contents.any(each => each.value == bytes)
+}
+
 // Returns none if the folder has no pattern yet.
-pub fn load(folder: Path) -> Panel? {
+pub fn load(folder: Path, edit known: Known) -> Panel? {
   claim if succeeds and result is none { io.read failed io.Error { reason: :missing, .. } }
 
   // A window is the one that the file describes, and never a stand-in for a damaged one.
@@ -34,14 +54,55 @@ pub fn load(folder: Path) -> Panel? {
     fail Unreadable { reason: "Two pieces have the same number." }
   }
 
-  Panel.new(saved) catch bad { fail Unreadable { reason: "{bad.message}" } }
+  window = Panel.new(saved) catch bad { fail Unreadable { reason: "{bad.message}" } }
+  known.contents = [Frozen.of(bytes)]
+  window
 }
 
-pub fn save(folder: Path, design: Design) { io.save("{folder}/pattern.json", to_json(design)) }
+// Returns the pattern as it is now. Fails with Changed if something else has put it there.
+pub fn check(folder: Path, known: Known) -> Snapshot {
+  claim if succeeds { known.allows(result) }
+  claim never uses files except [file_changes.snapshot]
+
+  found = file_changes.snapshot("{folder}/pattern.json")
+  if not known.allows(found) { fail Changed {} }
+  found
+}
+
+pub fn save(folder: Path, design: Design, edit known: Known) {
+  // It only replaces a file that's still as it was found, and only if that's known or missing.
+  claim before Snapshot.replace_if_unchanged(found, _, _) { (old known).allows(found) }
+  claim never uses files except [check, Snapshot.replace_if_unchanged]
+
+  // A pattern that's refused doesn't come to be known, to be overwritten by the next try.
+  claim every each in known.contents {
+    (old known).contents.has(each) or each.value == to_json(design).bytes
+  }
+
+  found = check(folder, known)
+  if found.bytes is some(bytes) { known.contents.retain(each => each.value == bytes) }
+
+  wanted = Frozen.of(to_json(design).into_bytes())
+  known.contents.push_unique(wanted)
+  found.replace_if_unchanged(
+    "{folder}/pattern.json",
+    wanted.value,
+  ) catch io.Error { reason: :changed, .. } {
+    fail Changed {}
+  }
+
+  known.contents = [wanted]
+}
 
 pub fn to_json(design: Design) -> Text { json.pretty(json.encode(design)) + "\n" }
 
-pub fn export_to(folder: Path, window: Panel) {
-  io.save("{folder}/templates.html", export.templates_html(window))
-  io.save("{folder}/window.svg", export.window_svg(window))
+pub fn export_to(folder: Path, window: Panel, known: Known) {
+  // Nothing is exported beside another window's pattern.
+  claim before io.save(_, _, _) { check returned _ }
+
+  // A large window takes a while to draw, so the check comes after that.
+  (templates, drawing) = (export.templates_html(window), export.window_svg(window))
+  _ = check(folder, known)
+  io.save("{folder}/templates.html", templates)
+  io.save("{folder}/window.svg", drawing)
 }

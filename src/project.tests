@@ -7,6 +7,17 @@ import ./windows { window_of }
 
 with Fs, Disk, FileInfo, FileControl = FakeDisk.new()
 
+// These two are each the first thing that a run does.
+fn save_first(design: Design) {
+  var known = Known.new()
+  save(".", design, edit known)
+}
+
+fn reopen() -> Panel? {
+  var known = Known.new()
+  load(".", edit known)
+}
+
 test "a window comes back with the same lines, numbers and colors" (sketch: Sketch, color: Color) {
   var window = Panel.new(design_of([]))
   for line in lines_of(sketch) {
@@ -14,8 +25,8 @@ test "a window comes back with the same lines, numbers and colors" (sketch: Sket
     window.paint(window.pieces.size / 2, color)
   }
 
-  save(".", window.design)
-  loaded = load(".") else panic("it was saved")
+  save_first(window.design)
+  loaded = reopen() else panic("it was saved")
   expect loaded.design == window.design
   expect loaded.pieces.map(piece => piece.label) == window.pieces.map(piece => piece.label)
 }
@@ -25,14 +36,14 @@ test "a real window comes back with the same pieces" (seed: u32) {
   for index in 0..window.pieces.size { window.paint(index, Color.all[index % Color.all.size]) }
   window = window.with_lines(window.design.lines[1..])  // This leaves gaps in the numbers.
 
-  save(".", window.design)
-  loaded = load(".") else panic("it was saved")
+  save_first(window.design)
+  loaded = reopen() else panic("it was saved")
   expect loaded.design == window.design and loaded.pieces == window.pieces
 }
 
 test "the border and the gap are saved" (border: Border, gap: Gap) {
-  save(".", Design { ..design_of([]), border, gap })
-  expect load(".") is some(loaded) and (loaded.design.border, loaded.design.gap) == (border, gap)
+  save_first(Design { ..design_of([]), border, gap })
+  expect reopen() is some(loaded) and (loaded.design.border, loaded.design.gap) == (border, gap)
 }
 
 test "an arc's trim is saved, and isn't mentioned if it has none" {
@@ -40,8 +51,8 @@ test "an arc's trim is saved, and isn't mentioned if it has none" {
   expect not to_json(design_of([arc])).contains("trim")
 
   trimmed = Line { ..arc, trim: 1.0 / 3.0 }
-  save(".", design_of([trimmed]))
-  expect load(".") is some(loaded) and loaded.design.lines == [trimmed]
+  save_first(design_of([trimmed]))
+  expect reopen() is some(loaded) and loaded.design.lines == [trimmed]
 }
 
 test "a pattern from before there were borders has no border and no gap" {
@@ -49,7 +60,7 @@ test "a pattern from before there were borders has no border and no gap" {
     "pattern.json",
     `{"frame":{"width":300,"height":400},"lead_width":1.6,"lines":[],"pins":[]}`,
   )
-  expect load(".") is some(loaded) and (loaded.design.border, loaded.design.gap) == (0, 0)
+  expect reopen() is some(loaded) and (loaded.design.border, loaded.design.gap) == (0, 0)
 }
 
 test "a pattern that breaks a rule is refused" {
@@ -67,15 +78,38 @@ test "a pattern that breaks a rule is refused" {
 
   expect good.contains(from)
   io.save("pattern.json", good.replace(from, to))
-  expect load(".") fails Unreadable { .. }
+  expect reopen() fails Unreadable { .. }
 }
 
 test "a power cut while saving leaves the old pattern or the new one" {
   (before, after) = (Panel.new(design_of([])), Panel.new(design_of([drawn(0, 30, 100, 30)])))
-  save(".", before.design)
+  var known = Known.new()
+  save(".", before.design, edit known)
   Disk.power_loss_after = each(0..10)
-  save(".", after.design) catch _ {}
+  save(".", after.design, edit known) catch _ {}
   Disk.restart(each(0..10))
-  expect load(".") is some(loaded)
+  expect reopen() is some(loaded)
     and (loaded.design == before.design or loaded.design == after.design)
+}
+
+test "a pattern that this run saved before its last save is no longer its own" {
+  var known = Known.new()
+  save(".", design_of([]), edit known)
+  backup = io.read("pattern.json")
+  save(".", design_of([drawn(0, 30, 100, 30)]), edit known)
+  io.save("pattern.json", backup)
+  for _ in 0..2 { expect save(".", design_of([]), edit known) fails Changed {} }
+}
+
+test "a folder that goes away and comes back is saved to again" {
+  var known = Known.new()
+  io.make_folders("win")
+  save("win", design_of([]), edit known)
+  io.rename("win", "away")
+  lined = design_of([drawn(0, 30, 100, 30)])
+  expect save("win", lined, edit known) fails io.Error { reason: :missing, .. }
+
+  io.rename("away", "win")
+  save("win", lined, edit known)
+  expect io.read_text("win/pattern.json") == to_json(lined)
 }
