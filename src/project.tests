@@ -1,6 +1,8 @@
 import system { FakeDisk }
 import ./color { Color }
-import ./design { Border, Gap }
+import ./design { Border, Frame, Gap, Pin }
+import ./geometry { point }
+import ./labels { Label }
 import ./line { Line }
 import ./sketches { Sketch, design_of, drawn, lines_of }
 import ./windows { window_of }
@@ -112,4 +114,31 @@ test "a folder that goes away and comes back is saved to again" {
   io.rename("away", "win")
   save("win", lined, edit known)
   expect io.read_text("win/pattern.json") == to_json(lined)
+}
+
+test "a yin-yang that was saved with two specks opens without them, and keeps its other labels" {
+  lines: List<Line> = [
+    drawn(0, 200, 400, 200, -100),
+    drawn(400, 200, 0, 200, -100),
+    drawn(0, 200, 200, 200, -100),
+    drawn(200, 200, 400, 200, 100),
+  ]
+
+  pins: List<Pin> = [
+    Pin { label: Label { number: 1, color: :rose }, at: point(290.086, 150.0) },
+    Pin { label: Label { number: 7, color: :orange }, at: point(109.914, 250.0) },
+    Pin { label: Label { number: 2, color: :yellow }, at: point(40.691, 39.0) },
+    Pin { label: Label { number: 5, color: :lime }, at: point(359.309, 361.0) },
+    Pin { label: Label { number: 4, color: :green }, at: point(40.691, 361.0) },
+    Pin { label: Label { number: 3, color: :sky }, at: point(359.309, 39.0) },
+    Pin { label: Label { number: 6, color: :blue }, at: point(0.065, 195.065) },
+    Pin { label: Label { number: 8, color: :violet }, at: point(399.935, 204.935) },
+  ]
+
+  save_first(Design { frame: Frame { width: 400, height: 400 }, lines, pins })
+  window = reopen() else panic("it was saved")
+  expect window.pieces.size == 6
+  for pin in pins[..6] {
+    expect window.pieces[window.piece_at(pin.at)].label == pin.label
+  }
 }

@@ -591,3 +591,27 @@ test "where the sides differ, a line is offered even if its twin ends in open gl
 test "if no line helps with the mirror on, the notice suggests turning it off" {
   expect screen_after("gl JJh wnf").contains("Try it with the mirror off")
 }
+
+fn app_in(width: Int, height: Int, keys: Str) -> App {
+  var app = App.new(Panel.new(Design { frame: Frame { width, height } }))
+  _ = press(edit app, keys)
+  app
+}
+
+test "an arch inside an arch makes three pieces, and can be resized" {
+  (width, keys, frame) = each(
+    (400, "JJJJJJJJ LLLLLLLL[[[[[[[[[[  HHHH]]]]]]]]]] ", Frame { width: 390, height: 390 }),
+    (300, "JJJJJJJJ LLLLLL[[[[[[[[[[  HHH]]]]]]]]]] ", Frame { width: 450, height: 600 }),
+  )
+
+  var app = app_in(width, 400, keys)
+  expect app.panel.pieces.size == 3
+
+  _ = press(edit app, "s{frame.width}\t{frame.height}\r")
+  expect app.panel.design.frame == frame and app.panel.pieces.size == 3
+}
+
+test "a yin-yang has six pieces" {
+  keys = "JJJJ LLLLLLLL[[[[[[[[[[  HHHHHHHH[[[[[[[[[[  LLLL[[[[[[[[[[  LLLL]]]]]]]]]] "
+  expect app_in(400, 400, keys).panel.pieces.size == 6
+}
