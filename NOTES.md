@@ -19,11 +19,13 @@
 13. With the mirror on, a window whose lines are the same on both sides stays so, whatever line I add.
 14. One undo takes back both a line and its twin.
 15. A pattern that something else put in my window's folder is never overwritten.
+16. Lines that only draw apart from a joint make no piece there.
 
 ## Other rules
 - Lines that come within 0.1 mm of each other have met, and where they run that close they're one strip of lead.
 - Where two lines run together as one strip out to a tip in open glass, that tip is a loose end.
-- An arc that's retraced 0.1 to 0.25 mm away is partly welded. That can leave a row of specks, each a numbered piece that's marked as too small, with lead counted on both sides.
+- Lines that draw apart slowly, from a joint or from where they touch or cross, are one strip until they've parted for good. A window that was saved with a speck there opens without it, which leaves a gap in the numbers. If the speck was at a tip in open glass, that may then be a loose end.
+- An arc that's retraced 0.1 to 0.25 mm away is partly welded. Where it isn't just drawing apart from the first, that can leave a row of specks, each a numbered piece that's marked as too small, with lead counted on both sides.
 - Where lines meet in that way, they may shift by 0.1 mm for up to 5 mm around. A piece whose gap that opens or closes counts as touched, and one that's right at a limit may gain or lose its red mark.
 - The limits for what's hard to cut are those in README.md. They let a short tail pass, such as one that's 2.5 mm wide and 4 mm long.
 - If no line is found that helps a piece, as for a sharp point that has been cut off, the program says so. A piece with a hole is offered two lines, since one wouldn't divide it.

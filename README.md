@@ -100,7 +100,7 @@ The geometry isn't proved. Joining lines that meet, finding and shrinking the pi
 - If an offered line has a twin, the parts are counted with both in place, and only that piece's flaws are scored. The twin may divide other pieces, make them hard or leave a loose end.
 
 **Only tested,** mostly on generated drawings. Some crowd a 100 mm square with near misses. Others are up to 900 × 1,200 mm, with lead from 0.1 to 10 mm and up to 24 lines, most of which end partway along arcs.
-- Every enclosed region is exactly one piece, and a snapped end meets the lead.
+- Every enclosed region is exactly one piece, and a snapped end meets the lead. Lines that only draw apart from a joint make no piece there, which is tried on fans of up to five lines, from 3 mm to 4 m long, and on arches inside arches.
 - A piece that only grows or shrinks in a move keeps its number and color, and a small move loses none that would have stayed with its piece's middle.
 - A resize puts the lines where the rules above say, leaves each number and color on the right piece, and is seldom refused. Undo and redo bring back the window from before and after it, and the cursor stays in the frame.
 - A line and its twin give new pieces the numbers and colors that drawing them in turn would.

@@ -17,6 +17,11 @@ pub data Segment { from: Point, to: Point }
 
 pub fn Segment.length(self) -> F64 { distance(@from, @to) }
 
+// A mesh's edges don't cross, so an edge's middle identifies it, whichever way it runs.
+pub type SegmentKey = (u64, u64)
+
+pub fn Segment.key(self) -> SegmentKey { ((@from.x + @to.x).bits(), (@from.y + @to.y).bits()) }
+
 pub fn Segment.direction(self) -> Point {
   (@to - @from).normalize() else panic("a segment has a length")
 }

@@ -1,5 +1,5 @@
 // Adds up the lead that a window needs. Lengths are whole nanometers, so that sums are exact.
-import ./geometry { Segment }
+import ./geometry { SegmentKey }
 import ./labels { Number }
 import ./mesh { Edge, Mesh }
 import ./panel { Panel, Piece }
@@ -29,7 +29,7 @@ pub fn strips(window: Panel) -> Strips {
   neighbors = pieces_by_side(window.pieces)
   var lengths = Strips()
   for edge in window.mesh.edges {
-    place = place_between(neighbors.get(side_key(window.mesh.segment(edge))) else [])
+    place = place_between(neighbors.get(window.mesh.segment(edge).key()) else [])
     lengths.get_or_insert(place, 0) += nanometers(window.mesh, edge)
   }
 
@@ -45,18 +45,11 @@ fn place_between(numbers: [Number]) -> Place {
   }
 }
 
-// Edges don't cross, so an edge's middle identifies it, whichever way it runs.
-type SideKey = (u64, u64)
-
-fn side_key(side: Segment) -> SideKey {
-  ((side.from.x + side.to.x).bits(), (side.from.y + side.to.y).bits())
-}
-
-fn pieces_by_side(pieces: [Piece]) -> Map<SideKey, List<Number>> {
-  var numbers = Map<SideKey, List<Number>>()
+fn pieces_by_side(pieces: [Piece]) -> Map<SegmentKey, List<Number>> {
+  var numbers = Map<SegmentKey, List<Number>>()
   for piece in pieces {
     for side in piece.region.sides {
-      numbers.get_or_insert(side_key(side), []).push(piece.label.number)
+      numbers.get_or_insert(side.key(), []).push(piece.label.number)
     }
   }
 

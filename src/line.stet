@@ -15,26 +15,36 @@ fn Line.exact_bend(self) -> F64 { F64(@bend) + (@trim else 0.0) }
 // How far a line's segments may stray from its true arc.
 pub const flatness = 0.04
 
+// The circle that a bent line is part of. The radius and the angle have the bend's sign.
+data Arc { center: Point, radius: F64, half_angle: F64, along: Point }
+
+// Returns none if the line is straight.
+fn Line.arc(self) -> Arc? {
+  chord = distance(@from, @to)
+  if @bend == 0 or chord < flatness { return none }
+
+  half_angle = 2.0 * (@exact_bend() / 100.0).atan()
+  radius = chord / 2.0 / half_angle.sin()
+  along = (@to - @from).scale(1.0 / chord)
+  center = @from.mix(@to, 0.5) - along.perpendicular().scale(radius * half_angle.cos())
+  Arc { center, radius, half_angle, along }
+}
+
+// The point that's that many radians on from the apex.
+fn Arc.at(self, angle: F64) -> Point {
+  direction = @along.scale(angle.sin()) + @along.perpendicular().scale(angle.cos())
+  @center + direction.scale(@radius)
+}
+
 // The corners of a path that follows the line. An arc's apex is always one of them, so that an arch
 // which touches the frame still does.
 pub fn Line.points(self) -> List<Point> {
-  chord = distance(@from, @to)
-  if @bend == 0 or chord < flatness { return [@from, @to] }
-
-  half_angle = 2.0 * (@exact_bend() / 100.0).atan()
-  radius = chord / 2.0 / half_angle.sin()  // This has the bend's sign.
-  along = (@to - @from).scale(1.0 / chord)
-  center = @from.mix(@to, 0.5) - along.perpendicular().scale(radius * half_angle.cos())
-
-  widest_step = (8.0 * flatness / radius.abs()).sqrt()
-  steps = (half_angle.abs() / widest_step).ceil().to_int() else panic("an arc has a finite size")
+  arc = @arc() else return [@from, @to]
+  widest_step = (8.0 * flatness / arc.radius.abs()).sqrt()
+  steps =
+    (arc.half_angle.abs() / widest_step).ceil().to_int() else panic("an arc has a finite size")
   var points: List<Point> = [@from]
-  for step in 1 - steps..steps {
-    angle = half_angle * F64(step) / F64(steps)
-    direction = along.scale(angle.sin()) + along.perpendicular().scale(angle.cos())
-    points.push(center + direction.scale(radius))
-  }
-
+  for step in 1 - steps..steps { points.push(arc.at(arc.half_angle * F64(step) / F64(steps))) }
   points.push(@to)
   points
 }
@@ -42,6 +52,14 @@ pub fn Line.points(self) -> List<Point> {
 pub fn Line.segments(self) -> List<Segment> {
   points = @points()
   List.filled_by(points.size - 1, i => Segment { from: points[i], to: points[i + 1] })
+}
+
+// The nearest point to `spot` on the true arc, and not on its segments.
+pub fn Line.nearest(self, spot: Point) -> Point {
+  arc = @arc() else return Segment { from: @from, to: @to }.nearest(spot)
+  outward = (spot - arc.center).scale(1.0 / arc.radius)
+  angle = outward.dot(arc.along).atan2(outward.dot(arc.along.perpendicular()))
+  arc.at(angle.clamp(-arc.half_angle.abs(), arc.half_angle.abs()))
 }
 
 pub fn Line.length(self) -> F64 { @segments().sum(segment => segment.length()) }

@@ -1,4 +1,5 @@
 import math { pi }
+import ./arcs
 import ./geometry { point }
 
 test "a half circle follows its circle closely, and has a corner at its apex" {
@@ -17,4 +18,16 @@ test "the apex is the bend's share of half the chord to the right" (length: u8, 
   expect points.first() == line.from and points.last() == line.to
   expect bend == 0
     or distance(points[points.size / 2], point(half, half * F64(bend) / 100.0)) < 1e-6
+}
+
+test "the nearest point is on the true arc, and no point of that is nearer" (
+  x: u8,
+  y: u8,
+  bend: Bend,
+) {
+  line = Line { from: point(80.0, 100.0), to: point(170.0, 140.0), bend }
+  spot = point(F64(x), F64(y))
+  (nearest, stations) = (line.nearest(spot), arcs.stations(line, 0.2))
+  expect stations.any(station => distance(station.at, nearest) < 0.101)
+  expect stations.all(station => distance(station.at, spot) > distance(nearest, spot) - 1e-6)
 }

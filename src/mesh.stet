@@ -4,7 +4,7 @@
 // routed through it. So lines that run together end up sharing their edges, and every node is left
 // well clear of every other edge. That clearance is why the modules that read a mesh can trust
 // floating-point tests of which side a point is on.
-import ./geometry { Point, Segment, distance }
+import ./geometry { Point, Segment, SegmentKey, distance }
 
 // An edge between two nodes. It can only be written one way round.
 pub data Edge { low: Size, high: Size } where low < high
@@ -47,6 +47,10 @@ fn Edge.segment(self, nodes: [Point]) -> Segment { Segment { from: nodes[@low], 
 pub fn Mesh.segment(self, edge: Edge) -> Segment { edge.segment(@nodes) }
 
 pub fn Mesh.segments(self) -> List<Segment> { @edges.map(edge => edge.segment(@nodes)) }
+
+pub fn Mesh.remove_edges(edit self, removed: Set<SegmentKey>) {
+  @edges.retain(edge => not removed.has(edge.segment(@nodes).key()))
+}
 
 // How many of the edges meet at that node.
 pub spec fn degree_of(node: Int, edges: [Edge]) -> Int {

@@ -9,6 +9,7 @@ import ./line { Line }
 import ./mesh { Mesh }
 import ./regions
 import ./shape { Shape }
+import ./specks
 
 // Lines that come this close have met. It's more than twice a line's flatness, so that arcs which
 // touch are joined wherever their segments happen to fall.
@@ -179,8 +180,9 @@ fn build(design: Design, earlier: [Piece], move: Move?) -> Panel {
 }
 
 fn mesh_for(frame: Frame, lines: [Line]) -> Mesh {
-  segments = Design { frame, lines: copy lines }.segments()
-  Mesh.new(segments.flat_map(segment => segment.parts(longest_edge)), weld_distance)
+  design = Design { frame, lines: copy lines }
+  segments = design.segments().flat_map(segment => segment.parts(longest_edge))
+  specks.removed(Mesh.new(segments, weld_distance), design.lead_lines())
 }
 
 fn regions_in(mesh: Mesh) -> List<Shape> { regions.find(mesh).sorted_by(region => -region.area) }
