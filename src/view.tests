@@ -615,3 +615,23 @@ test "a yin-yang has six pieces" {
   keys = "JJJJ LLLLLLLL[[[[[[[[[[  HHHHHHHH[[[[[[[[[[  LLLL[[[[[[[[[[  LLLL]]]]]]]]]] "
   expect app_in(400, 400, keys).panel.pieces.size == 6
 }
+
+test "in a frame of odd width, a line down the middle is one line on the mirror" {
+  var app = app_in(305, 400, "{each("wLLL", "wLLLggllgg")} JJJJJJJJ ")
+  expect app.panel.design.lines == [Line { from: point(152.5, 0.0), to: point(152.5, 400.0) }]
+  for keys in ["H", "LL"] {
+    screen = press(edit app, keys).text()
+    expect screen.contains("2 pieces, 1,810 mm") and screen.contains("Glass 150.9 × 398.4 mm")
+  }
+}
+
+test "with the mirror off, an end doesn't snap to where it would be" {
+  expect app_in(305, 400, "LLL JJJJJJJJ ").panel.design.lines == [drawn(150, 0, 150, 400)]
+}
+
+test "in a frame of odd width, the halves of a gable meet" {
+  var app = app_in(305, 400, "wJJ LLLK ")
+  expect app.panel.design.lines.map(line => line.to) == [point(152.5, 50.0), point(152.5, 50.0)]
+  expect press(edit app, "").text().contains("2 pieces, 1,731 mm")
+  expect app.panel.loose_ends.is_empty()
+}
