@@ -1,4 +1,5 @@
 import random { Rng }
+import ./geometry { Segment }
 import ./labels { Label }
 import ./windows { any_bend, any_end, window_of }
 
@@ -188,4 +189,68 @@ test "an offer and its twin keep the sides the same, and ease the piece as promi
   expect parts.size == promised.easy_parts + promised.hard_parts and parts.size >= 2
   expect parts.count(piece => piece.is_hard()) == promised.hard_parts
   expect parts.sum(piece => piece.cut.weight()) < chosen.cut.weight()
+}
+
+// Where the segments pass from one side of the mirror to the other. This doesn't use the program's.
+fn crossings_of(segments: [Segment], middle: F64) -> List<Point> {
+  segments
+    .filter(each => (each.from.x < middle) != (each.to.x < middle))
+    .map(each => each.from.mix(each.to, (middle - each.from.x) / (each.to.x - each.from.x)))
+}
+
+test "an end goes to a joint, lead on the mirror, other lead or the mirror, in that order" (
+  seed: u32,
+) {
+  set_time_limit(120s)
+  var rng = random.stream(seed, 1), app = App.new(window_of(seed, most_lines: 8))
+  var others = copy app.panel.design
+  if rng.chance(0.5) {
+    moved = others.lines.remove(0)
+    app.mode = :drawing(Draft { from: moved.from, replaces: 0 })
+  }
+
+  frame = others.frame
+  middle = F64(frame.width) / 2.0
+  crossings = crossings_of(others.segments(), middle)
+  for _ in 0..40 {
+    app.grid = Grid.all[rng.below(Grid.all.size)]
+    reach = 0.75 * app.grid.spacing
+    anywhere = point(middle, rng.float() * F64(frame.height))
+    near = if rng.chance(0.5) { crossings[rng.below(crossings.size)] } else { anywhere }
+    app.cursor =
+      frame.nearest(near + point(rng.float() - 0.5, rng.float() - 0.5).scale(3.0 * reach))
+
+    (plain, aim) = (app.aim(), App { ..app, is_mirrored: true }.aim())
+    crossing = crossings.min_by(spot => distance(spot, app.cursor)) else panic("the frame has two")
+    if plain.onto is :joint {
+      // A weld can put a joint a little way from where its lines cross.
+      is_crossing = crossings.any(spot => distance(spot, aim.at) < 1e-6)
+      expect aim == plain
+        or (aim.onto is :joint and is_crossing and distance(aim.at, plain.at) < 3.0)
+    } else if distance(crossing, app.cursor) <= reach {
+      expect aim.onto is :lead and aim.at.x == middle and distance(aim.at, crossing) < 1e-6
+    } else if plain.onto is :glass and (app.cursor.x - middle).abs() <= reach {
+      expect aim == Snap { at: point(middle, app.cursor.y), onto: :glass }
+    } else {
+      expect aim == plain
+    }
+  }
+}
+
+test "where a line crosses its twin, an end goes on the mirror" (seed: u32) {
+  set_time_limit(120s)
+  var rng = random.stream(seed, 1), app = mirrored_app(seed)
+  far = app.panel.design.frame.far_corner()
+  rise = [0.01, 0.05, 0.3][rng.below(3)] * (0.5 + rng.float())
+  line = Line {
+    from: far.times(point(0.0, 0.3)),
+    to: far.times(point(1.0, 0.3 + rise)),
+    bend: rng.between(0, 20),
+  }
+
+  app.add_lines([line])
+  for crossing in crossings_of(line.segments(), far.x / 2.0) {
+    app.cursor = crossing + point(rng.float() - 0.5, rng.float() - 0.5)
+    if distance(app.cursor, line.apex()) > 10.0 { expect app.aim().at.x == far.x / 2.0 }
+  }
 }
