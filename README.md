@@ -35,6 +35,7 @@ Exporting writes two files to the folder. Print them at 100%.
 ## Drawing both sides at once
 `w` turns on a mirror, which stands upright halfway across the frame. A faint dashed guide shows its place, wherever lead doesn't cover it. In a new window, `wJJ KKLL ` cuts off both top corners.
 - Each line that you draw or accept comes with its mirror image as a twin, which you see before you press Space. One `u` takes back both.
+- An end that you draw or move snaps to the mirror, at any width. A joint comes first, then the nearest point where the mirror crosses lead or the frame, then other lead, and last the mirror in open glass. The mirror isn't lead, so an end that meets nothing there is loose.
 - There's no twin if the line is its own mirror image, or the window already has that twin, to within 0.1 mm at the ends and the middle.
 - Once it's added, a twin is an ordinary line. Moving, erasing and coloring work on one line or piece.
 - `f` judges a line together with its twin, since both may cut the same piece, so it may offer another line than it would with the mirror off. Where the window's sides differ, look at the twin before you accept: it may end in open glass, or make another piece hard.
@@ -100,9 +101,10 @@ The geometry isn't proved. Joining lines that meet, finding and shrinking the pi
 - If an offered line has a twin, the parts are counted with both in place, and only that piece's flaws are scored. The twin may divide other pieces, make them hard or leave a loose end.
 
 **Only tested,** mostly on generated drawings. Some crowd a 100 mm square with near misses. Others are up to 900 × 1,200 mm, with lead from 0.1 to 10 mm and up to 24 lines, most of which end partway along arcs.
-- Every enclosed region is exactly one piece, and a snapped end meets the lead. Lines that only draw apart from a joint make no piece there, which is tried on fans of up to five lines, from 3 mm to 4 m long, and on arches inside arches.
+- Every enclosed region is exactly one piece, and an end that's snapped to lead meets it. Lines that only draw apart from a joint make no piece there, which is tried on fans of up to five lines, from 3 mm to 4 m long, and on arches inside arches.
 - A piece that only grows or shrinks in a move keeps its number and color, and a small move loses none that would have stayed with its piece's middle.
 - A resize puts the lines where the rules above say, leaves each number and color on the right piece, and is seldom refused. Undo and redo bring back the window from before and after it, and the cursor stays in the frame.
+- An end snaps to the mirror in the order given above.
 - A line and its twin give new pieces the numbers and colors that drawing them in turn would.
 - The glass is half of the lead's width inside its piece.
 - A hard piece is marked. Tests look for missed curves, corners, points, needles and necks by their own measurements.

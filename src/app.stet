@@ -79,6 +79,7 @@ pub fn App.aim(self) -> Snap {
     @cursor,
     @reach(),
     without: if @mode is :drawing(draft) { draft.replaces } else { none },
+    is_mirrored: @is_mirrored,
   )
 }
 

@@ -62,6 +62,8 @@ pub fn Line.nearest(self, spot: Point) -> Point {
   arc.at(angle.clamp(-arc.half_angle.abs(), arc.half_angle.abs()))
 }
 
+pub fn Line.distance_to(self, spot: Point) -> F64 { distance(@nearest(spot), spot) }
+
 pub fn Line.length(self) -> F64 { @segments().sum(segment => segment.length()) }
 
 // The point half way along the line.

@@ -15,6 +15,19 @@ pub fn axis(frame: Frame) -> Segment {
   Segment { from: point(middle, 0.0), to: point(middle, F64(frame.height)) }
 }
 
+// The point on the mirror that's level with `spot`.
+pub fn level_with(spot: Point, frame: Frame) -> Point { point(axis(frame).from.x, spot.y) }
+
+// Where the segments cross the mirror or end on it. One that lies along it has no such point.
+pub fn crossings(segments: [Segment], frame: Frame) -> List<Point> {
+  middle = axis(frame).from.x
+  segments.filter_map(segment => {
+    (start, end) = (segment.from.x - middle, segment.to.x - middle)
+    if start * end > 0.0 or (start - end).abs() < slack { return none }
+    level_with(segment.from.mix(segment.to, start / (start - end)), frame)
+  })
+}
+
 // Whether each line is the image of one of the lines, or its own image is one or the same as one.
 pub spec fn is_symmetric(lines: [Line], frame: Frame) -> Bool {
   every line in lines {

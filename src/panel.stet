@@ -7,6 +7,7 @@ import ./heirs { Move, Sample }
 import ./labels { Label, Leftover }
 import ./line { Line }
 import ./mesh { Mesh }
+import ./mirror
 import ./regions
 import ./shape { Shape }
 import ./specks
@@ -373,22 +374,48 @@ pub data Snap { at: Point, onto: Target }
 
 // Where a line's end goes if it's put down at `spot`. A line that's being moved can't snap to where
 // it was, so `without` is its index.
-pub fn Panel.snap(self, spot: Point, reach: F64, without: Size? = none) -> Snap {
+pub fn Panel.snap(
+  self,
+  spot: Point,
+  reach: F64,
+  without: Size? = none,
+  is_mirrored: Bool = false,
+) -> Snap {
   var others = Design { ..@design, pins: [] }
   if without is some(index) { others.lines.remove(index) }
 
   nearby = others.segments().filter(segment => segment.distance_to(spot) <= reach)
-  lead = geometry.nearest_on_any(nearby, spot) else return Snap { at: spot, onto: :glass }
+  lead = geometry.nearest_on_any(nearby, spot) else {
+    on_mirror = mirror.level_with(spot, others.frame)
+    is_on_mirror = is_mirrored and distance(on_mirror, spot) <= reach
+    return Snap { at: if is_on_mirror { on_mirror } else { spot }, onto: :glass }
+  }
+
+  crossings = (if is_mirrored { mirror.crossings(nearby, others.frame) } else { [] })
+    .filter(crossing => distance(crossing, spot) <= reach)
+    .sorted_by(crossing => distance(crossing, spot))
 
   meetings = @mesh.nodes_by_degree(degree => degree > 2)
   joints = others.frame.sides().map(side => side.from)
     + others.lines.flat_map(line => [line.from, line.to])
     + others.lines.filter(line => line.bend != 0).map(line => line.apex())
-    + meetings.filter(node => geometry.distance_to_any(nearby, node) < weld_distance)
+    + meetings
+      .filter(node => geometry.distance_to_any(nearby, node) < weld_distance)
+      .map(node => crossings.first_where(each => is_same_joint(node, each, others)) else node)
 
   if joints.min_by(each => distance(each, spot)) is some(joint) and distance(joint, spot) <= reach {
     return Snap { at: @design.frame.nearest(joint), onto: :joint }
   }
 
-  Snap { at: @design.frame.nearest(lead), onto: :lead }
+  Snap { at: @design.frame.nearest(crossings.first() else lead), onto: :lead }
+}
+
+// Lines that cross are welded for some way, and the mesh has their joint where they part. Whether
+// all those that meet at `node` run on together to `spot`.
+fn is_same_joint(node: Point, spot: Point, design: Design) -> Bool {
+  lines = design.lead_lines().filter(line => line.distance_to(node) < 2.0 * weld_distance)
+  lines.size >= 2 and lines.all(line => {
+    line.distance_to(spot) < weld_distance
+      and line.distance_to(node.mix(spot, 0.5)) < 2.0 * weld_distance
+  })
 }

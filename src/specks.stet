@@ -47,7 +47,7 @@ fn is_speck(region: Shape, lines: [Line]) -> Bool {
 
 fn runs_along(line: Line, region: Shape) -> Bool {
   center = region.bounds.center()
-  distance(line.nearest(center), center) < distance(region.bounds.low, center) + drift
+  line.distance_to(center) < distance(region.bounds.low, center) + drift
     and region.sides.any(side => is_beside(side.from, line) and is_beside(side.to, line))
 }
 
@@ -55,7 +55,7 @@ fn farthest(corners: [Point], from: Point) -> Point {
   corners.max_by(corner => distance(corner, from)) else panic("a ring has corners")
 }
 
-fn is_beside(spot: Point, line: Line) -> Bool { distance(line.nearest(spot), spot) < drift }
+fn is_beside(spot: Point, line: Line) -> Bool { line.distance_to(spot) < drift }
 
 // Whether every two of the lines are one strip at these corners, or have met and are furthest apart
 // at `end`. Round a region that's really enclosed, some two of them close in toward either end.

@@ -4,6 +4,7 @@ import ./design { Design, Frame }
 import ./export
 import ./geometry { point }
 import ./line { Line }
+import ./panel { Snap }
 import ./printed
 import ./sketches { drawn }
 
@@ -634,4 +635,15 @@ test "in a frame of odd width, the halves of a gable meet" {
   expect app.panel.design.lines.map(line => line.to) == [point(152.5, 50.0), point(152.5, 50.0)]
   expect press(edit app, "").text().contains("2 pieces, 1,731 mm")
   expect app.panel.loose_ends.is_empty()
+}
+
+test "the mirror isn't lead, so an end that meets nothing there is loose" {
+  app = app_in(305, 400, "wLLL JJ ")
+  expect app.panel.loose_ends == [point(152.5, 100.0)] and app.panel.pieces.size == 1
+}
+
+test "an end that's moved snaps to the mirror, and slides along a line that's on it" {
+  expect app_in(305, 400, "JJ LL wmL ").panel.design.lines[0].to == point(152.5, 100.0)
+  expect app_in(305, 400, "wLLL JJJJJJJJ KKk").aim()
+    == Snap { at: point(152.5, 290.0), onto: :lead }
 }
