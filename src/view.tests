@@ -647,3 +647,21 @@ test "an end that's moved snaps to the mirror, and slides along a line that's on
   expect app_in(305, 400, "wLLL JJJJJJJJ KKk").aim()
     == Snap { at: point(152.5, 290.0), onto: :lead }
 }
+
+test "mirrored arcs get the same size of bend in a resize, so a later twin fits" {
+  arcs = "wJJJjj JJJjjjj[[[ {each("s375\r", "ws375\rw")}"
+  expect lines_after(arcs) is [one, other] and one.bend == -other.bend
+
+  window = app_after("{arcs}KKllll hhhh ").panel
+  expect window.design.frame.width == 375
+  expect window.pieces.size == 5 and window.loose_ends.is_empty()
+}
+
+test "a joint on the mirror stays on it in a resize" {
+  crossed = "wLLLLL HHHHH[[[[[[[[ LLLJJ HHKK s400\t300\r"
+  lines = lines_after(crossed)
+  expect lines.size == 4 and lines[2].from.x == 200.0 and lines[3].from.x == 200.0
+
+  window = app_after("{crossed}LLLJjj JJJJJ ").panel
+  expect window.design.lines.size == 5 and window.pieces.size == 7
+}
