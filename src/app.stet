@@ -270,6 +270,7 @@ fn App.fit_window(edit self, fit: Fit) {
   }
 
   claim resize.is_same_pattern((old @panel).value, @panel.value)
+  claim mirror.keeps_images((old @panel).design, @panel.design)
   claim if fit.frame == (old @panel).design.frame {
     identical(@panel.design.lines, (old @panel).design.lines)
       and identical(@panel.pieces, (old @panel).pieces)

@@ -157,6 +157,76 @@ test "with the mirror on, the two sides stay the same, and one undo takes back w
   }
 }
 
+// Many sizes are in simple ratios to the old ones, which makes ties in rounding.
+fn App.resize_anyhow(edit self, edit rng: Rng) {
+  frame = @panel.design.frame
+  sides = [frame.width, frame.height].map(side => {
+    if rng.chance(0.5) { side * rng.between(2, 8) / 4 } else { rng.between(150, 1200) }
+  })
+
+  @mode = :sizing(Form { entries: ["{sides[0]}", "{sides[1]}", "0", "0"] })
+  @apply_form()
+  @cancel()
+}
+
+fn expect_mirror_kept(before: Design, after: Design) {
+  (was, now) = (before.frame.width, after.frame.width)
+  for i, line in before.lines {
+    for j, other in before.lines {
+      if are_opposite(line, other, was) { expect are_opposite(after.lines[i], after.lines[j], now) }
+    }
+
+    for (end, moved) in [(line.from, after.lines[i].from), (line.to, after.lines[i].to)] {
+      if end.x.is_near(F64(was) / 2.0, 0.04) { expect moved.x.is_near(F64(now) / 2.0, 1e-6) }
+    }
+  }
+}
+
+test "a resize keeps mirror images, and joints on the mirror, even among other lines" (seed: u32) {
+  set_time_limit(120s)
+  var rng = random.stream(seed, 1), app = mirrored_app(seed)
+  is_lopsided = each(false, true)
+  for _ in 0..4 {
+    app.is_mirrored = not is_lopsided or rng.chance(0.6)
+    app.draw_by_mirror(edit rng)
+  }
+
+  for _ in 0..2 {
+    before = app.panel
+    app.is_mirrored = rng.chance(0.5)
+    app.resize_anyhow(edit rng)
+    if app.panel.design == before.design { continue }
+
+    expect_mirror_kept(before.design, app.panel.design)
+    expect is_lopsided or has_equal_sides(app.panel.design)
+  }
+}
+
+test "at most one resize in ten is refused, of mirrored windows that have no slivers" {
+  set_time_limit(120s)
+  var refused = 0
+  for seed in 0..20 {
+    var rng = random.stream(u32(seed), 1), app = mirrored_app(u32(seed))
+    for _ in 0..6 {
+      before = app.panel
+      app.draw_by_mirror(edit rng)
+      kinds = app.panel.pieces.flat_map(piece => piece.cut.kinds())
+      if kinds.has(:sliver) or kinds.has(:no_glass) { app.panel = before }
+    }
+
+    frame = app.panel.design.frame
+    _ = resize.to_frame(app.panel.value, design.Frame {
+      ..frame,
+      width: frame.width * 5 / 4,
+    }) catch _ {
+      refused += 1
+      continue
+    }
+  }
+
+  expect refused <= 2
+}
+
 test "a line and its twin give the numbers and colors that drawing them in turn would" (seed: u32) {
   set_time_limit(120s)
   var rng = random.stream(seed, 1), by_hand = window_of(seed, most_lines: 6)

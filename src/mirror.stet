@@ -37,6 +37,17 @@ pub spec fn is_symmetric(lines: [Line], frame: Frame) -> Bool {
   }
 }
 
+// Whether every two lines that were mirror images still are, and so is one that was its own.
+pub spec fn keeps_images(before: Design, after: Design) -> Bool {
+  after.lines.size == before.lines.size and every i in 0..before.lines.size {
+    every j in 0..before.lines.size {
+      if is_same(before.lines[j], image(before.lines[i], before.frame)) {
+        is_same(after.lines[j], image(after.lines[i], after.frame))
+      }
+    }
+  }
+}
+
 spec fn stands_for(line: Line, twin: Line) -> Bool { identical(line, twin) or is_same(line, twin) }
 
 // The twins that come with lines that are added to the design, in the same order. A line has none
