@@ -20,6 +20,7 @@
 14. One undo takes back both a line and its twin.
 15. A pattern that something else put in my window's folder is never overwritten.
 16. Lines that only draw apart from a joint make no piece there.
+17. A window whose lines are the same on both sides stays so when I resize it.
 
 ## Other rules
 - Lines that come within 0.1 mm of each other have met, and where they run that close they're one strip of lead.
@@ -39,6 +40,7 @@
 - In the size form, Tab goes from the last field to the first, and the first digit replaces a field's value each time I come to it. A digit after Backspace adds to the value, so 300, Backspace, 5 gives 305. The keys that don't edit the window still work, and quitting drops the form.
 - Applying the form is one step of undo. If it changes nothing, it's no step, and what was undone can still be redone.
 - Resizing makes no piece or loose end appear or disappear, and two pieces that meet only at a point aren't neighbors. If the frame's size stays the same, no line moves.
+- In a resize, any two lines that are mirror images to within 0.1 mm come out as exact images, even if the rest of the window isn't the same on both sides. A line that's its own image stays so, and one along the mirror is straightened. A line's end that's within 0.05 mm of the mirror goes onto it. A crossing or the top of an arc, where no line ends, just goes where its lines do.
 - A weld may leave a speck of lead between two pieces at opposite corners of a crossing, which templates.html lists as 1 mm. If it's under 1 mm long and lies along two lines at once, it doesn't make them neighbors, so that entry can come or go in a resize.
 - The mirror stands upright, halfway across the present frame. It starts off in each run, and `w` turns it on or off, even in the size form or while a line is drawn or offered. That's no edit and no step of undo. Its guide shows even when `v` hides the marks, and is never exported.
 - With the mirror on, a line that I draw or accept comes with its mirror image as a twin, unless that's the same as a line that's there or is being added. Two lines are the same if their ends and their middles are within 0.1 mm, in either direction. The frame's sides don't count as lines, and a line that I move gets no twin.

@@ -50,6 +50,7 @@ Tab goes to the next field, Enter applies the form and Esc drops it. Each side o
 
 The drawing stretches with the frame, and the lead keeps its width.
 - Ends go to their stretched places. One that met a line partway along goes to the nearest point of that line, or to where its lines still meet if it was on several.
+- Lines that are mirror images stay so, and an end on the mirror stays on it, whether the mirror is on or off. So an end may move to match its image, or slide along its line to the mirror.
 - A stretched arc would be part of an ellipse. It becomes the arc of a circle that stands as far from its chord as that would, so a level arc in a frame that's half as tall again goes from bend 40 to 60. Its bend is at least 1 and at most 100, a half circle, and it's flattened if it would leave the frame.
 - Bends are rounded to whole numbers, unless that would spoil something, such as an arch that touches the frame. Then they keep their fractions, until you next bend them.
 
@@ -70,9 +71,10 @@ These are measured on the glass, after it's shrunk to allow for the lead. Angles
   - The pattern is looked at when there's a change to save, when you export and when you quit. One that's put there in the instant between that last look and the writing can still be overwritten, or get your exports beside it.
 - Where two lines run together as one strip out to a tip in open glass, that tip is a loose end, even if you snapped them together there. Draw a line from the tip to other lead, or bend one of the two so that they meet at an angle.
 - Lines that are more than 0.1 mm apart are separate lead, even if one was meant to retrace the other. Both count toward the total, and the gap may become a sliver or a row of red specks. Erase one with `x`, or use `m` to give it the same ends and bend as the other.
-- A resize is refused if it would change the pieces, their neighbors or the loose ends, open a joint, or leave a line too short or outside the frame. The notice names the piece, line or spot, as it is now. Press Esc, move or erase a line there, resize, and draw it again. It happens in these ways:
+- A resize is refused if it would change the pieces, their neighbors or the loose ends, open a joint, spoil a mirror image, or leave a line too short or outside the frame. The notice names the piece, line or spot, as it is now. Press Esc, move or erase a line there, resize, and draw it again. It happens in these ways:
   - Shrinking brings lead within 0.1 mm of other lead, or makes a line shorter than 0.5 mm. Enlarging can likewise part lines that had run together.
   - A change of proportions makes an arc cross or miss a line that it only just cleared or crossed, as at a sharp point or where three lines cross at one spot. Of random windows with no slivers, about 3 in 100 were refused at half as wide again, 12 at twice as tall, and none at the same proportions.
+  - Where the sides differ, an end can't both stay on its lines and stay on the mirror or opposite its image.
   - An arch that touches the frame or a line would need more than a half circle to reach it. So a half circle that touches the top can be made wider for its height, but not taller, even by the rounding of an empty side. Then try a height that's 1 mm less.
 
 ## What's proved, and what's tested
@@ -83,7 +85,7 @@ The geometry isn't proved. Joining lines that meet, finding and shrinking the pi
 - A change of lines gives a window with just those lines, in the same frame and lead. It's refused only if one of them is found to be too short or to leave the frame.
 - A piece that covers exactly the same area after a line is drawn, moved or erased keeps its number and color. For a line with a twin, that's proved of each in turn. That an edit leaves other pieces' outlines alone is only tested, and so is a piece whose outline shifts by a hair.
 - If a move only makes a piece smaller, its number and color are still in use. That they're on the right piece is only tested.
-- With the mirror on, if each line has its mirror image in the window, that's still so after a line is drawn or an offer accepted. A twin is the image of an added line, and doesn't repeat a line that's there. Telling whether two lines are the same is only tested. None of this covers a resize, which can make the two sides differ.
+- With the mirror on, if each line has its mirror image in the window, that's still so after a line is drawn or an offer accepted. A twin is the image of an added line, and doesn't repeat a line that's there. Telling whether two lines are the same is only tested.
 - Lines and their twins go in together, as one step of undo. If one of them can't be drawn, nothing changes. Turning the mirror on or off leaves the window and its history as they were.
 - The pieces, their glass and their flaws are always those worked out from the current lines and lead width.
 - Once the lines are joined, the loose ends are just the points where a strip of lead stops without meeting another.
@@ -96,14 +98,14 @@ The geometry isn't proved. Joining lines that meet, finding and shrinking the pi
 
 **Checked on every call:**
 - Each piece's number and color are tied to a point, which lies in that piece and in no other. No point that's used to follow a piece through an edit lies in two pieces. If either is false, the program reports a panic, and that edit isn't made.
-- A resized window has the same numbers and colors, the same pairs of neighbors and the same loose ends, and lines that met still do. Otherwise the resize is refused. A speck of lead under 1 mm long where two lines cross doesn't make two pieces neighbors.
+- A resized window has the same numbers and colors, the same pairs of neighbors and the same loose ends, and lines that met still do. Lines that were mirror images still are, to within 0.1 mm. Otherwise the resize is refused. A speck of lead under 1 mm long where two lines cross doesn't make two pieces neighbors.
 - An offered line divides its piece into as many easy and hard parts as it says, which is at least two in all. It adds no other piece, and doesn't add to the number of loose ends. It lowers the program's own score for the window's flaws, though every part may still be hard, or even too small to hold glass.
 - If an offered line has a twin, the parts are counted with both in place, and only that piece's flaws are scored. The twin may divide other pieces, make them hard or leave a loose end.
 
 **Only tested,** mostly on generated drawings. Some crowd a 100 mm square with near misses. Others are up to 900 × 1,200 mm, with lead from 0.1 to 10 mm and up to 24 lines, most of which end partway along arcs.
 - Every enclosed region is exactly one piece, and an end that's snapped to lead meets it. Lines that only draw apart from a joint make no piece there, which is tried on fans of up to five lines, from 3 mm to 4 m long, and on arches inside arches.
 - A piece that only grows or shrinks in a move keeps its number and color, and a small move loses none that would have stayed with its piece's middle.
-- A resize puts the lines where the rules above say, leaves each number and color on the right piece, and is seldom refused. Undo and redo bring back the window from before and after it, and the cursor stays in the frame.
+- A resize puts the lines where the rules above say, keeps an end on the mirror, leaves each number and color on the right piece, and is seldom refused. Undo and redo bring back the window from before and after it, and the cursor stays in the frame.
 - An end snaps to the mirror in the order given above.
 - A line and its twin give new pieces the numbers and colors that drawing them in turn would.
 - The glass is half of the lead's width inside its piece.

@@ -18,6 +18,9 @@ pub fn axis(frame: Frame) -> Segment {
 // The point on the mirror that's level with `spot`.
 pub fn level_with(spot: Point, frame: Frame) -> Point { point(axis(frame).from.x, spot.y) }
 
+// Whether a point is its own image.
+pub fn is_on(spot: Point, frame: Frame) -> Bool { is_close(spot, opposite(spot, frame)) }
+
 // Where the segments cross the mirror or end on it. One that lies along it has no such point.
 pub fn crossings(segments: [Segment], frame: Frame) -> List<Point> {
   middle = axis(frame).from.x
@@ -48,6 +51,23 @@ pub spec fn keeps_images(before: Design, after: Design) -> Bool {
   }
 }
 
+// A line that had a mirror image, and no longer matches it. The designs have their lines in the
+// same order.
+pub fn first_unmatched(before: Design, after: Design) -> Line? {
+  require after.lines.size == before.lines.size
+
+  claim (result is none) == keeps_images(before, after)
+
+  for i, line in before.lines {
+    (was, now) = (image(line, before.frame), image(after.lines[i], after.frame))
+    for j, other in before.lines {
+      if is_same(other, was) and not is_same(after.lines[j], now) { return line }
+    }
+  }
+
+  none
+}
+
 spec fn stands_for(line: Line, twin: Line) -> Bool { identical(line, twin) or is_same(line, twin) }
 
 // The twins that come with lines that are added to the design, in the same order. A line has none
@@ -72,8 +92,19 @@ pub fn twins(design: Design, added: [Line]) -> List<Line> {
     .filter(twin => not present.any(line => is_same(line, twin)))
 }
 
+// The index of a line that's another's image. If it `is_reversed`, it starts opposite that one's
+// end.
+pub data Twin { index: Size, is_reversed: Bool }
+
+// The first of the lines that's the image of `line`, which may be that line itself.
+pub fn find_twin(line: Line, lines: [Line], frame: Frame) -> Twin? {
+  wanted = image(line, frame)
+  index = try lines.find_where(other => is_same(other, wanted))
+  Twin { index, is_reversed: not is_close(lines[index].from, wanted.from) }
+}
+
 // A mirror swaps right and left, so the image bows to the other side.
-fn image(line: Line, frame: Frame) -> Line {
+pub fn image(line: Line, frame: Frame) -> Line {
   Line {
     from: opposite(line.from, frame),
     to: opposite(line.to, frame),
@@ -82,7 +113,7 @@ fn image(line: Line, frame: Frame) -> Line {
   }
 }
 
-fn opposite(spot: Point, frame: Frame) -> Point { point(F64(frame.width) - spot.x, spot.y) }
+pub fn opposite(spot: Point, frame: Frame) -> Point { point(F64(frame.width) - spot.x, spot.y) }
 
 fn is_same(one: Line, other: Line) -> Bool {
   is_forward = is_close(one.from, other.from) and is_close(one.to, other.to)

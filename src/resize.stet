@@ -7,6 +7,7 @@ import ./geometry { Point, Segment, distance, distance_to_any }
 import ./labels { Label, Number }
 import ./lead
 import ./line { Line }
+import ./mirror
 import ./panel { Panel, weld_distance }
 import ./stretch { Stretch }
 
@@ -14,6 +15,7 @@ import ./stretch { Stretch }
 pub type Trouble =
   | bad_line(Line, BadLine)
   | opened_joint(Point)
+  | unmirrored(Line)
   | closed_end(Point)
   | loosened_end(Point)
   | lost_piece(Number)
@@ -32,6 +34,9 @@ pub fn Trouble.message(self) -> Text {
       "The line from {spot_text(line.from)} to {spot_text(line.to)} would {fate}."
     }
     :opened_joint(spot) => "The joint at {spot_text(spot)} would open."
+    :unmirrored(line) => {
+      "The line from {spot_text(line.from)} to {spot_text(line.to)} would no longer match its mirror image."
+    }
     :closed_end(spot) => "The loose end at {spot_text(spot)} would meet other lead."
     :loosened_end(spot) => "There would be a loose end at {spot_text(spot)}."
     :lost_piece(number) => "Piece {number} would disappear."
@@ -63,6 +68,8 @@ pub fn to_frame(window: Panel, frame: Frame) -> Panel {
     result.design.frame == frame and is_same_pattern(window, result)
   }
 
+  claim if succeeds { mirror.keeps_images(window.design, result.design) }
+
   // Whole bends come first, since the keys can draw them again. But an arch that touches other lead
   // with its top needs its bend exactly.
   stretch = Stretch { from: window.design.frame, to: frame }
@@ -73,6 +80,8 @@ fn stretched(window: Panel, stretch: Stretch) -> Panel {
   claim if succeeds {
     result.design.frame == stretch.to and is_same_pattern(window, result)
   }
+
+  claim if succeeds { mirror.keeps_images(window.design, result.design) }
 
   (frame, lines) = (stretch.to, stretch.lines_of(window.design))
   for index, line in lines {
@@ -86,6 +95,9 @@ fn stretched(window: Panel, stretch: Stretch) -> Panel {
   }
 
   if opened_joint(window.design, resized.design) is some(spot) { fail Trouble.opened_joint(spot) }
+  if mirror.first_unmatched(window.design, resized.design) is some(line) {
+    fail Trouble.unmirrored(line)
+  }
 
   pass_on_labels(window, edit resized)
   if neighbors_only_in(window, resized) is some((one, other)) { fail Trouble.parted(one, other) }

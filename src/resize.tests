@@ -162,3 +162,17 @@ test "at most one resize in twenty is refused, of windows that have no slivers" 
 
   expect refused <= 3
 }
+
+test "mirror images that can't both keep their joints are refused" {
+  arch = drawn(0, 60, 50, 60, -100)
+  lines = [arch, drawn(10, 40, 0, 0), drawn(90, 40, 100, 0), drawn(80, 30, 100, 50)]
+  expect refusal(lines, 200, 200) == ""
+  expect refusal(lines + [drawn(70, 40, 100, 40)], 200, 100).starts_with("The joint at")
+}
+
+test "a line that would no longer match its mirror image is named" {
+  // Each is 0.09 mm from the image of another, in a chain that takes in all four.
+  lines = [20.0, 79.73, 79.91, 20.18].map(x => between(x, 10.0, x, 90.0))
+  expect refusal(lines, 1000, 1000)
+    == "The line from 80, 10 to 80, 90 would no longer match its mirror image."
+}

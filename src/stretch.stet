@@ -2,9 +2,13 @@
 //
 // A stretched arc would be part of an ellipse, and the arc of a circle that stands in for it runs a
 // little differently. So the ends that met it partway along have to be put back on it.
+//
+// Rounding a bend or choosing where lines meet can go either way at a tie. So of two lines or
+// joints that are mirror images, only one is worked out, and the other follows it.
 import ./design { Design, Frame }
 import ./geometry { Point, Segment, distance, distance_to_any }
 import ./line { Bend, Line, Trim }
+import ./mirror { Twin }
 import ./panel { weld_distance }
 
 // Unless it `uses_trim`, bends are rounded to whole numbers.
@@ -27,11 +31,16 @@ fn Stretch.bend_of(self, line: Line) -> (Bend, Trim?) {
   (whole, if @uses_trim { exact - F64(whole) } else { none })
 }
 
-// A place where lines end, with the indexes of those that run on through it.
-data Joint { at: Point, hosts: List<Size> = [] }
+// A place where lines end, with the indexes of those that run on through it. If one of its lines
+// has a mirror image, `opposite` is the joint at the same end of that.
+data Joint { at: Point, hosts: List<Size> = [], opposite: Size? = none, is_on_mirror: Bool = false }
 
 // A line between two joints, which are given by their indexes.
 data Span { from: Size, to: Size, bend: Bend, trim: Trim? }
+
+fn Span.reversed(self) -> Span {
+  Span { from: @to, to: @from, bend: -@bend, trim: @trim.map(trim => -trim) }
+}
 
 // Lines that end on one another in a ring never quite come to rest, but they soon come this close.
 const settled = 1e-6
@@ -46,19 +55,25 @@ pub fn Stretch.lines_of(self, design: Design) -> List<Line> {
     (from, to) = (join(edit joints, line.from, paths), join(edit joints, line.to, paths))
     (bend, trim) = @bend_of(line)
     spans.push(Span { from, to, bend, trim })
+    if mirror.is_on(line.from, @from) { joints[from].is_on_mirror = true }
+    if mirror.is_on(line.to, @from) { joints[to].is_on_mirror = true }
   }
 
   for index, span in spans {
     for end in [span.from, span.to] { joints[end].hosts.retain(host => host != index) }
   }
 
+  twins = lead.map(line => mirror.find_twin(line, lead, @from))
+  for index, twin in twins {
+    if twin is some(found) { follow_twin(index, found, edit spans, edit joints) }
+  }
+
   // Moving a joint moves the lines that end there, and so the joints on those.
   var places = joints.map(joint => @place_of(joint.at))
   for _ in 0..joints.size + spare_rounds {
     var is_settled = true
-    for index, joint in joints {
-      hosts = joint.hosts.map(host => spans[host].line(places, @to).segments())
-      place = meeting_near(@place_of(joint.at), hosts)
+    for index in 0..joints.size {
+      place = @next_place(index, joints, spans, twins, places)
       if distance(place, places[index]) > settled { is_settled = false }
       places[index] = place
     }
@@ -67,6 +82,46 @@ pub fn Stretch.lines_of(self, design: Design) -> List<Line> {
   }
 
   spans.last_items(design.lines.size).map(span => span.line(places, @to))
+}
+
+// Bends the span at `index` as its twin is bent, and pairs their joints.
+fn follow_twin(index: Size, twin: Twin, edit spans: List<Span>, edit joints: List<Joint>) {
+  other = if twin.is_reversed { spans[twin.index].reversed() } else { spans[twin.index] }
+
+  // A line that lies along the mirror is its own image only as long as it's straight.
+  is_straight = twin.index == index and not twin.is_reversed
+  edit span = spans[index]
+  span.bend = if is_straight { 0 } else { -other.bend }
+  span.trim = if is_straight { none } else { other.trim.map(trim => -trim) }
+  joints[span.from].opposite = other.from
+  joints[span.to].opposite = other.to
+}
+
+// Where the joint at `index` belongs, while the others are at their `places`.
+fn Stretch.next_place(
+  self,
+  index: Size,
+  joints: [Joint],
+  spans: [Span],
+  twins: [Twin?],
+  places: [Point],
+) -> Point {
+  joint = joints[index]
+  spot = @place_of(joint.at)
+  var paths = joint.hosts.map(host => spans[host].line(places, @to).segments())
+  if joint.is_on_mirror { return meeting_on_mirror(spot, paths, @to) }
+
+  if joint.opposite is some(other) {
+    if other < index { return mirror.opposite(places[other], @to) }
+
+    // The joint that follows this one may be on a line that this side lacks.
+    for host in joints[other].hosts {
+      if twins[host] is some(twin) and joint.hosts.has(twin.index) { continue }
+      paths.push(mirror.image(spans[host].line(places, @to), @to).segments())
+    }
+  }
+
+  meeting_near(spot, paths)
 }
 
 // Returns the index of the joint that an end is at, after adding it if there's none.
@@ -101,8 +156,21 @@ fn meeting_near(spot: Point, paths: [List<Segment>]) -> Point {
     }
   }
 
+  nearest_on_all(choices, paths, spot) else choices[0]
+}
+
+// The nearest point of the mirror that's on all of the paths, or else the one beside where they
+// meet.
+fn meeting_on_mirror(spot: Point, paths: [List<Segment>], frame: Frame) -> Point {
+  level = mirror.level_with(spot, frame)
+  if paths.all(path => distance_to_any(path, level) < settled) { return level }
+
+  nearest_on_all(paths.flat_map(path => mirror.crossings(path, frame)), paths, level)
+    else mirror.level_with(meeting_near(level, paths), frame)
+}
+
+fn nearest_on_all(choices: [Point], paths: [List<Segment>], spot: Point) -> Point? {
   choices
-      .filter(choice => paths.all(path => distance_to_any(path, choice) < weld_distance / 2.0))
-      .min_by(choice => distance(choice, spot))
-    else choices[0]
+    .filter(choice => paths.all(path => distance_to_any(path, choice) < weld_distance / 2.0))
+    .min_by(choice => distance(choice, spot))
 }

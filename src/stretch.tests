@@ -104,3 +104,29 @@ test "in a real window, an end that's on one other line stays on it, and the res
     }
   }
 }
+
+test "lines that were only just mirror images are exactly so in a much larger frame" {
+  twin = Line { from: point(80.08, 20.0), to: point(90.0, 30.05), bend: -31 }
+  [one, other] = stretched([drawn(20, 20, 10, 30, 30), each(twin, twin.reversed())], 10_000, 10_000)
+    else panic("two lines")
+  expect other == mirror.image(one, Frame { width: 10_000, height: 10_000 })
+    or other.reversed() == mirror.image(one, Frame { width: 10_000, height: 10_000 })
+
+  [upright] = stretched([drawn(50, 20, 50, 28, 1)], 1000, 1000) else panic("one line")
+  expect upright == drawn(500, 200, 500, 280)
+}
+
+test "an end follows its mirror image onto an arc that only the other side has" {
+  (arch, ray, twin) = (drawn(0, 60, 50, 60, -100), drawn(10, 40, 0, 0), drawn(90, 40, 100, 0))
+  is_twin_first = each(false, true)
+  lines = stretched(if is_twin_first { [arch, twin, ray] } else { [arch, ray, twin] }, 200, 100)
+  (left, right) = if is_twin_first { (lines[2], lines[1]) } else { (lines[1], lines[2]) }
+  expect gap(left.from, lines[0]) < 1e-6 and distance(left.from, point(20.0, 40.0)) > 1.0
+  expect distance(right.from, point(200.0 - left.from.x, left.from.y)) < 1e-9
+}
+
+test "an end on the mirror and on an arc goes to where they cross" {
+  [arch, stem] =
+    stretched([drawn(10, 60, 60, 60, -100), drawn(50, 40, 50, 0)], 200, 100) else panic("two lines")
+  expect stem.from.x == 100.0 and gap(stem.from, arch) < 1e-6
+}
