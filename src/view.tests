@@ -665,3 +665,10 @@ test "a joint on the mirror stays on it in a resize" {
   window = app_after("{crossed}LLLJjj JJJJJ ").panel
   expect window.design.lines.size == 5 and window.pieces.size == 7
 }
+
+test "a strip isn't offered a line that would leave it no glass" {
+  var app = App.new(Panel.new(Design { ..new_app().panel.design, lead_width: 5.0 }))
+  screen = press(edit app, "{each("", "w")}l JJJJJJJJ nf").text()
+  expect screen.contains("Found no line that helps piece 2")
+    and screen.contains("Glass 5.0 × 395.0 mm")
+}
