@@ -56,6 +56,13 @@ pub fn suggest(window: Panel, piece: Piece, is_mirrored: Bool = false) -> Offer?
       and after.pieces.size == window.pieces.size - 1 + offer.easy_parts + offer.hard_parts
   }
 
+  // With the mirror on or off, she's left with some glass to cut from this piece.
+  claim if result is some(offer) {
+    window.with_lines(window.design.lines + offer.lines) returns alone
+      and alone.with_each(offer.twins) returns after
+      and after.pieces.any(each => is_part(each, piece) and not each.cut.glass.is_empty())
+  }
+
   likely = lines_from_flaws(window, piece) + lines_past_holes(window, piece.region)
   best_of(likely, window, piece, is_mirrored)
     else best_of(lines_from_all_round(window, piece.region), window, piece, is_mirrored)

@@ -61,6 +61,7 @@ fn expect_sound_offer(before: Panel, chosen: Piece) {
   expect parts.size == offer.easy_parts + offer.hard_parts and parts.size >= 2
   expect parts.count(piece => piece.is_hard()) == offer.hard_parts
   expect parts.sum(piece => piece.cut.weight()) < chosen.cut.weight()
+  expect parts.any(piece => not piece.cut.glass.is_empty())
   for other in before.pieces.filter(piece => piece.label != chosen.label) {
     expect after.pieces.any(
       piece => piece.label == other.label and piece.region.area.is_near(other.region.area, 2.0)
@@ -192,4 +193,26 @@ test "with the mirror on, a piece with an island is divided into the parts that 
   parts = after.pieces.filter(piece => ring.region.contains(piece.middle))
   expect parts.size == offer.easy_parts + offer.hard_parts
   expect parts.sum(piece => piece.cut.weight()) < ring.cut.weight()
+}
+
+test "an offer leaves some glass in a narrow strip, whatever the lead" {
+  set_time_limit(120s)
+  (lead, glass) = (each(1, 2, 4, 5, 10), each(1, 3, 5))
+  (left, is_mirrored) = each((0, false), (0, true), (45, true))
+  lines: List<Line> = [
+    drawn(left, 0, left, 300),
+    drawn(left + lead + glass, 0, left + lead + glass, 300),
+  ]
+  frame = Frame { width: 100, height: 300 }
+  before = Panel.new(Design { frame, lead_width: F64(lead), lines })
+  strip = before.pieces[before.piece_at(point(F64(left) + 0.5, 150.0))]
+  after = if suggest(before, strip, is_mirrored) is some(offer) {
+    before.with_each(offer.lines + offer.twins)
+  } else {
+    before
+  }
+
+  expect after.pieces.any(
+    piece => strip.region.contains(piece.middle) and not piece.cut.glass.is_empty()
+  )
 }
