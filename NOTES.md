@@ -30,7 +30,7 @@
 - Where lines meet in that way, they may shift by 0.1 mm for up to 5 mm around. A piece whose gap that opens or closes counts as touched, and one that's right at a limit may gain or lose its red mark.
 - The limits for what's hard to cut are those in README.md. They let a short tail pass, such as one that's 2.5 mm wide and 4 mm long.
 - If no line is found that helps a piece, as for a sharp point that has been cut off, the program says so. A piece with a hole is offered two lines, since one wouldn't divide it.
-- An offer may leave a scrap that's too small to hold glass, if that's the lesser flaw. The scrap counts as a hard part.
+- An offer may leave a scrap that's too small to hold glass, if that's the lesser flaw. The scrap counts as a hard part. But at least one part of the piece holds glass, with the mirror on or off, or else no line is offered.
 - A step or a nick in the glass that's under about 0.3 mm long can't be told from such a shift, and may not be marked.
 - When a new line divides a piece, all of its parts keep its color, and the part that has its middle keeps its number. When pieces merge, the largest one's number and color win. A new piece takes the lowest free number, so there may be gaps.
 - A move can merge two pieces even as it takes some of the larger one's glass elsewhere, by opening a gap between them or by passing right over the smaller. A piece that inherits no label is new, and has the color that was at its middle.

@@ -99,8 +99,8 @@ The geometry isn't proved. Joining lines that meet, finding and shrinking the pi
 **Checked on every call:**
 - Each piece's number and color are tied to a point, which lies in that piece and in no other. No point that's used to follow a piece through an edit lies in two pieces. If either is false, the program reports a panic, and that edit isn't made.
 - A resized window has the same numbers and colors, the same pairs of neighbors and the same loose ends, and lines that met still do. Lines that were mirror images still are, to within 0.1 mm. Otherwise the resize is refused. A speck of lead under 1 mm long where two lines cross doesn't make two pieces neighbors.
-- An offered line divides its piece into as many easy and hard parts as it says, which is at least two in all. It adds no other piece, and doesn't add to the number of loose ends. It lowers the program's own score for the window's flaws, though every part may still be hard, or even too small to hold glass.
-- If an offered line has a twin, the parts are counted with both in place, and only that piece's flaws are scored. The twin may divide other pieces, make them hard or leave a loose end.
+- An offered line divides its piece into as many easy and hard parts as it says, which is at least two in all. It adds no other piece, and doesn't add to the number of loose ends. It lowers the program's own score for the window's flaws, though every part may still be hard. At least one part holds glass.
+- If an offered line has a twin, the parts are counted and their glass is looked for with both in place, and only that piece's flaws are scored. The twin may divide other pieces, make them hard or leave a loose end.
 
 **Only tested,** mostly on generated drawings. Some crowd a 100 mm square with near misses. Others are up to 900 × 1,200 mm, with lead from 0.1 to 10 mm and up to 24 lines, most of which end partway along arcs.
 - Every enclosed region is exactly one piece, and an end that's snapped to lead meets it. Lines that only draw apart from a joint make no piece there, which is tried on fans of up to five lines, from 3 mm to 4 m long, and on arches inside arches.

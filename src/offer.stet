@@ -97,9 +97,10 @@ fn twins_of(lines: [Line], window: Panel, is_mirrored: Bool) -> List<Line> {
   if is_mirrored { mirror.twins(window.design, lines) } else { [] }
 }
 
-// Whether the offer makes just the parts that it promises, lessens the flaws and leaves no new end
-// loose. A trial can be wrong about that where a line grazes other lead, or a flaw is at its limit.
-// Twins are judged only by what they do to this piece, since the window's two sides may differ.
+// Whether the offer makes just the parts that it promises, lessens the flaws, leaves some glass and
+// leaves no new end loose. A trial can be wrong about that where a line grazes other lead, or a
+// flaw is at its limit. Twins are judged only by what they do to this piece, since the window's two
+// sides may differ.
 pub fn helps(window: Panel, piece: Piece, offer: Offer) -> Bool {
   alone = window.with_lines(window.design.lines + offer.lines) catch _ { return false }
   (easy, hard) = count_parts(piece, alone)
@@ -113,7 +114,9 @@ pub fn helps(window: Panel, piece: Piece, offer: Offer) -> Bool {
     weight_within(piece.region, after) < piece.cut.weight()
   }
 
-  count_parts(piece, after) == (offer.easy_parts, offer.hard_parts) and is_easier
+  has_glass =
+    after.pieces.any(each => piece.region.contains(each.middle) and not each.cut.glass.is_empty())
+  count_parts(piece, after) == (offer.easy_parts, offer.hard_parts) and is_easier and has_glass
 }
 
 // How many easy parts the piece is in after an edit, and how many hard ones.
@@ -189,7 +192,8 @@ fn line_across(window: Panel, region: Shape, start: Point, direction: Point) -> 
 
 data Trial { offer: Offer, weight: F64 }
 
-// `lead` is all the lead that's in or around the region. Returns none if the lines don't divide it.
+// `lead` is all the lead that's in or around the region. Returns none if the lines don't divide it,
+// or leave no glass.
 fn try_lines(
   lines: [Line],
   twins: [Line],
@@ -202,6 +206,8 @@ fn try_lines(
   if parts.size < 2 { return none }
 
   cuts = parts.map(part => flaws.inspect(part, lead_width))
+  if cuts.all(cut => cut.glass.is_empty()) { return none }
+
   hard_parts = cuts.count(cut => not cut.flaws.is_empty())
   offer = Offer {
     lines: copy lines,

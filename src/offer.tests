@@ -216,3 +216,18 @@ test "an offer leaves some glass in a narrow strip, whatever the lead" {
     piece => strip.region.contains(piece.middle) and not piece.cut.glass.is_empty()
   )
 }
+
+test "the last check refuses a line that leaves only scraps" {
+  frame = Frame { width: 100, height: 400 }
+  window = Panel.new(Design { frame, lead_width: 5.0, lines: [drawn(10, 0, 10, 400)] })
+  halves = Offer { lines: [drawn(5, 0, 5, 400)], easy_parts: 0, hard_parts: 2 }
+  expect not helps(window, window.pieces[1], halves)
+}
+
+test "an offer may leave a scrap beside a part that holds glass" {
+  frame = Frame { width: 100, height: 400 }
+  before = Panel.new(Design { frame, lead_width: 5.0, lines: [drawn(0, 0, 10, 400)] })
+  offer = suggest(before, before.pieces[1]) else panic("there's an offer")
+  parts = before.with_each(offer.lines).pieces[1..].map(piece => piece.cut.glass.size)
+  expect parts.sorted() == [0, 1]
+}
