@@ -1,7 +1,7 @@
 # Notes
 
 ## Open questions
-- **With the mirror on, should a line be offered if its twin would spoil a different piece?** That can happen where the two sides differ: the twin may end in open glass, or make a piece over there hard. I offer it, since the twin is shown first and `w` takes it away. The alternative finds no offer for many pieces in such a window.
+None.
 
 ## Rules that must always hold
 1. Every enclosed region is exactly one piece, and no two pieces have the same number.
@@ -46,6 +46,7 @@
 - With the mirror on, a line that I draw or accept comes with its mirror image as a twin, unless that's the same as a line that's there or is being added. Two lines are the same if their ends and their middles are within 0.1 mm, in either direction. The frame's sides don't count as lines, and a line that I move gets no twin.
 - Pieces are numbered and colored as if the line were added and then its twin. An offer of two lines adds both, and then each twin in turn.
 - With the mirror on, an offer is judged with its twin, since that may cut the same piece. Together they have to make the piece easier, and the parts that it promises are that piece's, after both. Pressing `w` during an offer looks again for the same piece, so the line may change, or there may be none.
+- With the mirror on, a line is offered even if its twin would end in open glass or make a different piece hard, as can happen where the two sides differ. The twin is shown first, and `w` takes it away.
 - The cursor stays where it is when the frame changes, even by undo or redo, or goes to the nearest point in the new frame.
 - The screen and templates.html give the opening and the finished size unless border and gap are both 0. The border's lengths and its outer edge are exported unless the border is 0. Those lengths aren't added to the totals of lead.
 - The cursor snaps from up to three quarters of the grid's spacing away. The top of an arc counts as a joint.
