@@ -74,6 +74,7 @@ These are measured on the glass, after it's shrunk to allow for the lead. Angles
 - A resize is refused if it would change the pieces, their neighbors or the loose ends, open a joint, spoil a mirror image, or leave a line too short or outside the frame. The notice names the piece, line or spot, as it is now. Press Esc, move or erase a line there, resize, and draw it again. It happens in these ways:
   - Shrinking brings lead within 0.1 mm of other lead, or makes a line shorter than 0.5 mm. Enlarging can likewise part lines that had run together.
   - A change of proportions makes an arc cross or miss a line that it only just cleared or crossed, as at a sharp point or where three lines cross at one spot. Of random windows with no slivers, about 3 in 100 were refused at half as wide again, 12 at twice as tall, and none at the same proportions.
+  - Three or more lines that set off in the same direction from one joint run as one strip at first, and may leave it in another order at another size. That changes which pieces share its edge. With five or more, the notice may instead name a piece between them as one that would disappear.
   - Where the sides differ, an end can't both stay on its lines and stay on the mirror or opposite its image.
   - An arch that touches the frame or a line would need more than a half circle to reach it. So a half circle that touches the top can be made wider for its height, but not taller, even by the rounding of an empty side. Then try a height that's 1 mm less.
 
@@ -103,7 +104,7 @@ The geometry isn't proved. Joining lines that meet, finding and shrinking the pi
 - If an offered line has a twin, the parts are counted and their glass is looked for with both in place, and only that piece's flaws are scored. The twin may divide other pieces, make them hard or leave a loose end.
 
 **Only tested,** mostly on generated drawings. Some crowd a 100 mm square with near misses. Others are up to 900 × 1,200 mm, with lead from 0.1 to 10 mm and up to 24 lines, most of which end partway along arcs.
-- Every enclosed region is exactly one piece, and an end that's snapped to lead meets it. Lines that only draw apart from a joint make no piece there, which is tried on fans of up to five lines, from 3 mm to 4 m long, and on arches inside arches.
+- Every enclosed region is exactly one piece, and an end that's snapped to lead meets it. Lines that only draw apart from a joint make no piece there, which is tried on fans of up to five lines, from 3 mm to 4 m long, and on up to 40 arches inside one another.
 - A piece that only grows or shrinks in a move keeps its number and color, and a small move loses none that would have stayed with its piece's middle.
 - A resize puts the lines where the rules above say, keeps an end on the mirror, leaves each number and color on the right piece, and is seldom refused. Undo and redo bring back the window from before and after it, and the cursor stays in the frame.
 - An end snaps to the mirror in the order given above.

@@ -52,6 +52,17 @@ pub fn Mesh.remove_edges(edit self, removed: Set<SegmentKey>) {
   @edges.retain(edge => not removed.has(edge.segment(@nodes).key()))
 }
 
+// Removes each path that leads nowhere, back to a junction or to one of the `spared` nodes.
+pub fn Mesh.cut_back_dead_ends(edit self, spared: [Point]) {
+  loop {
+    (degrees, count) = (@degrees(), @edges.size)
+    @edges.retain(
+      edge => [edge.low, edge.high].all(node => degrees[node] > 1 or spared.has(@nodes[node]))
+    )
+    if @edges.size == count { return }
+  }
+}
+
 // How many of the edges meet at that node.
 pub spec fn degree_of(node: Int, edges: [Edge]) -> Int {
   edges.count(edge => edge.low == node or edge.high == node)

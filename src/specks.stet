@@ -3,7 +3,7 @@
 // Lines that part slowly are about a weld apart for some way. Their segments stray from the true
 // arcs, so they may be welded at one node though they just miss at a node that's nearer to their
 // joint. That shuts in a speck where the true arcs enclose nothing.
-import ./geometry { Point, Segment, SegmentKey, distance }
+import ./geometry { Point, distance }
 import ./line { Line }
 import ./mesh { Mesh }
 import ./panel { weld_distance }
@@ -16,7 +16,11 @@ const drift = 2.0 * weld_distance
 // Across a speck, a gap that keeps this much of its width hasn't begun to close.
 const steady = 0.98
 
-// `lines` are those that the mesh was made from.
+// Where many lines draw apart together, their welds add up, and a speck can be a few welds wide.
+const widest_speck = 1.0
+
+// Each speck is opened into a real region beside it, and what's left of that wall is cut back. One
+// that's among other specks has to wait for them. `lines` are those that the mesh was made from.
 pub fn removed(take welded: Mesh, lines: [Line]) -> Mesh {
   var mesh = welded
   loop {
@@ -26,14 +30,23 @@ pub fn removed(take welded: Mesh, lines: [Line]) -> Mesh {
     }
 
     if specks.is_empty() { return mesh }
-    opened = openings(specks, real, mesh, lines)
-    mesh.remove_edges(opened)
+
+    real_sides = Set.of(real.flat_map(region => region.sides.map(side => side.key())))
+    openings = specks.filter_map(speck => {
+      speck.sides.filter(side => real_sides.has(side.key())).max_by(side => side.length())?.key()
+    })
+
+    if openings.is_empty() { panic("some speck is beside a real region") }
+
+    spared = mesh.dead_ends() + specks.flat_map(speck => tips(speck, lines))
+    mesh.remove_edges(Set.of(openings))
+    mesh.cut_back_dead_ends(spared)
   }
 }
 
 fn is_speck(region: Shape, lines: [Line]) -> Bool {
   mean_width = 2.0 * region.area / region.sides.sum(side => side.length())
-  if mean_width > drift or region.rings.size > 1 { return false }
+  if mean_width > widest_speck or region.rings.size > 1 { return false }
 
   (corners, around) = (region.rings[0], lines.filter(line => runs_along(line, region)))
   joints = around
@@ -41,8 +54,12 @@ fn is_speck(region: Shape, lines: [Line]) -> Bool {
     .filter(end => around.all(line => is_beside(end, line)))
 
   // Lines can also draw apart from where they touch or cross, which may be at either end.
-  starts = joints + [corners[0], farthest(corners, corners[0])]
-  starts.any(start => only_draw_apart(around, corners, farthest(corners, start)))
+  var ends = List<Size>()
+  for start in joints + [corners[0], corners[farthest(corners, corners[0])]] {
+    ends.push_unique(farthest(corners, start))
+  }
+
+  ends.any(end => only_draw_apart(around, corners, end))
 }
 
 fn runs_along(line: Line, region: Shape) -> Bool {
@@ -51,80 +68,54 @@ fn runs_along(line: Line, region: Shape) -> Bool {
     and region.sides.any(side => is_beside(side.from, line) and is_beside(side.to, line))
 }
 
-fn farthest(corners: [Point], from: Point) -> Point {
-  corners.max_by(corner => distance(corner, from)) else panic("a ring has corners")
+fn farthest(corners: [Point], from: Point) -> Size {
+  corners.find_max_by(corner => distance(corner, from)) else panic("a ring has corners")
 }
 
 fn is_beside(spot: Point, line: Line) -> Bool { line.distance_to(spot) < drift }
 
 // Whether every two of the lines are one strip at these corners, or have met and are furthest apart
-// at `end`. Round a region that's really enclosed, some two of them close in toward either end.
-fn only_draw_apart(lines: [Line], corners: [Point], end: Point) -> Bool {
-  for index, one in lines {
-    for other in lines[..index] {
-      widest = corners.map(corner => gap_at(corner, one, other)).max_by(gap => gap)
-        else panic("a ring has corners")
+// at the one whose index is `end`. Round a region that's really enclosed, some two of them close in
+// toward either end.
+fn only_draw_apart(lines: [Line], corners: [Point], end: Size) -> Bool {
+  nearest = lines.map(line => corners.map(corner => line.nearest(corner)))
+  for i, one in lines {
+    for j, other in lines[..i] {
+      var widest = 0.0
+      for k in 0..corners.size { widest = max(widest, distance(nearest[i][k], nearest[j][k])) }
       if widest < weld_distance { continue }
-      if gap_at(end, one, other) < steady * widest or not meet(one, other) { return false }
+      if distance(nearest[i][end], nearest[j][end]) < steady * widest { return false }
+      if not meet(one, other) { return false }
     }
   }
 
   true
 }
 
-// How far apart the true arcs are, beside that spot.
-fn gap_at(spot: Point, one: Line, other: Line) -> F64 {
-  distance(one.nearest(spot), other.nearest(spot))
-}
-
+// Most lines meet at an end, which is much quicker to find than a crossing.
 fn meet(one: Line, other: Line) -> Bool {
-  geometry.meetings(one.segments(), other.segments(), weld_distance)
-    .any(spot => gap_at(spot, one, other) < weld_distance)
+  [one.from, one.to, other.from, other.to].any(end => meet_at(end, one, other))
+    or geometry.meetings(one.segments(), other.segments(), weld_distance)
+      .any(spot => meet_at(spot, one, other))
 }
 
-// The edges to take out, so that specks become part of real regions beside them. A speck has to
-// wait if it has no such neighbor yet, or if a junction would lose two edges and become a dead end.
-fn openings(specks: [Shape], real: [Shape], mesh: Mesh, lines: [Line]) -> Set<SegmentKey> {
-  junctions = mesh.nodes_by_degree(degree => degree > 2)
-  real_sides = Set.of(real.flat_map(region => region.sides.map(side => side.key())))
-  var opened = Set<SegmentKey>(), used = List<Point>()
-  for speck in specks {
-    wall = walls(speck, junctions, lines)
-        .filter(each => real_sides.has(each[0].key()))
-        .max_by(each => each.sum(side => side.length()))
-      else continue
-    ends = [wall[0].from, wall[wall.size - 1].to]
-    if ends.any(end => used.has(end)) { continue }
-
-    used.extend(ends)
-    opened.extend(wall.map(side => side.key()))
-  }
-
-  if opened.is_empty() { panic("some speck is beside a real region") }
-  opened
+fn meet_at(spot: Point, one: Line, other: Line) -> Bool {
+  distance(one.nearest(spot), other.nearest(spot)) < weld_distance
 }
 
-// The stretches of a speck's outline from one junction to the next. Where its lines end in a tip,
-// each side of that is a wall of its own, so that the other still reaches the tip.
-fn walls(speck: Shape, junctions: [Point], lines: [Line]) -> List<List<Segment>> {
-  sides = speck.sides
-  starts_wall = List.filled_by(sides.size, i => {
-    junctions.has(sides[i].from) or is_tip(sides[(i - 1).floor_mod(sides.size)], sides[i], lines)
-  })
-
-  first = starts_wall.find(true) else 0
-  var found = List<List<Segment>>()
-  for step in 0..sides.size {
-    index = (first + step) % sides.size
-    if step == 0 or starts_wall[index] { found.push([]) }
-    found[found.size - 1].push(sides[index])
+// The corners at which a speck's lines end together. Some lead still has to reach those.
+fn tips(speck: Shape, lines: [Line]) -> List<Point> {
+  var found = List<Point>()
+  for index, side in speck.sides {
+    next = speck.sides[(index + 1) % speck.sides.size]
+    if side.direction().dot(next.direction()) < 0.0 and lines.any(line => ends_at(line, side.to)) {
+      found.push(side.to)
+    }
   }
 
   found
 }
 
-// Whether an outline doubles back between these sides, where a line ends.
-fn is_tip(before: Segment, after: Segment, lines: [Line]) -> Bool {
-  if before.direction().dot(after.direction()) >= 0.0 { return false }
-  lines.any(line => [line.from, line.to].any(end => distance(end, after.from) < weld_distance))
+fn ends_at(line: Line, spot: Point) -> Bool {
+  min(distance(line.from, spot), distance(line.to, spot)) < weld_distance
 }

@@ -64,6 +64,13 @@ test "each arch inside an arch adds just one piece, at any size" (
   expect window.pieces.size == 2 + inner.size and window.loose_ends.is_empty()
 }
 
+test "so does each of a whole rainbow of them, and it leaves no loose end" {
+  set_time_limit(120s)
+  (width, count) = each((900, 9), (1200, 12), (1000, 20), (400, 40))
+  window = arches(width, List.filled_by(count, i => width - i * width / count))
+  expect window.pieces.size == count + 1 and window.loose_ends.is_empty()
+}
+
 test "a region that's really enclosed is a piece, however thin or small" {
   (left, right) = (point(0.0, 50.0), point(100.0, 50.0))
   level = Line { from: left, to: right }
