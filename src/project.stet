@@ -23,9 +23,10 @@ pub type Known { pub readonly contents: List<Frozen<List<u8>>> = [] }
 pub fn Known.new() -> Known { Known {} }
 
 // Whether the file was missing, or was one that's known.
-pub fn Known.allows(self, found: Snapshot) -> Bool {
-  bytes = found.bytes else return true
-  @contents.any(each => each.value == bytes)
+spec fn Known.allows(self, found: Snapshot) -> Bool {
+  if found.bytes is some(bytes) {
+    any each in @contents { each.value == bytes }
+  }
 }
 
 // Returns none if the folder has no pattern yet.
@@ -65,7 +66,10 @@ pub fn check(folder: Path, known: Known) -> Snapshot {
   claim never uses files except [file_changes.snapshot]
 
   found = file_changes.snapshot("{folder}/pattern.json")
-  if not known.allows(found) { fail Changed {} }
+  if found.bytes is some(bytes) and not known.contents.any(each => each.value == bytes) {
+    fail Changed {}
+  }
+
   found
 }
 
