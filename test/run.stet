@@ -101,9 +101,19 @@ fn mirror_a_line_in_the_large_window() {
   play("large", [("w", "Mirror on"), ("JJJJJJ LLJJJJ ", "1,604 pieces"), ("u", "1,602 pieces")])
 }
 
+// Forty half circles that all leave one corner of the largest frame in the same direction.
+fn open_a_large_rainbow() {
+  lines = List.filled_by(40, i => line_json(250 * i, 10_000, 10_000, 10_000, -100))
+  io.make_folders("rainbow")
+  frame = `"frame":{"width":10000,"height":10000}`
+  io.save("rainbow/pattern.json", "\{{frame},\"lines\":[{lines.join(",")}]}")
+  play("rainbow", [("", "41 pieces"), ("wLLL JJ ", "2 loose ends")])
+}
+
 fn main() {
   draw_a_sunrise()
   edit_a_large_window()
   resize_the_large_window()
   mirror_a_line_in_the_large_window()
+  open_a_large_rainbow()
 }
