@@ -50,7 +50,7 @@ None.
 - The cursor stays where it is when the frame changes, even by undo or redo, or goes to the nearest point in the new frame.
 - The screen and templates.html give the opening and the finished size unless border and gap are both 0. The border's lengths and its outer edge are exported unless the border is 0. Those lengths aren't added to the totals of lead.
 - The cursor snaps from up to three quarters of the grid's spacing away. The top of an arc counts as a joint.
-- It snaps to the mirror from as far, and in open glass goes level with the cursor. Lead that lies along the mirror doesn't cross it. With the mirror on, the joint of lines that cross on the mirror is exactly on it. An offered line doesn't snap to the mirror, and the sidebar rounds a half millimeter up.
+- It snaps to the mirror from as far, and in open glass goes level with the cursor. Lead that lies along the mirror doesn't cross it. With the mirror on, the joint where a line crosses its mirror image is exactly on the mirror. An offered line doesn't snap to the mirror, and the sidebar rounds a half millimeter up.
 - Lead that divides nothing, such as a line with a loose end, counts toward the total but isn't cut out of a template. Lengths are rounded up to a millimeter, with no allowance for waste. Before that, an arc measures up to 0.05 mm short.
 - A window with flaws can still be exported. A piece that's too small to hold glass has a number but no template. Other numbers are printed on the glass, at least 2.5 mm in size, so one may overhang a sliver.
 - A template's caption, with its number and the name of its color, is whole on one of its sheets. It's below the template's left side, or by its number if that place is cut by a sheet's edge or isn't printed.

@@ -293,10 +293,7 @@ test "an end goes to a joint, lead on the mirror, other lead or the mirror, in t
     (plain, aim) = (app.aim(), App { ..app, is_mirrored: true }.aim())
     crossing = crossings.min_by(spot => distance(spot, app.cursor)) else panic("the frame has two")
     if plain.onto is :joint {
-      // A weld can put a joint a little way from where its lines cross.
-      is_crossing = crossings.any(spot => distance(spot, aim.at) < 1e-6)
       expect aim == plain
-        or (aim.onto is :joint and is_crossing and distance(aim.at, plain.at) < 3.0)
     } else if distance(crossing, app.cursor) <= reach {
       expect aim.onto is :lead and aim.at.x == middle and distance(aim.at, crossing) < 1e-6
     } else if plain.onto is :glass and (app.cursor.x - middle).abs() <= reach {

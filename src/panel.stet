@@ -411,11 +411,12 @@ pub fn Panel.snap(
 }
 
 // Lines that cross are welded for some way, and the mesh has their joint where they part. Whether
-// all those that meet at `node` run on together to `spot`.
+// those that meet at `node` are one another's mirror images, and run on together to `spot`.
 fn is_same_joint(node: Point, spot: Point, design: Design) -> Bool {
   lines = design.lead_lines().filter(line => line.distance_to(node) < 2.0 * weld_distance)
   lines.size >= 2 and lines.all(line => {
-    line.distance_to(spot) < weld_distance
+    mirror.find_twin(line, lines, design.frame) is not none
+      and line.distance_to(spot) < weld_distance
       and line.distance_to(node.mix(spot, 0.5)) < 2.0 * weld_distance
   })
 }
