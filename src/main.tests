@@ -37,6 +37,9 @@ fn quit(program: HostProcess, keys: Str = "q") -> Int? {
 // Divides a 300 mm frame and colors the lower piece.
 const two_pieces = "JJ LLLLLL HJ7"
 
+// A line across a new window, and one from its side that ends in open glass.
+const level_and_stray = "JJ LLLLLL JJ HH "
+
 test "a window is as it was left, however the program ended" with scenarios {
   scenarios.run(main, autostart: false, () => {
     first = start("rose --height 200")
@@ -85,6 +88,27 @@ test "a saved window's lead can be changed, but not its frame from the command l
     expect resized.exit_code == 1 and resized.stderr.contains("100 by 50 mm")
     expect resized.stderr.contains("press s")
     expect run_command("tulip --width 9").exit_code == 2
+  })
+}
+
+test "a saved window opens if the command line gives its own size, and no other" with scenarios {
+  scenarios.run(main, autostart: false, () => {
+    expect quit(start("rose"), "{level_and_stray}q") == 0
+    program = start("rose --width 300 --height 400")
+    press(program, "", "2 pieces, 1,800 mm lead")
+    expect quit(program) == 0
+
+    taller = run_command("rose --height 401")
+    expect taller.exit_code == 1 and taller.stderr.contains("that window is 300 by 400 mm")
+  })
+}
+
+test "a key that closes the list of keys doesn't end the program" with scenarios {
+  scenarios.run(main, autostart: false, () => {
+    program = start("rose")
+    press(program, "?", "Keys (Esc closes this)")
+    press(program, "{each("?", " ", "\r", "q")}L", "At 50, 0")
+    expect quit(program) == 0
   })
 }
 
@@ -200,6 +224,27 @@ test "e exports the templates and the window, or says why it can't" with scenari
   })
 }
 
+test "the strips are exported in order: between pieces, on the border, then dividing nothing"
+    with scenarios {
+  scenarios.run(main, autostart: false, () => {
+    program = start("rose")
+    press(program, "{level_and_stray}e", "Exported")
+    var rest = read_file("rose/templates.html") else panic("it was exported")
+    for entry in [
+      "In all: 1,800 mm",
+      "Between 1 and 2: 300 mm",
+      "Border of 1: 900 mm",
+      "Border of 2: 500 mm",
+      "Dividing nothing: 100 mm",
+    ] {
+      expect rest.contains(entry)
+      rest = rest.cut_text(entry).1 else ""
+    }
+
+    expect quit(program) == 0
+  })
+}
+
 test "opening a window and exporting it leave its pattern as it was" with scenarios {
   scenarios.run(main, autostart: false, () => {
     expect quit(start("rose"), "{two_pieces}q") == 0
@@ -311,6 +356,38 @@ test "a pattern that's copied over an open one is left alone, until it's deleted
     expect becomes_true(2s, () => not screen(program).contains("Not saved"))
     expect (read_file("win/pattern.json") else "").contains("lime")
     expect quit(program) == 0 and not program.terminal_output().contains(`"lines"`)
+  })
+}
+
+test "once the window's own pattern is put back, it's saved with no further key" with scenarios {
+  scenarios.run(main, autostart: false, () => {
+    program = start_with_a_line()
+    own = read_file("win/pattern.json") else panic("it was saved")
+    write_file("win/pattern.json", "oops")
+    press(program, "3", "Not saved")
+
+    write_file("win/pattern.json", own)
+    expect becomes_true(2s, () => not screen(program).contains("Not saved"))
+    expect (read_file("win/pattern.json") else "").contains("yellow")
+    press(program, "e", "Exported")
+    expect quit(program) == 0 and not program.terminal_output().contains(`"lines"`)
+  })
+}
+
+test "a window that's printed because it can't be saved opens from a new folder" with scenarios {
+  scenarios.run(main, autostart: false, () => {
+    first = start_with_a_line()
+    write_file("win/pattern.json", "oops")
+    press(first, "3", "Not saved")
+    expect quit(first) == 1
+
+    // The pattern is all that has braces.
+    output = first.terminal_output()
+    (from, to) = (output.find('{') else panic("it's printed"), output.find_last('}') else 0)
+    write_file("rescued/pattern.json", output[from..=to])
+    second = start("rescued")
+    press(second, "LLLJJJJ", "Piece 1, yellow")
+    expect screen(second).contains("2 pieces, 1,542 mm lead") and quit(second) == 0
   })
 }
 

@@ -50,6 +50,14 @@ test "zooming stops at both ends" {
   expect app_after("++++++++++").zoom == 7
 }
 
+test "= zooms in as + does" { expect screen_after("==").contains("zoom ×4") }
+
+test "g goes through the grids, and back to the first" {
+  for index, spacing in [5, 1, 25, 10] {
+    expect screen_after("g".repeat(index + 1)).contains("Grid {spacing} mm")
+  }
+}
+
 test "a screen of any size can be drawn" (columns: u8, rows: u8) {
   set_time_limit(120s)  // The largest screens have 65,000 cells.
   var app = new_app()
@@ -117,6 +125,18 @@ test "x erases the line at the cursor" {
   expect lines_after("{cross}Kx") == lines_after(cross)[..1]
   expect lines_after("{cross}KKKKKKHx") == lines_after(cross)[1..]
   expect screen_after("{cross}Hx").contains("There's no line here")
+}
+
+test "Enter draws a line as Space does, and Delete erases it as x does" {
+  level = "JJ\rLLLLLL\r"
+  expect screen_after(level).contains("2 pieces, 1,700 mm lead")
+  expect screen_after("{level}H\x1b[3~").contains("1 piece, 1,400 mm lead")
+}
+
+test "where two lines cross, x erases the later one" {
+  keys = "{cross}KKKKKKx"
+  expect lines_after(keys) == [drawn(0, 100, 300, 100)]
+  expect screen_after(keys).contains("2 pieces, 1,700 mm lead")
 }
 
 test "m picks a line up by its nearer end, and keeps its shape" {
@@ -207,6 +227,11 @@ test "f offers a line, which isn't drawn until it's accepted" {
   expect screen_after("gl JJh nf").contains("Found no line that helps")
 }
 
+test "Enter accepts an offer as Space does" {
+  screen = screen_after("{bite}JJJJf\r")
+  expect screen.contains("3 pieces") and not screen.contains("hard to cut")
+}
+
 test "the lead is added up as lines are drawn" {
   expect screen_after("").contains("1 piece, 1,400 mm lead")
   expect screen_after(cross).contains("4 pieces, 2,100 mm lead")
@@ -215,6 +240,12 @@ test "the lead is added up as lines are drawn" {
 test "? lists the keys, which do nothing until it's closed" {
   expect screen_after("?").contains("! shows where.")
   expect app_after("?L\x1bJ").cursor == point(0.0, 50.0)
+}
+
+test "?, Space, Enter and q each close the list of keys, and do nothing else" {
+  keys = "?{each("?", " ", "\r", "q")}"
+  expect screen_after(keys) == screen_after("") and app_after(keys).mode is :pointing
+  expect screen_after("{keys}L").contains("At 50, 0")
 }
 
 const any_key = "  LLJJHKljhk[]}gmxnfur37vw+-?\x1bs\t\r\x7f"
