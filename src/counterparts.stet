@@ -3,7 +3,8 @@
 // A piece's middle can't tell, since an arc only nearly follows the stretch, and may leave that
 // point in another piece. So a piece is known by the lines around it, and its side of each.
 import ./geometry { Segment, distance }
-import ./panel { Panel, weld_distance }
+import ./mesh { weld_distance }
+import ./panel { Panel }
 import ./shape { Shape }
 import ./stretch { Stretch }
 

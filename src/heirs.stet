@@ -2,7 +2,7 @@
 // tell by itself, since the line may have passed over it or gone round it.
 import ./geometry { Point, distance }
 import ./line { Line }
-import ./panel { weld_distance }
+import ./mesh { weld_distance }
 import ./shape { Shape }
 
 // Both lines start at the end that stayed where it was.

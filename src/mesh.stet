@@ -6,6 +6,14 @@
 // floating-point tests of which side a point is on.
 import ./geometry { Point, Segment, SegmentKey, distance }
 
+// The tolerance for lead: lines that come this close have met. It's more than twice a line's
+// flatness, so that arcs which touch are joined wherever their segments happen to fall.
+pub const weld_distance = 0.1
+
+// How far welds can take lead from its line. An edge may be routed through a node that's one weld
+// away, and its parts then through nodes that are another weld beyond.
+pub const weld_drift = 2.0 * weld_distance
+
 // An edge between two nodes. It can only be written one way round.
 pub data Edge { low: Size, high: Size } where low < high
 

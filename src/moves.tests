@@ -7,7 +7,8 @@ import ./design { Design, Frame }
 import ./geometry { Point, point }
 import ./labels { Label }
 import ./line { Line }
-import ./panel { Panel, Piece, weld_distance }
+import ./mesh { weld_distance }
+import ./panel { Panel, Piece }
 import ./shape { Shape }
 import ./sketches { design_of, drawn }
 import ./windows { any_bend, any_end, window_of }

@@ -9,9 +9,9 @@ import math { tau }
 import ./flaws
 import ./geometry { Point, Segment, distance, point }
 import ./line { Line }
-import ./mesh { Mesh }
+import ./mesh { Mesh, weld_distance }
 import ./mirror
-import ./panel { Panel, Piece, weld_distance }
+import ./panel { Panel, Piece }
 import ./regions
 import ./shape { Shape }
 

@@ -6,15 +6,11 @@ import ./geometry { Point, distance }
 import ./heirs { Move, Sample }
 import ./labels { Label, Leftover }
 import ./line { Line }
-import ./mesh { Mesh }
+import ./mesh { Mesh, weld_distance, weld_drift }
 import ./mirror
 import ./regions
 import ./shape { Shape }
 import ./specks
-
-// Lines that come this close have met. It's more than twice a line's flatness, so that arcs which
-// touch are joined wherever their segments happen to fall.
-pub const weld_distance = 0.1
 
 // A weld bends the edge that it's on. Short edges keep that from opening or closing a gap far away.
 const longest_edge = 5.0
@@ -413,10 +409,10 @@ pub fn Panel.snap(
 // Lines that cross are welded for some way, and the mesh has their joint where they part. Whether
 // those that meet at `node` are one another's mirror images, and run on together to `spot`.
 fn is_same_joint(node: Point, spot: Point, design: Design) -> Bool {
-  lines = design.lead_lines().filter(line => line.distance_to(node) < 2.0 * weld_distance)
+  lines = design.lead_lines().filter(line => line.distance_to(node) < weld_drift)
   lines.size >= 2 and lines.all(line => {
     mirror.find_twin(line, lines, design.frame) is not none
       and line.distance_to(spot) < weld_distance
-      and line.distance_to(node.mix(spot, 0.5)) < 2.0 * weld_distance
+      and line.distance_to(node.mix(spot, 0.5)) < weld_drift
   })
 }

@@ -7,8 +7,9 @@ import ./geometry { Point, Segment, distance, distance_to_any }
 import ./labels { Label, Number }
 import ./lead
 import ./line { Line }
+import ./mesh { weld_distance }
 import ./mirror
-import ./panel { Panel, weld_distance }
+import ./panel { Panel }
 import ./stretch { Stretch }
 
 // Its lines and points are in the window as it is, since that's the one on the screen.

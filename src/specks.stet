@@ -5,13 +5,9 @@
 // joint. That shuts in a speck where the true arcs enclose nothing.
 import ./geometry { Point, distance }
 import ./line { Line }
-import ./mesh { Mesh }
-import ./panel { weld_distance }
+import ./mesh { Mesh, weld_distance, weld_drift }
 import ./regions
 import ./shape { Shape }
-
-// Welds can take an edge this far from its line.
-const drift = 2.0 * weld_distance
 
 // Across a speck, a gap that keeps this much of its width hasn't begun to close.
 const steady = 0.98
@@ -64,7 +60,7 @@ fn is_speck(region: Shape, lines: [Line]) -> Bool {
 
 fn runs_along(line: Line, region: Shape) -> Bool {
   center = region.bounds.center()
-  line.distance_to(center) < distance(region.bounds.low, center) + drift
+  line.distance_to(center) < distance(region.bounds.low, center) + weld_drift
     and region.sides.any(side => is_beside(side.from, line) and is_beside(side.to, line))
 }
 
@@ -72,7 +68,7 @@ fn farthest(corners: [Point], from: Point) -> Size {
   corners.find_max_by(corner => distance(corner, from)) else panic("a ring has corners")
 }
 
-fn is_beside(spot: Point, line: Line) -> Bool { line.distance_to(spot) < drift }
+fn is_beside(spot: Point, line: Line) -> Bool { line.distance_to(spot) < weld_drift }
 
 // Whether every two of the lines are one strip at these corners, or have met and are furthest apart
 // at the one whose index is `end`. Round a region that's really enclosed, some two of them close in

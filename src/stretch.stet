@@ -8,8 +8,8 @@
 import ./design { Design, Frame }
 import ./geometry { Point, Segment, distance, distance_to_any }
 import ./line { Bend, Line, Trim }
+import ./mesh { weld_distance }
 import ./mirror { Twin }
-import ./panel { weld_distance }
 
 // Unless it `uses_trim`, bends are rounded to whole numbers.
 pub data Stretch { from: Frame, to: Frame, uses_trim: Bool = false }
