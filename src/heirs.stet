@@ -1,22 +1,97 @@
 // Decides which region inherits each piece's label when a line is moved. A piece's middle can't
 // tell by itself, since the line may have passed over it or gone round it.
+import ./design { Design }
 import ./geometry { Point, distance }
+import ./leadwork { mesh_for, regions_in }
 import ./line { Line }
 import ./mesh { weld_distance }
-import ./shape { Shape }
+import ./regions { region_at }
+import ./shape { Shape, covers_same_points, lies_in }
 
 // Both lines start at the end that stayed where it was.
 pub data Move { before: Line, after: Line }
 
 // The glass that the line passed over, if its end went straight to where it is now.
-pub fn Move.sweep(self) -> Shape { Shape.new([@before.points() + @after.reversed().points()]) }
+fn Move.sweep(self) -> Shape { Shape.new([@before.points() + @after.reversed().points()]) }
+
+// Follows the glass of the `earlier` pieces into the regions that were `found` in the design after
+// the move, which have `middles`. Returns the region that gets each piece's label, if any does.
+pub fn find(
+  move: Move,
+  earlier: [Shape],
+  found: [Shape],
+  middles: [Point],
+  design: Design,
+) -> List<Size?> {
+  proved require middles.size == found.size
+  proved require every j in 0..found.size { found[j].contains(middles[j]) }
+
+  claim result.size == earlier.size
+  claim every i in 0..earlier.size {
+    every j in 0..i { result[i] is none or result[i] != result[j] }
+  }
+
+  claim every i in 0..earlier.size {
+    every j in 0..found.size {
+      if lies_in(found[j], earlier[i]) { result[i] is some(heir) and heir < found.size }
+    }
+  }
+
+  claim every i in 0..earlier.size {
+    every j in 0..found.size {
+      if covers_same_points(earlier[i], found[j]) { result[i] == some(j) }
+    }
+  }
+
+  spots = earlier.map(piece => piece.middle()) + middles_of_parts(design, move.before) + middles
+  prove every j in 0..found.size { identical(spots[spots.size - found.size + j], middles[j]) }
+  choose(earlier, found, samples_at(spots, earlier, found, move.sweep()), move)
+}
 
 // A point of glass, with the indexes of the piece that it was in and the region that it's in now.
-pub data Sample { at: Point, piece: Size, region: Size, is_swept: Bool }
+data Sample { at: Point, piece: Size, region: Size, is_swept: Bool }
 
-// Returns the region that gets each piece's label, if any does. The largest piece is first. A
-// piece's samples start with its middle, and go on from its largest part to its smallest.
-pub fn find(pieces: [Shape], regions: [Shape], samples: [Sample], move: Move) -> List<Size?> {
+fn samples_at(spots: [Point], earlier: [Shape], found: [Shape], sweep: Shape) -> List<Sample> {
+  claim every sample in result {
+    is_only_in(sample.at, earlier, sample.piece) and is_only_in(sample.at, found, sample.region)
+  }
+
+  claim every spot in spots {
+    every i in 0..earlier.size {
+      every j in 0..found.size {
+        if earlier[i].contains(spot) and found[j].contains(spot) {
+          any sample in result { sample.piece == i and sample.region == j }
+        }
+      }
+    }
+  }
+
+  var samples = List<Sample>()
+  for at in spots {
+    if region_at(earlier, at) is some(piece) and region_at(found, at) is some(region) {
+      samples.push(Sample { at, piece, region, is_swept: sweep.contains(at) })
+    }
+  }
+
+  samples
+}
+
+spec fn is_only_in(spot: Point, shapes: [Shape], index: Int) -> Bool {
+  index < shapes.size and every k in 0..shapes.size { shapes[k].contains(spot) == (k == index) }
+}
+
+// With a line in both its old and its new place, each region is a part of one old piece and of one
+// new one. Specks are left out, since a weld may have put them on the other side of the lead.
+fn middles_of_parts(design: Design, former: Line) -> List<Point> {
+  regions_in(mesh_for(design.frame, design.lines + [former])).filter_map(part => {
+    middle = part.middle()
+    if part.clearance(middle) > weld_distance { middle } else { none }
+  })
+}
+
+// Gives the regions to the pieces, of which the largest is first. A piece's samples start with its
+// middle, and go on from its largest part to its smallest.
+fn choose(pieces: [Shape], regions: [Shape], samples: [Sample], move: Move) -> List<Size?> {
   claim result.size == pieces.size
 
   // No region gets two labels.

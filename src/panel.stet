@@ -1,19 +1,16 @@
 // A design, with all that follows from it.
 import ./color { Color }
-import ./design { Border, Design, Frame, Gap, Pin }
+import ./design { Border, Design, Gap, Pin }
 import ./flaws { Cut }
 import ./geometry { Point, distance }
-import ./heirs { Move, Sample }
+import ./heirs { Move }
 import ./labels { Label, Leftover }
+import ./leadwork { mesh_for, regions_in }
 import ./line { Line }
 import ./mesh { Mesh, weld_distance, weld_drift }
 import ./mirror
-import ./regions
-import ./shape { Shape }
-import ./specks
-
-// A weld bends the edge that it's on. Short edges keep that from opening or closing a gap far away.
-const longest_edge = 5.0
+import ./regions { region_at }
+import ./shape { Shape, covers_same_points, lies_in }
 
 // `region` reaches to the middle of the lead around the piece.
 pub data Piece { label: Label, region: Shape, middle: Point, cut: Cut }
@@ -61,16 +58,6 @@ spec fn follows_pins(pieces: [Piece], pins: [Pin]) -> Bool {
 
 spec fn holds_only(region: Shape, pins: [Pin], index: Int) -> Bool {
   every k in 0..pins.size { region.contains(pins[k].at) == (k == index) }
-}
-
-spec fn covers_same_points(one: Shape, other: Shape) -> Bool {
-  every spot: Point { one.contains(spot) == other.contains(spot) }
-}
-
-spec fn lies_in(inner: Shape, outer: Shape) -> Bool {
-  every spot: Point {
-    if inner.contains(spot) { outer.contains(spot) }
-  }
 }
 
 // If a piece is made of one earlier piece's glass alone, that one's label is still in use.
@@ -176,14 +163,6 @@ fn build(design: Design, earlier: [Piece], move: Move?) -> Panel {
   Panel { design: Design { ..design, pins }, mesh, pieces, loose_ends }
 }
 
-fn mesh_for(frame: Frame, lines: [Line]) -> Mesh {
-  design = Design { frame, lines: copy lines }
-  segments = design.segments().flat_map(segment => segment.parts(longest_edge))
-  specks.removed(Mesh.new(segments, weld_distance), design.lead_lines())
-}
-
-fn regions_in(mesh: Mesh) -> List<Shape> { regions.find(mesh).sorted_by(region => -region.area) }
-
 // A new piece has the color of the earlier one that it was cut from.
 fn label_regions(found: [Shape], design: Design, earlier: [Piece], move: Move?) -> List<Piece> {
   claim are_cut_from(result, found)
@@ -208,7 +187,7 @@ fn label_regions(found: [Shape], design: Design, earlier: [Piece], move: Move?) 
   })
 
   leftovers = if move is some(moved) {
-    places = heirs_after(moved, earlier.map(piece => piece.region), found, middles, design)
+    places = heirs.find(moved, earlier.map(piece => piece.region), found, middles, design)
     List.filled_by(earlier.size, i => Leftover { label: earlier[i].label, region: places[i] })
   } else {
     design.pins.map(pin => Leftover { label: pin.label, region: region_at(found, pin.at) })
@@ -231,92 +210,13 @@ fn label_regions(found: [Shape], design: Design, earlier: [Piece], move: Move?) 
   pieces
 }
 
-// Follows the glass of the earlier pieces into the regions that were found, which have `middles`.
-fn heirs_after(
-  move: Move,
-  earlier: [Shape],
-  found: [Shape],
-  middles: [Point],
-  design: Design,
-) -> List<Size?> {
-  proved require middles.size == found.size
-  proved require every j in 0..found.size { found[j].contains(middles[j]) }
-
-  claim result.size == earlier.size
-  claim every i in 0..earlier.size {
-    every j in 0..i { result[i] is none or result[i] != result[j] }
-  }
-
-  claim every i in 0..earlier.size {
-    every j in 0..found.size {
-      if lies_in(found[j], earlier[i]) { result[i] is some(heir) and heir < found.size }
-    }
-  }
-
-  claim every i in 0..earlier.size {
-    every j in 0..found.size {
-      if covers_same_points(earlier[i], found[j]) { result[i] == some(j) }
-    }
-  }
-
-  spots = earlier.map(piece => piece.middle()) + middles_of_parts(design, move.before) + middles
-  prove every j in 0..found.size { identical(spots[spots.size - found.size + j], middles[j]) }
-  heirs.find(earlier, found, samples_at(spots, earlier, found, move.sweep()), move)
-}
-
-fn samples_at(spots: [Point], earlier: [Shape], found: [Shape], sweep: Shape) -> List<Sample> {
-  claim every sample in result {
-    is_only_in(sample.at, earlier, sample.piece) and is_only_in(sample.at, found, sample.region)
-  }
-
-  claim every spot in spots {
-    every i in 0..earlier.size {
-      every j in 0..found.size {
-        if earlier[i].contains(spot) and found[j].contains(spot) {
-          any sample in result { sample.piece == i and sample.region == j }
-        }
-      }
-    }
-  }
-
-  var samples = List<Sample>()
-  for at in spots {
-    if region_at(earlier, at) is some(piece) and region_at(found, at) is some(region) {
-      samples.push(Sample { at, piece, region, is_swept: sweep.contains(at) })
-    }
-  }
-
-  samples
-}
-
-spec fn is_only_in(spot: Point, shapes: [Shape], index: Int) -> Bool {
-  index < shapes.size and every k in 0..shapes.size { shapes[k].contains(spot) == (k == index) }
-}
-
-// With a line in both its old and its new place, each region is a part of one old piece and of one
-// new one. Specks are left out, since a weld may have put them on the other side of the lead.
-fn middles_of_parts(design: Design, former: Line) -> List<Point> {
-  regions_in(mesh_for(design.frame, design.lines + [former])).filter_map(part => {
-    middle = part.middle()
-    if part.clearance(middle) > weld_distance { middle } else { none }
-  })
-}
-
-// The geometry isn't proved, so these two check the facts about it that the labels rest on.
+// The geometry isn't proved, so this checks that a region's middle is in it and in no other.
 fn checked_middle(found: [Shape], index: Int) -> Point {
   claim every j in 0..found.size { found[j].contains(result) == (j == index) }
 
   middle = found[index].middle()
   if region_at(found, middle) != some(index) { panic("a region holds its middle") }
   middle
-}
-
-fn region_at(found: [Shape], spot: Point) -> Size? {
-  claim every j in 0..found.size { found[j].contains(spot) == (result is some(at) and at == j) }
-
-  index = try found.find_where(region => region.contains(spot))
-  if found[index + 1..].any(region => region.contains(spot)) { panic("regions don't overlap") }
-  index
 }
 
 // The index of the piece at `spot`. On the border, that's the nearest piece.

@@ -1,4 +1,5 @@
 import ./geometry { point }
+import ./leadwork { longest_edge }
 import ./sketches { Sketch, Spot, box, design_of, drawn, lines_of }
 import ./windows { window_of }
 

@@ -25,6 +25,16 @@ pub fn find(mesh: Mesh) -> List<Shape> {
   List.filled_by(outlines.size, i => Shape.new(outlines[i].rings + holes[i]))
 }
 
+// The index of the region that holds `spot`. The geometry isn't proved, so this checks that there's
+// only one, which the labels rest on.
+pub fn region_at(found: [Shape], spot: Point) -> Size? {
+  claim every j in 0..found.size { found[j].contains(spot) == (result is some(at) and at == j) }
+
+  index = try found.find_where(region => region.contains(spot))
+  if found[index + 1..].any(region => region.contains(spot)) { panic("regions don't overlap") }
+  index
+}
+
 // Leaves out the edges that have the same region on both sides, such as a line with a loose end.
 fn dividing_edges(mesh: Mesh) -> List<Edge> {
   var walk_of = List.filled(2 * mesh.edges.size, 0)

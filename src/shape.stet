@@ -92,3 +92,13 @@ fn Shape.roomiest_at(self, levels: [F64]) -> Point {
 
   best else panic("a shape has some height")
 }
+
+pub spec fn covers_same_points(one: Shape, other: Shape) -> Bool {
+  every spot: Point { one.contains(spot) == other.contains(spot) }
+}
+
+pub spec fn lies_in(inner: Shape, outer: Shape) -> Bool {
+  every spot: Point {
+    if inner.contains(spot) { outer.contains(spot) }
+  }
+}
