@@ -1,7 +1,7 @@
 import random { Rng }
 import ./geometry { Segment }
 import ./labels { Label }
-import ./windows { any_bend, any_end, window_of }
+import ./windows { any_bend, any_end, colored, window_of }
 
 type Edit = draw | move | erase | paint | resize | undo | redo
 
@@ -41,9 +41,8 @@ fn has_same_outline(one: Piece, other: Piece) -> Bool {
 
 test "a piece that has the same outline after an edit has the same number and color" (seed: u32) {
   set_time_limit(120s)
-  var rng = random.stream(seed, 1), window = window_of(seed, most_lines: 12)
-  for index in 0..window.pieces.size { window.paint(index, Color.all[index % Color.all.size]) }
-
+  var rng = random.stream(seed, 1)
+  window = colored(window_of(seed, most_lines: 12))
   var app = App { ..App.new(window), is_mirrored: each(false, true) }
   for _ in 0..8 {
     before = app.panel
@@ -101,7 +100,7 @@ test "undo and redo bring back the very pieces that were there" (seed: u32) {
   }
 }
 
-// This doesn't use the program's mirror. The ticket's 0.1 mm is for a twin that was there already.
+// This doesn't use the program's mirror. It allows 0.1 mm, for a twin that was there already.
 fn are_opposite(one: Line, other: Line, width: Int) -> Bool {
   [(other.from, other.to), (other.to, other.from)].any(((from, to)) => {
     [(one.from, from), (one.apex(), other.apex()), (one.to, to)].all(((left, right)) => {
@@ -229,9 +228,7 @@ test "at most one resize in ten is refused, of mirrored windows that have no sli
 
 test "a line and its twin give the numbers and colors that drawing them in turn would" (seed: u32) {
   set_time_limit(120s)
-  var rng = random.stream(seed, 1), by_hand = window_of(seed, most_lines: 6)
-  for index in 0..by_hand.pieces.size { by_hand.paint(index, Color.all[index % Color.all.size]) }
-
+  var rng = random.stream(seed, 1), by_hand = colored(window_of(seed, most_lines: 6))
   var app = App { ..App.new(by_hand), is_mirrored: true }
   for _ in 0..4 {
     app.draw_by_mirror(edit rng)

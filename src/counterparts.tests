@@ -1,12 +1,12 @@
 import ./design { Design, Frame }
 import ./geometry { Point, point }
 import ./line { Line }
-import ./sketches { design_of, drawn, square }
+import ./sketches { design_of, drawn, panel_of, square }
 
 // Whether the piece at each first point became the one at the second, when the square was
 // stretched.
 fn expect_counterparts(lines: [Line], frame: Frame, spots: [(Point, Point)]) {
-  before = Panel.new(design_of(lines))
+  before = panel_of(lines)
   after =
     Panel.new(Design { frame, lines: Stretch { from: square, to: frame }.lines_of(before.design) })
   found = find(before, after)

@@ -1,13 +1,12 @@
 import ./arcs
 import ./design { Border, Design, Frame, Gap, Pin }
 import ./labels { Label }
-import ./geometry { Segment }
+import ./geometry
 import ./line { Line }
+import ./pieces { shared_length }
 import ./printed
-import ./sketches { Sketch, box, design_of, drawn, lines_of }
-import ./windows { window_of }
-
-fn panel_of(lines: [Line]) -> Panel { Panel.new(design_of(lines)) }
+import ./sketches { Sketch, box, design_of, drawn, lines_of, panel_of }
+import ./windows { colored, window_of }
 
 // The width and height of each template, read back from its path.
 fn template_sizes(page: Str) -> List<Point> {
@@ -100,11 +99,9 @@ test "in a real window, each two pieces' strip is as long as the sides that they
   page = templates_html(window)
   for one in window.pieces {
     for other in window.pieces.filter(each => each.label.number > one.label.number) {
-      shared_length = one.region.sides
-        .filter(side => other.region.sides.has(Segment { from: side.to, to: side.from }))
-        .sum(side => side.length())
+      shared = shared_length(one, other)
       length = F64(listed(page, "Between {one.label.number} and {other.label.number}"))
-      expect shared_length - 0.001 <= length < shared_length + 1.0
+      expect shared - 0.001 <= length < shared + 1.0
     }
   }
 }
@@ -150,9 +147,7 @@ fn numbered(window: Panel, digits: Str) -> read Piece {
 
 test "in a real window, a template is its piece less the lead, with its number on it" (seed: u32) {
   set_time_limit(120s)
-  var window = window_of(seed, most_lines: 12)
-  for index in 0..window.pieces.size { window.paint(index, Color.all[index % Color.all.size]) }
-
+  window = colored(window_of(seed, most_lines: 12))
   var found = printed.templates(templates_html(window))
   found.dedup_by(each => each.number.text)
   expect found.size == window.pieces.count(piece => not piece.cut.glass.is_empty())

@@ -1,8 +1,6 @@
 import ./geometry { point }
 import ./line { Line }
-import ./sketches { Sketch, design_of, drawn, lines_of }
-
-fn panel_of(lines: [Line]) -> Panel { Panel.new(design_of(lines)) }
+import ./sketches { Sketch, drawn, lines_of, panel_of }
 
 fn micrometers(length: Int) -> Int { length.ceil_div(1000) }
 

@@ -10,6 +10,7 @@ import unix { FakeTerminal }
 import ./color { Color }
 import ./geometry { Bounds, point }
 import ./printed
+import ./windows { tulip_json }
 
 fn screen(program: HostProcess) -> Text {
   var pane = tui.Pane.new(80, 24, 0)
@@ -284,8 +285,6 @@ test "a window that's fitted to an opening is exported with its border, and open
   })
 }
 
-const tulip: [u8] = embed "../examples/tulip/pattern.json"
-
 fn exports() -> List<Text> {
   ["templates.html", "window.svg"].map(
     name => read_file("tulip/{name}") else panic("it was exported")
@@ -294,7 +293,7 @@ fn exports() -> List<Text> {
 
 test "twins are saved, but the mirror is neither saved nor exported" with scenarios {
   scenarios.run(main, autostart: false, () => {
-    write_file("tulip/pattern.json", tulip)
+    write_file("tulip/pattern.json", tulip_json)
     first = start("tulip")
     press(first, "e", "Exported")
     unmirrored = exports()
@@ -327,7 +326,7 @@ test "a window that takes the place of an open one isn't overwritten or exported
     with scenarios {
   scenarios.run(main, autostart: false, () => {
     first = start_with_a_line()
-    write_file("tulip/pattern.json", tulip)
+    write_file("tulip/pattern.json", tulip_json)
     io.rename("win", "old")
     io.rename("tulip", "win")
     second = start("win")
@@ -337,7 +336,7 @@ test "a window that takes the place of an open one isn't overwritten or exported
     press(first, "e", "Can't export: the {changed}")
     expect quit(first) == 1 and quit(second) == 0
     expect first.terminal_output().contains(`"yellow"`)
-    expect read_file_bytes("win/pattern.json") == copy tulip
+    expect read_file_bytes("win/pattern.json") == copy tulip_json
     expect io.list_names("win") == ["pattern.json"]
   })
 }
@@ -345,7 +344,7 @@ test "a window that takes the place of an open one isn't overwritten or exported
 test "a pattern that's copied over an open one is left alone, until it's deleted" with scenarios {
   scenarios.run(main, autostart: false, () => {
     program = start_with_a_line()
-    other = each(tulip, "oops".bytes, "".bytes)
+    other = each(tulip_json, "oops".bytes, "".bytes)
     write_file("win/pattern.json", other)
     press(program, "3", "Not saved: the {changed}")
     scenarios.wait(1s)
@@ -395,7 +394,7 @@ test "a window whose pattern was replaced is printed, even if it's just as it wa
     with scenarios {
   scenarios.run(main, autostart: false, () => {
     program = start_with_a_line()
-    write_file("win/pattern.json", tulip)
+    write_file("win/pattern.json", tulip_json)
     match each(0..3) {
       0 => {}
       1 => {
@@ -409,7 +408,7 @@ test "a window whose pattern was replaced is printed, even if it's just as it wa
     }
 
     expect quit(program) == 1 and program.terminal_output().contains(`"lines"`)
-    expect read_file_bytes("win/pattern.json") == copy tulip
+    expect read_file_bytes("win/pattern.json") == copy tulip_json
     expect io.list_names("win") == ["pattern.json"]
   })
 }
@@ -430,7 +429,7 @@ type Intruder = other_window | damaged | empty | same_size | longer
 
 fn Intruder.contents(self, own: Str) -> List<u8> {
   match self {
-    :other_window => copy tulip
+    :other_window => copy tulip_json
     :damaged => [0xFF, '{']
     :empty => []
     :same_size => own.replace("1.6", "1.7").into_bytes()

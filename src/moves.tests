@@ -2,21 +2,16 @@
 // program doesn't.
 import random { Rng }
 import ./app { App, Draft }
-import ./color { Color }
 import ./design { Design, Frame }
 import ./geometry { Point, point }
 import ./labels { Label }
 import ./line { Line }
 import ./mesh { weld_distance }
 import ./panel { Panel, Piece }
+import ./pieces { label_at }
 import ./shape { Shape }
-import ./sketches { design_of, drawn }
-import ./windows { any_bend, any_end, window_of }
-
-fn colored(take window: Panel) -> Panel {
-  for index in 0..window.pieces.size { window.paint(index, Color.all[index % Color.all.size]) }
-  window
-}
+import ./sketches { drawn, panel_of }
+import ./windows { any_bend, any_end, colored, window_of }
 
 // Puts the line down as Space would. The window stays as it was if that's refused.
 fn moved(window: Panel, index: Size, line: Line) -> Panel {
@@ -141,11 +136,10 @@ test "a small move loses no label that would have stayed with its piece's middle
   }
 }
 
-fn Panel.label_at(self, spot: Point) -> Label { @pieces[@piece_at(spot)].label }
-
 fn labels_beside(window: Panel, line: Line) -> (Label, Label) {
   aside = (line.to - line.from).perpendicular().scale(0.01 / geometry.distance(line.from, line.to))
-  (window.label_at(line.apex() - aside), window.label_at(line.apex() + aside))
+  (left, right) = (line.apex() - aside, line.apex() + aside)
+  (label_at(window, left.x, left.y), label_at(window, right.x, right.y))
 }
 
 // A point on that side of the frame, clear of its corners.
@@ -175,8 +169,8 @@ test "the two sides of a line across the frame keep their labels, however far it
 
 // The numbers at those points, after the first of the lines is moved.
 fn numbers_after(lines: [Line], line: Line, spots: [(F64, F64)]) -> List<Int> {
-  after = moved(Panel.new(design_of(lines)), 0, line)
-  spots.map(((x, y)) => Int(after.label_at(point(x, y)).number))
+  after = moved(panel_of(lines), 0, line)
+  spots.map(((x, y)) => Int(label_at(after, x, y).number))
 }
 
 test "a piece keeps its number when a move leaves just a hair of it" {

@@ -1,10 +1,10 @@
 import ./design { Design, Frame }
-import ./sketches { Sketch, box, design_of, drawn, lines_of }
+import ./sketches { Sketch, box, drawn, lines_of, panel_of }
 import ./windows { window_of }
 
 // Takes the offer for the piece at that point, and then one for any piece in each further round.
 fn mended(lines: [Line], x: F64, y: F64, rounds: Int = 1) -> Panel {
-  var window = Panel.new(design_of(lines))
+  var window = panel_of(lines)
   offer =
     suggest(window, window.pieces[window.piece_at(point(x, y))]) else panic("there's an offer")
   window = window.with_lines(window.design.lines + offer.lines)
@@ -49,7 +49,7 @@ test "a sliver's tip is cut off, and then no line can help the tip" {
 }
 
 test "an easy piece gets no offer" {
-  window = Panel.new(design_of([]))
+  window = panel_of([])
   expect suggest(window, window.pieces[0]) is none
 }
 
@@ -75,7 +75,7 @@ test "an offer divides its own piece, and leaves the others alone" (
   sketch: FewStrokes,
   choice: u8,
 ) {
-  before = Panel.new(design_of(lines_of(sketch)))
+  before = panel_of(lines_of(sketch))
   expect_sound_offer(before, before.pieces[choice % before.pieces.size])
 }
 
@@ -115,7 +115,7 @@ test "a curve that a line can cure gets an offer, wherever a loose line lies" (
 ) {
   set_time_limit(120s)
   level = bend * 2 / 5 + clearance
-  window = Panel.new(design_of([drawn(10, 0, 90, 0, bend), drawn(0, level, reach, level)]))
+  window = panel_of([drawn(10, 0, 90, 0, bend), drawn(0, level, reach, level)])
   expect_offer_if_curable(window, window.pieces[0])
 }
 
@@ -128,7 +128,7 @@ test "in a real window, a piece that a line can cure gets an offer" (seed: u32) 
 }
 
 test "the last check refuses a line that divides nothing, is no help or ends in open glass" {
-  window = Panel.new(design_of([drawn(20, 0, 80, 0, bend: 100)]))
+  window = panel_of([drawn(20, 0, 80, 0, bend: 100)])
   piece = window.pieces[0]
   good = Offer { lines: [drawn(50, 30, 50, 100)], easy_parts: 2, hard_parts: 0 }
   expect helps(window, piece, good)
@@ -142,7 +142,7 @@ test "the last check refuses a line that divides nothing, is no help or ends in 
 }
 
 test "a line that would graze a loose one isn't offered with the wrong count of parts" {
-  before = Panel.new(design_of([drawn(75, 0, 25, 75, -25), drawn(75, 0, 50, 75, 25)]))
+  before = panel_of([drawn(75, 0, 25, 75, -25), drawn(75, 0, 50, 75, 25)])
   offer = suggest(before, before.pieces[0]) else panic("there's an offer")
   after = before.with_lines(before.design.lines + offer.lines)
   expect after.pieces.size - before.pieces.size == offer.easy_parts + offer.hard_parts - 1
@@ -170,7 +170,7 @@ test "a long sliver is cut off too, but isn't then cut in half" {
 }
 
 test "the last check refuses a line whose twin would spoil the same piece" {
-  window = Panel.new(design_of([drawn(20, 0, 80, 0, bend: 50)]))
+  window = panel_of([drawn(20, 0, 80, 0, bend: 50)])
   piece = window.pieces[0]
   slanted = Offer { lines: [drawn(50, 15, 48, 100)], easy_parts: 2, hard_parts: 0 }
   expect helps(window, piece, slanted)
@@ -184,7 +184,7 @@ test "the last check refuses a line whose twin would spoil the same piece" {
 }
 
 test "with the mirror on, a piece with an island is divided into the parts that were promised" {
-  before = Panel.new(design_of(each(box(30, 30, 70, 70), box(15, 30, 40, 70))))
+  before = panel_of(each(box(30, 30, 70, 70), box(15, 30, 40, 70)))
   ring = before.pieces[0]
   offer = suggest(before, ring, is_mirrored: true) else panic("there's an offer")
   expect offer.twins == mirror.twins(before.design, offer.lines)

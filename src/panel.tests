@@ -1,9 +1,8 @@
 import ./geometry { point }
 import ./leadwork { longest_edge }
-import ./sketches { Sketch, Spot, box, design_of, drawn, lines_of }
+import ./pieces { label, label_at }
+import ./sketches { Sketch, Spot, box, drawn, lines_of, panel_of }
 import ./windows { window_of }
-
-fn panel_of(lines: [Line]) -> Panel { Panel.new(design_of(lines)) }
 
 test "an end in open glass is flagged, even if the line was drawn twice" {
   expect panel_of([drawn(0, 50, 100, 50)]).loose_ends.is_empty()
@@ -91,24 +90,22 @@ test "a weld doesn't open or close a gap elsewhere on the same line" {
   expect panel_of([across, welded, opposite]).loose_ends.is_empty()
 }
 
-fn Panel.label_at(self, x: Int, y: Int) -> Label { @pieces[@piece_at(point(F64(x), F64(y)))].label }
-
 test "both halves of a piece keep its color, and a merged piece has the larger one's label" {
   var panel = panel_of([drawn(0, 30, 100, 30)])
   panel.paint(panel.piece_at(point(50.0, 60.0)), :blue)
   panel = panel.with_lines(panel.design.lines + [drawn(20, 30, 20, 100)])
-  expect panel.label_at(50, 10) == Label { number: 2, color: :clear }
-  expect panel.label_at(60, 60) == Label { number: 1, color: :blue }
-  expect panel.label_at(10, 60) == Label { number: 3, color: :blue }
+  expect label_at(panel, 50, 10) == label(2, :clear)
+  expect label_at(panel, 60, 60) == label(1, :blue)
+  expect label_at(panel, 10, 60) == label(3, :blue)
 
   merged = panel.with_lines([])
-  expect merged.pieces.map(piece => piece.label) == [Label { number: 1, color: :blue }]
+  expect merged.pieces.map(piece => piece.label) == [label(1, :blue)]
 }
 
 test "an island keeps its label when the piece around it is divided" {
   before = panel_of(box(40, 40, 60, 60))
   after = before.with_lines(before.design.lines + [drawn(0, 50, 40, 50), drawn(60, 50, 100, 50)])
-  expect after.pieces.size == 3 and after.label_at(50, 50) == before.label_at(50, 50)
+  expect after.pieces.size == 3 and label_at(after, 50, 50) == label_at(before, 50, 50)
 }
 
 type Edit = draw(sketches.Stroke) | move(u8, Spot, sketches.Bow) | erase(u8) | paint(u8, Color)

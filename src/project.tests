@@ -4,8 +4,8 @@ import ./design { Border, Frame, Gap, Pin }
 import ./geometry { point }
 import ./labels { Label }
 import ./line { Line }
-import ./sketches { Sketch, design_of, drawn, lines_of }
-import ./windows { window_of }
+import ./sketches { Sketch, design_of, drawn, lines_of, panel_of }
+import ./windows { colored, window_of }
 
 with Fs, Disk, FileInfo, FileControl = FakeDisk.new()
 
@@ -21,7 +21,7 @@ fn reopen() -> Panel? {
 }
 
 test "a window comes back with the same lines, numbers and colors" (sketch: Sketch, color: Color) {
-  var window = Panel.new(design_of([]))
+  var window = panel_of([])
   for line in lines_of(sketch) {
     window = window.with_lines(window.design.lines + [line])
     window.paint(window.pieces.size / 2, color)
@@ -34,8 +34,7 @@ test "a window comes back with the same lines, numbers and colors" (sketch: Sket
 }
 
 test "a real window comes back with the same pieces" (seed: u32) {
-  var window = window_of(seed, most_lines: 12)
-  for index in 0..window.pieces.size { window.paint(index, Color.all[index % Color.all.size]) }
+  var window = colored(window_of(seed, most_lines: 12))
   window = window.with_lines(window.design.lines[1..])  // This leaves gaps in the numbers.
 
   save_first(window.design)
@@ -66,7 +65,7 @@ test "a pattern from before there were borders has no border and no gap" {
 }
 
 test "a pattern that breaks a rule is refused" {
-  good = to_json(Panel.new(design_of([drawn(0, 30, 100, 30)])).design)
+  good = to_json(panel_of([drawn(0, 30, 100, 30)]).design)
   (from, to) = each(
     (`"number": 2`, `"number": 1`),
     (`"x": 100`, `"x": 1e300`),
@@ -84,7 +83,7 @@ test "a pattern that breaks a rule is refused" {
 }
 
 test "a power cut while saving leaves the old pattern or the new one" {
-  (before, after) = (Panel.new(design_of([])), Panel.new(design_of([drawn(0, 30, 100, 30)])))
+  (before, after) = (panel_of([]), panel_of([drawn(0, 30, 100, 30)]))
   var known = Known.new()
   save(".", before.design, edit known)
   Disk.power_loss_after = each(0..10)

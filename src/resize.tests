@@ -1,14 +1,14 @@
 import random
 import ./arcs
-import ./color { Color }
 import ./geometry { point }
 import ./panel { Piece }
-import ./sketches { Sketch, design_of, drawn, lines_of }
-import ./windows { cuttable_window_of, window_of }
+import ./pieces { shared_length }
+import ./sketches { Sketch, drawn, lines_of, panel_of }
+import ./windows { colored, cuttable_window_of, window_of }
 
 // What she's told if the square, with these lines, is resized. It's empty if that works.
 fn refusal(lines: [Line], width: Int, height: Int) -> Text {
-  window = Panel.new(design_of(lines))
+  window = panel_of(lines)
   _ = to_frame(window, Frame { width, height }) catch e { return e.message() }
   ""
 }
@@ -66,27 +66,20 @@ test "an end that would have nowhere to meet both of its lines is refused" {
 test "an arch that touches the top of the frame still does" {
   (y, bend) = each((20, -40), (50, -100))
   frame = Frame { width: each(484, 700), height: each(483, 401) }
-  window = to_frame(Panel.new(design_of([drawn(0, y, 100, y, bend)])), frame)
+  window = to_frame(panel_of([drawn(0, y, 100, y, bend)]), frame)
   expect window.pieces.size == 3 and window.design.lines[0].apex().y.is_near(0.0, 1e-6)
 }
 
 test "bends stay whole if that spoils nothing" {
-  window =
-    to_frame(Panel.new(design_of([drawn(0, 30, 100, 30, -40)])), Frame { width: 130, height: 100 })
+  window = to_frame(panel_of([drawn(0, 30, 100, 30, -40)]), Frame { width: 130, height: 100 })
   expect window.design.lines == [drawn(0, 30, 130, 30, -31)]
 }
 
 test "a speck of lead that a weld leaves at a crossing makes no neighbors" {
-  cross = Panel.new(design_of([drawn(0, 11, 100, 48), drawn(11, 0, 94, 100)]))
+  cross = panel_of([drawn(0, 11, 100, 48), drawn(11, 0, 94, 100)])
   wider = to_frame(cross, Frame { width: 148, height: 100 })
   expect lead.strips(wider).size == lead.strips(cross).size + 1
   expect to_frame(wider, cross.design.frame) succeeds
-}
-
-fn shared_length(one: Piece, other: Piece) -> F64 {
-  one.region.sides
-    .filter(side => other.region.sides.has(Segment { from: side.to, to: side.from }))
-    .sum(side => side.length())
 }
 
 fn labeled(window: Panel, label: Label) -> read Piece {
@@ -115,8 +108,8 @@ fn drift(before: Design, after: Design, scale: Point) -> F64 {
   most
 }
 
-fn expect_same_pattern_or_refusal(take before: Panel, frame: Frame) {
-  for index in 0..before.pieces.size { before.paint(index, Color.all[index % Color.all.size]) }
+fn expect_same_pattern_or_refusal(window: Panel, frame: Frame) {
+  before = colored(window)
   after = to_frame(before, frame) catch _ { return }
   expect after.design.frame == frame and after.design.lead_width == before.design.lead_width
   expect after.pieces.size == before.pieces.size and after.loose_ends.size == before.loose_ends.size
@@ -144,7 +137,7 @@ test "a real window that's resized has the same pieces, in their places" (seed: 
 test "so has a crowded sketch" (sketch: Sketch, width: u8, height: u8) {
   set_time_limit(120s)
   frame = Frame { width: Int(width) + 10, height: Int(height) + 10 }
-  expect_same_pattern_or_refusal(Panel.new(design_of(lines_of(sketch))), frame)
+  expect_same_pattern_or_refusal(panel_of(lines_of(sketch)), frame)
 }
 
 test "at most one resize in twenty is refused, of windows that have no slivers" {

@@ -22,8 +22,10 @@ pub fn box(left: Int, top: Int, right: Int, bottom: Int) -> List<Line> {
 
 pub fn design_of(lines: [Line]) -> Design { Design { frame: square, lines: copy lines } }
 
+pub fn panel_of(lines: [Line]) -> Panel { Panel.new(design_of(lines)) }
+
 pub fn regions_of(lines: [Line]) -> List<Shape> {
-  Panel.new(design_of(lines)).pieces.map(piece => piece.region)
+  panel_of(lines).pieces.map(piece => piece.region)
 }
 
 pub fn polygon(corners: [(Int, Int)]) -> Shape {

@@ -1,12 +1,13 @@
 // A Session runs the view with no terminal.
-import json
 import ./design { Design, Frame }
 import ./export
 import ./geometry { point }
 import ./line { Line }
 import ./panel { Snap }
+import ./pieces { label, label_at }
 import ./printed
 import ./sketches { drawn }
+import ./windows { tulip }
 
 fn new_app() -> App {
   App.new(Panel.new(Design { frame: Frame { width: 300, height: 400 } }))
@@ -260,33 +261,28 @@ test "whatever keys are pressed, undo leads back to the empty frame" (choices: L
   expect app.panel.design == new_app().panel.design
 }
 
-// The number and color of the piece at that point.
-fn App.label_at(self, x: Int, y: Int) -> Text {
-  label = @panel.pieces[@panel.piece_at(point(F64(x), F64(y)))].label
-  "{label.number} {label.color.name}"
-}
-
 // Piece 1, the sky, is above a line at 250 mm, and piece 2, the sea, is below it.
 const horizon = "JJJJJ LLLLLL HK6JJ7"
 
 test "the sky and the sea keep their labels when the horizon is bent, and through undo and redo" {
   app = app_after("{horizon}Km[[[[[[[[[[ {each("", "u", "ur")}")
-  expect app.label_at(150, 50) == "1 sky" and app.label_at(150, 350) == "2 blue"
+  expect label_at(app.panel.value, 150, 50) == label(1, :sky)
+  expect label_at(app.panel.value, 150, 350) == label(2, :blue)
 }
 
 test "a corner keeps its label when it grows over most of the window" {
   app = app_after("JJ KKLL Hj3JJJ5KKKkLmLLLLJJJJJJJJ ")
-  expect app.label_at(200, 50) == "2 yellow" and app.label_at(50, 350) == "1 green"
+  expect label_at(app.panel.value, 200, 50) == label(2, :yellow)
+  expect label_at(app.panel.value, 50, 350) == label(1, :green)
 }
 
-const tulip: [u8] = embed "../examples/tulip/pattern.json"
-
 test "the tulip keeps its labels when a leaf is made thinner" {
-  before = Panel.new(json.decode_saved<Design>(tulip))
+  before = tulip()
   var app = App.new(before)
   _ = press(edit app, "LLLLJJJJjjjm]]] ")
   expect app.panel.pieces.size == 13
-  expect app.label_at(209, 248) == "7 green" and app.label_at(205, 240) == "11 sky"
+  expect label_at(app.panel.value, 209, 248) == label(7, :green)
+  expect label_at(app.panel.value, 205, 240) == label(11, :sky)
   for piece in before.pieces.filter(each => each.label.number != 7) {
     expect app.panel.pieces[app.panel.piece_at(piece.middle)].label == piece.label
   }
@@ -294,7 +290,7 @@ test "the tulip keeps its labels when a leaf is made thinner" {
 
 test "pulling the horizon's end back merges the sea into the larger sky" {
   app = app_after("{horizon}KmHH ")
-  expect app.panel.pieces.size == 1 and app.label_at(150, 350) == "1 sky"
+  expect app.panel.pieces.size == 1 and label_at(app.panel.value, 150, 350) == label(1, :sky)
   expect app.panel.loose_ends == [point(200.0, 250.0)]
 }
 
@@ -368,7 +364,7 @@ test "a form that changes nothing is no step of undo, and leaves what can be red
   expect app_after("7us\rr").panel.design == app_after("7").panel.design
 }
 
-fn tulip_app() -> App { App.new(Panel.new(json.decode_saved<Design>(tulip))) }
+fn tulip_app() -> App { App.new(tulip()) }
 
 fn labels_of(window: Panel) -> List<Text> {
   window.pieces.map(piece => "{piece.label.number} {piece.label.color.name}").sorted()
@@ -384,7 +380,8 @@ test "the tulip keeps its proportions if the height is empty, and the resize can
   screen = press(edit app, "s500\t{erase}\t12\t2\r").text()
   expect screen.contains("Window 484 × 645 mm") and screen.contains("Opening 500 × 661 mm")
   expect app.panel.design.lines[2].to == point(242.0, 645.0)
-  expect app.label_at(240, 640) == "1 brown" and app.label_at(244, 640) == "2 brown"
+  expect label_at(app.panel.value, 240, 640) == label(1, :brown)
+  expect label_at(app.panel.value, 244, 640) == label(2, :brown)
 
   large = app.panel
   _ = press(edit app, "u")
@@ -514,12 +511,13 @@ test "a line and its twin are one step of undo, and are then erased one at a tim
   corners = "w7JJ KKLL "
   app = app_after("{corners}{each("", "ur")}")
   expect app.panel.design.lines == [drawn(0, 100, 100, 0), drawn(300, 100, 200, 0)]
-  expect app.label_at(150, 200) == "1 blue"
-  expect app.label_at(10, 10) == "2 blue" and app.label_at(290, 10) == "3 blue"
+  expect label_at(app.panel.value, 150, 200) == label(1, :blue)
+  expect label_at(app.panel.value, 10, 10) == label(2, :blue)
+  expect label_at(app.panel.value, 290, 10) == label(3, :blue)
   expect screen_after(corners).contains("3 pieces, 1,683 mm")
 
   expect screen_after("{corners}u").contains("1 piece, 1,400 mm")
-  expect app_after("{corners}u").label_at(10, 10) == "1 blue"
+  expect label_at(app_after("{corners}u").panel.value, 10, 10) == label(1, :blue)
   expect lines_after("{corners}urx") == [drawn(300, 100, 200, 0)]
   expect screen_after("{corners}urx").contains("1,542 mm")
 }

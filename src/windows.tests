@@ -1,6 +1,8 @@
 // Windows of a real size for tests to draw. Unlike a sketch, which crowds a small square with near
 // misses, these have any frame and lead, and most of their lines end partway along arcs.
+import json
 import random { Rng }
+import ./color { Color }
 import ./design { Design, Frame, LeadWidth }
 import ./geometry { Point, Segment, point }
 import ./line { Bend, Line }
@@ -38,6 +40,16 @@ pub fn cuttable_window_of(seed: u32) -> Panel {
     if window.design.lines.size == 8 { break }
   }
 
+  window
+}
+
+pub const tulip_json: [u8] = embed "../examples/tulip/pattern.json"
+
+pub fn tulip() -> Panel { Panel.new(json.decode_saved<Design>(tulip_json)) }
+
+// The window with its pieces in each of the colors in turn.
+pub fn colored(take window: Panel) -> Panel {
+  for index in 0..window.pieces.size { window.paint(index, Color.all[index % Color.all.size]) }
   window
 }
 
