@@ -7,8 +7,9 @@ import ./heirs { Move }
 import ./line { Bend, Line, Trim }
 import ./mirror
 import ./offer { Offer }
-import ./panel { Panel, Piece, Snap }
+import ./panel { Panel, Piece }
 import ./resize
+import ./snap { Snap }
 import ./viewport { Zoom }
 
 // How far apart the cursor's stops are.
@@ -75,7 +76,8 @@ fn App.reach(self) -> F64 { @grid.spacing * 0.75 }
 
 // Where a line would start or end.
 pub fn App.aim(self) -> Snap {
-  @panel.snap(
+  snap.find(
+    @panel.value,
     @cursor,
     @reach(),
     without: if @mode is :drawing(draft) { draft.replaces } else { none },

@@ -14,6 +14,7 @@ import ./mirror
 import ./panel { Panel, Piece }
 import ./regions
 import ./shape { Shape }
+import ./snap
 
 // It takes two lines to divide a piece that has a hole, and otherwise one. The parts are those
 // that the piece is in once the twins have been added too.
@@ -182,12 +183,12 @@ fn lines_past_holes(window: Panel, region: Shape) -> List<List<Line>> {
 
 // The line from a point on the region's edge to the first lead that it meets, if that way is glass.
 fn line_across(window: Panel, region: Shape, start: Point, direction: Point) -> Line? {
-  from = window.snap(start, snap_reach).at
+  from = snap.find(window, start, snap_reach).at
   hits = region.sides.filter_map(side => side.hit_by_ray(from, direction))
   end = try hits.filter(hit => distance(from, hit) > snap_reach).min_by(hit => distance(from, hit))
   if not is_inside(region, Segment { from, to: end }) { return none }
 
-  Line { from, to: window.snap(end, snap_reach).at }
+  Line { from, to: snap.find(window, end, snap_reach).at }
 }
 
 data Trial { offer: Offer, weight: F64 }

@@ -2,13 +2,12 @@
 import ./color { Color }
 import ./design { Border, Design, Gap, Pin }
 import ./flaws { Cut }
-import ./geometry { Point, distance }
+import ./geometry { Point }
 import ./heirs { Move }
 import ./labels { Label, Leftover }
 import ./leadwork { mesh_for, regions_in }
 import ./line { Line }
-import ./mesh { Mesh, weld_distance, weld_drift }
-import ./mirror
+import ./mesh { Mesh }
 import ./regions { region_at }
 import ./shape { Shape, covers_same_points, lies_in }
 
@@ -258,61 +257,4 @@ pub fn Panel.set_border_and_gap(edit self, border: Border, gap: Gap) {
 
   @design.border = border
   @design.gap = gap
-}
-
-pub table Target | words: Literal {
-  joint          | "on a joint"
-  lead           | "on lead"
-  glass          | "in open glass"
-}
-
-pub data Snap { at: Point, onto: Target }
-
-// Where a line's end goes if it's put down at `spot`. A line that's being moved can't snap to where
-// it was, so `without` is its index.
-pub fn Panel.snap(
-  self,
-  spot: Point,
-  reach: F64,
-  without: Size? = none,
-  is_mirrored: Bool = false,
-) -> Snap {
-  var others = Design { ..@design, pins: [] }
-  if without is some(index) { others.lines.remove(index) }
-
-  nearby = others.segments().filter(segment => segment.distance_to(spot) <= reach)
-  lead = geometry.nearest_on_any(nearby, spot) else {
-    on_mirror = mirror.level_with(spot, others.frame)
-    is_on_mirror = is_mirrored and distance(on_mirror, spot) <= reach
-    return Snap { at: if is_on_mirror { on_mirror } else { spot }, onto: :glass }
-  }
-
-  crossings = (if is_mirrored { mirror.crossings(nearby, others.frame) } else { [] })
-    .filter(crossing => distance(crossing, spot) <= reach)
-    .sorted_by(crossing => distance(crossing, spot))
-
-  meetings = @mesh.nodes_by_degree(degree => degree > 2)
-  joints = others.frame.sides().map(side => side.from)
-    + others.lines.flat_map(line => [line.from, line.to])
-    + others.lines.filter(line => line.bend != 0).map(line => line.apex())
-    + meetings
-      .filter(node => geometry.distance_to_any(nearby, node) < weld_distance)
-      .map(node => crossings.first_where(each => is_same_joint(node, each, others)) else node)
-
-  if joints.min_by(each => distance(each, spot)) is some(joint) and distance(joint, spot) <= reach {
-    return Snap { at: @design.frame.nearest(joint), onto: :joint }
-  }
-
-  Snap { at: @design.frame.nearest(crossings.first() else lead), onto: :lead }
-}
-
-// Lines that cross are welded for some way, and the mesh has their joint where they part. Whether
-// those that meet at `node` are one another's mirror images, and run on together to `spot`.
-fn is_same_joint(node: Point, spot: Point, design: Design) -> Bool {
-  lines = design.lead_lines().filter(line => line.distance_to(node) < weld_drift)
-  lines.size >= 2 and lines.all(line => {
-    mirror.find_twin(line, lines, design.frame) is not none
-      and line.distance_to(spot) < weld_distance
-      and line.distance_to(node.mix(spot, 0.5)) < weld_drift
-  })
 }

@@ -1,4 +1,4 @@
-import ./geometry { point }
+import ./geometry { distance, point }
 import ./leadwork { longest_edge }
 import ./pieces { label, label_at }
 import ./sketches { Sketch, Spot, box, drawn, lines_of, panel_of }
@@ -47,27 +47,6 @@ test "in a real window, just the ends that meet no other lead are flagged" (seed
   }
 
   expect window.loose_ends.all(loose => lines.any(line => [line.from, line.to].has(loose)))
-}
-
-test "snapping prefers a joint to a line, and a line to open glass" {
-  panel = panel_of([drawn(0, 50, 100, 50), drawn(30, 0, 30, 100)])
-  expect panel.snap(point(34.0, 51.0), 5.0) == Snap { at: point(30.0, 50.0), onto: :joint }
-  expect panel.snap(point(60.0, 53.0), 5.0) == Snap { at: point(60.0, 50.0), onto: :lead }
-  expect panel.snap(point(60.0, 56.0), 5.0) == Snap { at: point(60.0, 56.0), onto: :glass }
-}
-
-test "an end that was snapped to other lead isn't flagged" (sketch: Sketch, from: Spot, to: Spot) {
-  panel = panel_of(lines_of(sketch))
-  (start, end) = (panel.snap(from.point() + point(3.0, 1.0), 9.0), panel.snap(to.point(), 9.0))
-  added = Line { from: start.at, to: end.at }
-  if start.onto is :glass or end.onto is :glass or added.length() < 1.0 { return }
-
-  // A line that's drawn along a loose one ends where that does, give or take a weld.
-  for loose in panel.with_lines(panel.design.lines + [added]).loose_ends {
-    if min(distance(loose, added.from), distance(loose, added.to)) < 0.3 {
-      expect panel.loose_ends.any(before => distance(before, loose) < 0.3)
-    }
-  }
 }
 
 test "a sharp tip that only just pokes past a line is welded into one loose end" {
@@ -177,9 +156,4 @@ test "pieces that an edit doesn't touch keep their numbers and colors" (edits: E
       expect kept is some(same) and same.region.contains(piece.middle)
     }
   }
-}
-
-test "the top of an arch can be snapped to, though it runs along the frame there" {
-  panel = panel_of([drawn(0, 50, 100, 50, bend: -100)])
-  expect panel.snap(point(51.0, 0.0), 7.5) == Snap { at: point(50.0, 0.0), onto: :joint }
 }

@@ -5,7 +5,8 @@ import ./canvas { Canvas }
 import ./color { Color }
 import ./geometry { Bounds, Segment, point }
 import ./mirror
-import ./panel { Panel, Piece, Target }
+import ./panel { Panel, Piece }
+import ./snap { Target }
 import ./viewport { Viewport }
 
 // These are from the fixed part of the terminal's palette, since they're drawn over the glass.

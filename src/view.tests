@@ -3,10 +3,10 @@ import ./design { Design, Frame }
 import ./export
 import ./geometry { point }
 import ./line { Line }
-import ./panel { Snap }
 import ./pieces { label, label_at }
 import ./printed
 import ./sketches { drawn }
+import ./snap { Snap }
 import ./windows { tulip }
 
 fn new_app() -> App {
