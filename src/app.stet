@@ -1,6 +1,6 @@
 // The state of the interface, and what the user can do to it. It uses neither the screen nor files.
 import ./color { Color }
-import ./design { Design }
+import ./design { BadLine, Design }
 import ./form { Fit, Form }
 import ./geometry { Point, distance, point }
 import ./heirs { Move }
@@ -115,16 +115,17 @@ pub fn App.draft_line(self) -> Line? {
   Line { from: draft.from, to: @aim().at, bend: draft.bend, trim: draft.trim }
 }
 
-fn App.twins(self, added: [Line]) -> List<Line> {
-  if @is_mirrored { mirror.twins(@panel.design, added) } else { [] }
-}
-
 // The lines that Space would put down, with any twins. A line that's being moved has none.
 pub fn App.pending_lines(self) -> List<Line> {
-  if @mode is :offering(found, _) { return found.lines + @twins(found.lines) }
+  lines: List<Line> = if @mode is :offering(found, _) {
+    copy found.lines
+  } else {
+    [@draft_line() else return []]
+  }
 
-  lines: List<Line> = [@draft_line() else return []]
-  if @mode is :drawing(draft) and draft.replaces is none { lines + @twins(lines) } else { lines }
+  if @mode is :drawing(draft) and draft.replaces is not none { return lines }
+
+  lines + mirror.twins_if(@is_mirrored, @panel.design, lines)
 }
 
 pub fn App.start_line(edit self) { @mode = :drawing(Draft { from: @aim().at }) }
@@ -158,7 +159,7 @@ pub fn App.finish_line(edit self) {
     var lines = copy @panel.design.lines
     drawn = replace(edit lines[index], line)
     before = if drawn.from == line.from { drawn } else { drawn.reversed() }
-    @change_lines(lines, Move { before, after: line })
+    @change_window(window => window.with_lines(lines, Move { before, after: line }))
   } else {
     @add_lines([line])
   }
@@ -181,8 +182,8 @@ fn App.pointed_line(edit self) -> Size? {
 
 pub fn App.erase_line(edit self) {
   index = @pointed_line() else return
-  lines = @panel.design.lines
-  @change_lines(lines[..index] + lines[index + 1..])
+  kept = @panel.design.lines[..index] + @panel.design.lines[index + 1..]
+  @change_window(window => window.with_lines(kept))
 }
 
 // Makes a draft of the line at the cursor, held by its nearer end.
@@ -299,20 +300,23 @@ fn App.fit_window(edit self, fit: Fit) {
 pub fn App.cancel(edit self) { @mode = :pointing }
 
 fn App.add_lines(edit self, added: [Line]) {
-  spec wanted = (old @panel).design.lines + added + (old self).twins(added)
+  spec before = (old @panel).design
+  spec wanted = before.lines + added + mirror.twins_if(old @is_mirrored, before, added)
 
   // The lines and their twins go in together, unless one can't be drawn, and then nothing changes.
-  claim if wanted.any(line => (old @panel).design.frame.refusal(line) is not none) {
+  claim if wanted.any(line => before.frame.refusal(line) is not none) {
     @has_same_work_as(old self)
   } else {
     identical(@panel.design.lines, wanted) and @is_one_step_after(old self)
   }
 
-  @change_lines(@panel.design.lines + added, twins: @twins(added))
+  twins = mirror.twins_if(@is_mirrored, @panel.design, added)
+  @change_window(window => window.with_lines(window.design.lines + added).with_each(twins))
 }
 
-fn App.change_lines(edit self, lines: [Line], move: Move? = none, twins: [Line] = []) {
-  changed = @panel.with_lines(lines, move).with_each(twins) catch reason {
+// Makes the change as one step of undo, or says why a line can't be drawn.
+fn App.change_window(edit self, change: fn(Panel) -> Panel fails BadLine) {
+  changed = change(@panel.value) catch reason {
     @notice = "{reason.message}"
     return
   }

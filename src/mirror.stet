@@ -92,6 +92,13 @@ pub fn twins(design: Design, added: [Line]) -> List<Line> {
     .filter(twin => not present.any(line => is_same(line, twin)))
 }
 
+// The twins that the lines get while the mirror is on or off.
+pub fn twins_if(is_mirrored: Bool, design: Design, added: [Line]) -> List<Line> {
+  claim if not is_mirrored { result.is_empty() }
+
+  if is_mirrored { twins(design, added) } else { [] }
+}
+
 // The index of a line that's another's image. If it `is_reversed`, it starts opposite that one's
 // end.
 pub data Twin { index: Size, is_reversed: Bool }

@@ -17,8 +17,8 @@ import ./shape { Shape }
 import ./snap
 
 // It takes two lines to divide a piece that has a hole, and otherwise one. The parts are those
-// that the piece is in once the twins have been added too.
-pub data Offer { lines: List<Line>, twins: List<Line> = [], easy_parts: Size, hard_parts: Size }
+// that the piece is in once any twins have been added too.
+pub data Offer { lines: List<Line>, easy_parts: Size, hard_parts: Size }
 
 const direction_count = 24
 const flaws_to_try = 4
@@ -32,17 +32,13 @@ spec fn is_part(part: Piece, whole: Piece) -> Bool { whole.region.contains(part.
 
 pub fn suggest(window: Panel, piece: Piece, is_mirrored: Bool = false) -> Offer? {
   claim if result is some(offer) {
-    helps(window, piece, offer) and offer.easy_parts + offer.hard_parts >= 2
-  }
-
-  claim if result is some(offer) {
-    identical(offer.twins, twins_of(offer.lines, window, is_mirrored))
+    helps(window, piece, offer, is_mirrored) and offer.easy_parts + offer.hard_parts >= 2
   }
 
   // Once it's accepted with its twins, this very piece is in the parts that she was told.
   claim if result is some(offer) {
     window.with_lines(window.design.lines + offer.lines) returns alone
-      and alone.with_each(offer.twins) returns after
+      and alone.with_each(mirror.twins_if(is_mirrored, window.design, offer.lines)) returns after
       and after.pieces.count(each => is_part(each, piece) and each.is_hard()) == offer.hard_parts
       and after.pieces.count(each => is_part(each, piece) and not each.is_hard())
         == offer.easy_parts
@@ -60,7 +56,7 @@ pub fn suggest(window: Panel, piece: Piece, is_mirrored: Bool = false) -> Offer?
   // With the mirror on or off, she's left with some glass to cut from this piece.
   claim if result is some(offer) {
     window.with_lines(window.design.lines + offer.lines) returns alone
-      and alone.with_each(offer.twins) returns after
+      and alone.with_each(mirror.twins_if(is_mirrored, window.design, offer.lines)) returns after
       and after.pieces.any(each => is_part(each, piece) and not each.cut.glass.is_empty())
   }
 
@@ -71,15 +67,13 @@ pub fn suggest(window: Panel, piece: Piece, is_mirrored: Bool = false) -> Offer?
 
 fn best_of(candidates: [List<Line>], window: Panel, piece: Piece, is_mirrored: Bool) -> Offer? {
   claim if result is some(offer) {
-    helps(window, piece, offer)
-      and offer.easy_parts + offer.hard_parts >= 2
-      and identical(offer.twins, twins_of(offer.lines, window, is_mirrored))
+    helps(window, piece, offer, is_mirrored) and offer.easy_parts + offer.hard_parts >= 2
   }
 
   lead = window.mesh.segments().filter(each => is_inside(piece.region, each)) + piece.region.sides
   trials = candidates
     .filter_map(lines => {
-      twins = twins_of(lines, window, is_mirrored)
+      twins = mirror.twins_if(is_mirrored, window.design, lines)
       try_lines(lines, twins, lead, piece.region, window.design.lead_width)
     })
     .filter(trial => trial.weight < piece.cut.weight() - weight_step)
@@ -88,28 +82,25 @@ fn best_of(candidates: [List<Line>], window: Panel, piece: Piece, is_mirrored: B
     )
 
   for trial in trials {
-    if helps(window, piece, trial.offer) { return trial.offer }
+    if helps(window, piece, trial.offer, is_mirrored) { return trial.offer }
   }
 
   none
-}
-
-fn twins_of(lines: [Line], window: Panel, is_mirrored: Bool) -> List<Line> {
-  if is_mirrored { mirror.twins(window.design, lines) } else { [] }
 }
 
 // Whether the offer makes just the parts that it promises, lessens the flaws, leaves some glass and
 // leaves no new end loose. A trial can be wrong about that where a line grazes other lead, or a
 // flaw is at its limit. Twins are judged only by what they do to this piece, since the window's two
 // sides may differ.
-pub fn helps(window: Panel, piece: Piece, offer: Offer) -> Bool {
+pub fn helps(window: Panel, piece: Piece, offer: Offer, is_mirrored: Bool = false) -> Bool {
   alone = window.with_lines(window.design.lines + offer.lines) catch _ { return false }
   (easy, hard) = count_parts(piece, alone)
   if alone.pieces.size != window.pieces.size - 1 + easy + hard { return false }
   if alone.loose_ends.size > window.loose_ends.size { return false }
 
-  after = alone.with_each(offer.twins) catch _ { return false }
-  is_easier = if offer.twins.is_empty() {
+  twins = mirror.twins_if(is_mirrored, window.design, offer.lines)
+  after = alone.with_each(twins) catch _ { return false }
+  is_easier = if twins.is_empty() {
     total_weight(after) < total_weight(window)
   } else {
     weight_within(piece.region, after) < piece.cut.weight()
@@ -210,12 +201,6 @@ fn try_lines(
   if cuts.all(cut => cut.glass.is_empty()) { return none }
 
   hard_parts = cuts.count(cut => not cut.flaws.is_empty())
-  offer = Offer {
-    lines: copy lines,
-    twins: copy twins,
-    easy_parts: parts.size - hard_parts,
-    hard_parts,
-  }
-
+  offer = Offer { lines: copy lines, easy_parts: parts.size - hard_parts, hard_parts }
   Trial { offer, weight: cuts.sum(cut => cut.weight()) }
 }

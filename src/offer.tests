@@ -174,22 +174,19 @@ test "the last check refuses a line whose twin would spoil the same piece" {
   piece = window.pieces[0]
   slanted = Offer { lines: [drawn(50, 15, 48, 100)], easy_parts: 2, hard_parts: 0 }
   expect helps(window, piece, slanted)
+  expect not helps(window, piece, Offer { ..slanted, hard_parts: each(0, 1) }, is_mirrored: true)
 
-  twinned = Offer { ..slanted, twins: [drawn(50, 15, 52, 100)] }
-  expect not helps(window, piece, Offer { ..twinned, hard_parts: each(0, 1) })
-
-  splayed = Offer { ..slanted, lines: [drawn(50, 15, 0, 100)], twins: [drawn(50, 15, 100, 100)] }
-  expect not helps(window, piece, splayed)
-    and helps(window, piece, Offer { ..splayed, easy_parts: 3 })
+  splayed = Offer { ..slanted, lines: [drawn(50, 15, 0, 100)] }
+  expect not helps(window, piece, splayed, is_mirrored: true)
+  expect helps(window, piece, Offer { ..splayed, easy_parts: 3 }, is_mirrored: true)
 }
 
 test "with the mirror on, a piece with an island is divided into the parts that were promised" {
   before = panel_of(each(box(30, 30, 70, 70), box(15, 30, 40, 70)))
   ring = before.pieces[0]
   offer = suggest(before, ring, is_mirrored: true) else panic("there's an offer")
-  expect offer.twins == mirror.twins(before.design, offer.lines)
-
-  after = before.with_lines(before.design.lines + offer.lines + offer.twins)
+  twins = mirror.twins(before.design, offer.lines)
+  after = before.with_lines(before.design.lines + offer.lines + twins)
   parts = after.pieces.filter(piece => ring.region.contains(piece.middle))
   expect parts.size == offer.easy_parts + offer.hard_parts
   expect parts.sum(piece => piece.cut.weight()) < ring.cut.weight()
@@ -207,7 +204,7 @@ test "an offer leaves some glass in a narrow strip, whatever the lead" {
   before = Panel.new(Design { frame, lead_width: F64(lead), lines })
   strip = before.pieces[before.piece_at(point(F64(left) + 0.5, 150.0))]
   after = if suggest(before, strip, is_mirrored) is some(offer) {
-    before.with_each(offer.lines + offer.twins)
+    before.with_each(offer.lines + mirror.twins_if(is_mirrored, before.design, offer.lines))
   } else {
     before
   }

@@ -606,7 +606,7 @@ test "a line that would cross its twin is offered only while the mirror is off" 
   leaf = "wLLL HJJJJJ[[ LKKKKw"
   (plain, mirrored) = (app_after("{leaf}f").mode, app_after("{leaf}wf").mode)
   expect plain is :offering(slanted, _) and slanted.lines[0].from.y != slanted.lines[0].to.y
-  expect mirrored is :offering(level, _) and level.twins.is_empty()
+  expect mirrored is :offering(level, _) and app_after("{leaf}wf").pending_lines() == level.lines
 
   // The cursor leaves the piece before the mirror is turned.
   expect app_after("{leaf}fHHw").mode == mirrored and app_after("{leaf}wfHHw").mode == plain
