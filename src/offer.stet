@@ -44,12 +44,9 @@ pub fn suggest(window: Panel, piece: Piece, is_mirrored: Bool = false) -> Offer?
         == offer.easy_parts
   }
 
-  // So it is with the mirror off, and then no other piece is divided.
+  // With the mirror off, no other piece is divided.
   claim if result is some(offer) and not is_mirrored {
     window.with_lines(window.design.lines + offer.lines) returns after
-      and after.pieces.count(each => is_part(each, piece) and each.is_hard()) == offer.hard_parts
-      and after.pieces.count(each => is_part(each, piece) and not each.is_hard())
-        == offer.easy_parts
       and after.pieces.size == window.pieces.size - 1 + offer.easy_parts + offer.hard_parts
   }
 
@@ -94,35 +91,38 @@ fn best_of(candidates: [List<Line>], window: Panel, piece: Piece, is_mirrored: B
 // sides may differ.
 pub fn helps(window: Panel, piece: Piece, offer: Offer, is_mirrored: Bool = false) -> Bool {
   alone = window.with_lines(window.design.lines + offer.lines) catch _ { return false }
-  (easy, hard) = count_parts(piece, alone)
-  if alone.pieces.size != window.pieces.size - 1 + easy + hard { return false }
+  if alone.pieces.size != window.pieces.size - 1 + parts_of(piece, alone).size { return false }
   if alone.loose_ends.size > window.loose_ends.size { return false }
 
   twins = mirror.twins_if(is_mirrored, window.design, offer.lines)
   after = alone.with_each(twins) catch _ { return false }
+  parts = parts_of(piece, after)
   is_easier = if twins.is_empty() {
-    total_weight(after) < total_weight(window)
+    total_weight(after.pieces) < total_weight(window.pieces)
   } else {
-    weight_within(piece.region, after) < piece.cut.weight()
+    total_weight(parts) < piece.cut.weight()
   }
 
-  has_glass =
-    after.pieces.any(each => piece.region.contains(each.middle) and not each.cut.glass.is_empty())
-  count_parts(piece, after) == (offer.easy_parts, offer.hard_parts) and is_easier and has_glass
+  is_easier
+    and parts.count(part => not part.is_hard()) == offer.easy_parts
+    and parts.count(part => part.is_hard()) == offer.hard_parts
+    and parts.any(part => not part.cut.glass.is_empty())
 }
 
-// How many easy parts the piece is in after an edit, and how many hard ones.
-fn count_parts(piece: Piece, after: Panel) -> (Size, Size) {
-  easy = after.pieces.count(each => piece.region.contains(each.middle) and not each.is_hard())
-  hard = after.pieces.count(each => piece.region.contains(each.middle) and each.is_hard())
-  (easy, hard)
+// The pieces that `whole` is in after an edit.
+fn parts_of(whole: Piece, after: Panel) -> List<Piece> {
+  claim result.count(part => part.is_hard())
+    == after.pieces.count(each => is_part(each, whole) and each.is_hard())
+  claim result.count(part => not part.is_hard())
+    == after.pieces.count(each => is_part(each, whole) and not each.is_hard())
+  claim every part in result {
+    is_part(part, whole) and any each in after.pieces { identical(each, part) }
+  }
+
+  after.pieces.filter(each => whole.region.contains(each.middle))
 }
 
-fn weight_within(region: Shape, window: Panel) -> F64 {
-  window.pieces.sum(piece => if region.contains(piece.middle) { piece.cut.weight() } else { 0.0 })
-}
-
-fn total_weight(window: Panel) -> F64 { window.pieces.sum(piece => piece.cut.weight()) }
+fn total_weight(pieces: [Piece]) -> F64 { pieces.sum(piece => piece.cut.weight()) }
 
 fn is_inside(region: Shape, segment: Segment) -> Bool {
   middle = segment.from.mix(segment.to, 0.5)
