@@ -9,7 +9,7 @@ import extra/term_ui as ui
 import ./app { App }
 import ./design { Design, Frame, LeadWidth, Side }
 import ./panel { Panel }
-import ./project { Changed, Known }
+import ./project { Known }
 import ./view
 
 // Nothing is saved until the folder has been locked, and its pattern read or found to be missing.
@@ -45,10 +45,7 @@ const time_to_stop = 5s
 
 type Failure { message: LogLine }
 
-// `saved` is the design that the folder is known to hold.
-type State { app: App, known: Known, saved: Frozen<Design>?, save_error: Text? = none }
-
-fn State.is_saved(self) -> Bool { @saved is some(design) and design.value == @app.panel.design }
+type State { app: App, known: Known }
 
 fn open(options: Options) -> State {
   var known = Known.new()
@@ -70,33 +67,24 @@ fn open(options: Options) -> State {
 
   wanted = Design { ..before, frame, lead_width: options.lead else before.lead_width }
   window = Panel.new(wanted) catch _ { panic("its lines were accepted in this frame") }
-  State { app: App.new(window), known, saved: saved.map(loaded => Frozen.of(loaded.design)) }
-}
-
-fn save_changes(folder: Path, edit state: State) {
-  if state.is_saved() { return }
-
-  state.saved = none  // A save that fails may have replaced the file all the same.
-  project.save(folder, state.app.panel.design, edit state.known)
-  state.saved = Frozen.of(state.app.panel.design)
+  State { app: App.new(window), known }
 }
 
 // After a failure the user can go on drawing, and the save is tried again.
-fn autosave(folder: Path, edit state: State) {
-  if state.is_saved() { return }
+fn autosave(folder: Path, design: Design, edit known: Known) {
+  if known.is_saved(design) { return }
 
+  // `known` keeps the reason for a failure, which is shown until a save works.
   if ui.every("save", save_interval) {
-    state.save_error = none
-    save_changes(folder, edit state) catch e { state.save_error = "Not saved: {e}" }
+    project.save(folder, design, edit known) catch _ {}
   }
 
-  if state.save_error is some(message) { view.show_alarm(message) }
+  if known.save_error() is some(reason) { view.show_alarm("Not saved: {reason}") }
 }
 
 fn export(folder: Path, edit state: State) {
   edit app = state.app
-  project.export_to(folder, app.panel.value, state.known) catch e {
-    if e is Changed(_) { state.saved = none }
+  project.export_to(folder, app.panel.value, edit state.known) catch e {
     app.notice = "Can't export: {e}"
     return
   }
@@ -114,7 +102,7 @@ fn run_on_screen(folder: Path, edit state: State) -> ui.Ending {
     ui.run(edit state, options, (edit draft, edit provider) => with ui.View = edit provider {
       view.show(edit draft.app)
       if ui.is_pressed(:char('e')) { export(folder, edit draft) }
-      autosave(folder, edit draft)
+      autosave(folder, draft.app.panel.design, edit draft.known)
     })
   }) catch e {
     fail Failure { message: "can't use the terminal: {e}" }
@@ -143,8 +131,8 @@ fn run(options: Options) -> ui.Ending {
   ending = run_on_screen(folder, edit state)
   {
     // The pattern may have been replaced since the last save.
-    _ = project.check(folder, state.known)
-    save_changes(folder, edit state)
+    _ = project.check(folder, edit state.known)
+    project.save(folder, state.app.panel.design, edit state.known)
   } catch e {
     Console.print(project.to_json(state.app.panel.design))
     fail Failure { message: "can't save pattern.json, so it's printed above: {e}" }

@@ -166,22 +166,21 @@ type Step = paint(Color) | undo | redo | save | broken_save(DiskChanges)
 
 test "whichever saves fail, a window that counts as saved is the one on disk" (steps: List<Step>)
     with Fs, Disk, FileInfo, FileControl = FakeDisk.new() {
-  blank = App.new(Panel.new(Design { frame: usual_frame }))
-  var state = State { app: blank, known: Known.new(), saved: none }
+  var app = App.new(Panel.new(Design { frame: usual_frame })), known = Known.new()
   for step in [Step.save] + steps {
     Fs.failing_changes = if step is :broken_save(count) { [count] } else { [] }
     match step {
-      :paint(color) => state.app.paint(color)
-      :undo => state.app.undo()
-      :redo => state.app.redo()
-      :save => save_changes(".", edit state)
-      :broken_save(_) => save_changes(".", edit state) catch _ {}
+      :paint(color) => app.paint(color)
+      :undo => app.undo()
+      :redo => app.redo()
+      :save => project.save(".", app.panel.design, edit known)
+      :broken_save(_) => project.save(".", app.panel.design, edit known) catch _ {}
     }
 
-    if step is :save { expect state.is_saved() }
+    if step is :save { expect known.is_saved(app.panel.design) }
     var read_back = Known.new()
-    if state.is_saved() {
-      expect project.load(".", edit read_back)?.design == state.app.panel.design
+    if known.is_saved(app.panel.design) {
+      expect project.load(".", edit read_back)?.design == app.panel.design
     }
   }
 }
