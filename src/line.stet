@@ -10,6 +10,18 @@ pub type Trim = F64 where -0.5 <= it <= 0.5
 
 pub data Line { from: Point, to: Point, bend: Bend = 0, trim: Trim? = none }
 
+// How a line bows, wherever its ends are.
+pub data Curve { bend: Bend = 0, trim: Trim? = none }
+
+pub fn Line.curve(self) -> Curve { Curve { bend: @bend, trim: @trim } }
+
+pub fn Curve.between(self, from: Point, to: Point) -> Line {
+  Line { from, to, bend: @bend, trim: @trim }
+}
+
+// The curve that bows as far to the other side.
+pub fn Curve.flipped(self) -> Curve { Curve { bend: -@bend, trim: @trim.map(trim => -trim) } }
+
 fn Line.exact_bend(self) -> F64 { F64(@bend) + (@trim else 0.0) }
 
 // How far a line's segments may stray from its true arc.
@@ -71,6 +83,4 @@ pub fn Line.apex(self) -> Point {
   @from.mix(@to, 0.5) + (@to - @from).perpendicular().scale(@exact_bend() / 200.0)
 }
 
-pub fn Line.reversed(self) -> Line {
-  Line { from: @to, to: @from, bend: -@bend, trim: @trim.map(trim => -trim) }
-}
+pub fn Line.reversed(self) -> Line { @curve().flipped().between(@to, @from) }

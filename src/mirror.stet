@@ -112,12 +112,7 @@ pub fn find_twin(line: Line, lines: [Line], frame: Frame) -> Twin? {
 
 // A mirror swaps right and left, so the image bows to the other side.
 pub fn image(line: Line, frame: Frame) -> Line {
-  Line {
-    from: opposite(line.from, frame),
-    to: opposite(line.to, frame),
-    bend: -line.bend,
-    trim: line.trim.map(trim => -trim),
-  }
+  line.curve().flipped().between(opposite(line.from, frame), opposite(line.to, frame))
 }
 
 pub fn opposite(spot: Point, frame: Frame) -> Point { point(F64(frame.width) - spot.x, spot.y) }

@@ -7,7 +7,7 @@
 // joints that are mirror images, only one is worked out, and the other follows it.
 import ./design { Design, Frame }
 import ./geometry { Point, Segment, distance, distance_to_any }
-import ./line { Bend, Line, Trim }
+import ./line { Curve, Line }
 import ./mesh { weld_distance }
 import ./mirror { Twin }
 
@@ -20,15 +20,15 @@ pub fn Stretch.place_of(self, spot: Point) -> Point {
 }
 
 // The bend at which an arc stands as far from its chord as the stretched curve would.
-fn Stretch.bend_of(self, line: Line) -> (Bend, Trim?) {
-  if line.bend == 0 { return (0, none) }
+fn Stretch.curve_of(self, line: Line) -> Curve {
+  if line.bend == 0 { return Curve {} }
 
   chord = @place_of(line.to - line.from)
   bow = @place_of(line.apex() - line.from.mix(line.to, 0.5))
   size = (200.0 * chord.cross(bow).abs() / chord.length_squared()).clamp(1.0, 100.0)
   exact = F64(line.bend.sign()) * size
   whole = exact.round().to_int() else panic("a bend is finite")
-  (whole, if @uses_trim { exact - F64(whole) } else { none })
+  Curve { bend: whole, trim: if @uses_trim { exact - F64(whole) } else { none } }
 }
 
 // A place where lines end, with the indexes of those that run on through it. If one of its lines
@@ -36,11 +36,9 @@ fn Stretch.bend_of(self, line: Line) -> (Bend, Trim?) {
 data Joint { at: Point, hosts: List<Size> = [], opposite: Size? = none, is_on_mirror: Bool = false }
 
 // A line between two joints, which are given by their indexes.
-data Span { from: Size, to: Size, bend: Bend, trim: Trim? }
+data Span { from: Size, to: Size, curve: Curve }
 
-fn Span.reversed(self) -> Span {
-  Span { from: @to, to: @from, bend: -@bend, trim: @trim.map(trim => -trim) }
-}
+fn Span.reversed(self) -> Span { Span { from: @to, to: @from, curve: @curve.flipped() } }
 
 // Lines that end on one another in a ring never quite come to rest, but they soon come this close.
 const settled = 1e-6
@@ -53,8 +51,7 @@ pub fn Stretch.lines_of(self, design: Design) -> List<Line> {
   paths = lead.map(line => line.segments())
   for line in lead {
     (from, to) = (join(edit joints, line.from, paths), join(edit joints, line.to, paths))
-    (bend, trim) = @bend_of(line)
-    spans.push(Span { from, to, bend, trim })
+    spans.push(Span { from, to, curve: @curve_of(line) })
     if mirror.is_on(line.from, @from) { joints[from].is_on_mirror = true }
     if mirror.is_on(line.to, @from) { joints[to].is_on_mirror = true }
   }
@@ -91,8 +88,7 @@ fn follow_twin(index: Size, twin: Twin, edit spans: List<Span>, edit joints: Lis
   // A line that lies along the mirror is its own image only as long as it's straight.
   is_straight = twin.index == index and not twin.is_reversed
   edit span = spans[index]
-  span.bend = if is_straight { 0 } else { -other.bend }
-  span.trim = if is_straight { none } else { other.trim.map(trim => -trim) }
+  span.curve = if is_straight { Curve {} } else { other.curve.flipped() }
   joints[span.from].opposite = other.from
   joints[span.to].opposite = other.to
 }
@@ -137,7 +133,7 @@ fn join(edit joints: List<Joint>, end: Point, paths: [List<Segment>]) -> Size {
 
 // An arc that would leave the frame is flattened until it doesn't.
 fn Span.line(self, places: [Point], frame: Frame) -> Line {
-  var line = Line { from: places[@from], to: places[@to], bend: @bend, trim: @trim }
+  var line = @curve.between(places[@from], places[@to])
   while line.bend.abs() > 1 and frame.refusal(line) is some(:leaves_frame) {
     line.bend -= line.bend.sign()
   }
