@@ -18,8 +18,7 @@ pub fn axis(frame: Frame) -> Segment {
 // The point on the mirror that's level with `spot`.
 pub fn level_with(spot: Point, frame: Frame) -> Point { point(axis(frame).from.x, spot.y) }
 
-// Whether a point is its own image.
-pub fn is_on(spot: Point, frame: Frame) -> Bool { is_close(spot, opposite(spot, frame)) }
+pub fn is_own_image(spot: Point, frame: Frame) -> Bool { is_close(spot, opposite(spot, frame)) }
 
 // Where the segments cross the mirror or end on it. One that lies along it has no such point.
 pub fn crossings(segments: [Segment], frame: Frame) -> List<Point> {
@@ -101,13 +100,13 @@ pub fn twins_if(is_mirrored: Bool, design: Design, added: [Line]) -> List<Line> 
 
 // The index of a line that's another's image. If it `is_reversed`, it starts opposite that one's
 // end.
-pub data Twin { index: Size, is_reversed: Bool }
+pub data Match { index: Size, is_reversed: Bool }
 
 // The first of the lines that's the image of `line`, which may be that line itself.
-pub fn find_twin(line: Line, lines: [Line], frame: Frame) -> Twin? {
+pub fn find_image(line: Line, lines: [Line], frame: Frame) -> Match? {
   wanted = image(line, frame)
   index = try lines.find_where(other => is_same(other, wanted))
-  Twin { index, is_reversed: not is_close(lines[index].from, wanted.from) }
+  Match { index, is_reversed: not is_close(lines[index].from, wanted.from) }
 }
 
 // A mirror swaps right and left, so the image bows to the other side.

@@ -114,7 +114,7 @@ fn opened_joint(before: Design, after: Design) -> Point? {
   for i, line in was {
     for (end, moved) in [(line.from, now[i].from), (line.to, now[i].to)] {
       for j, other in was {
-        if is_on(old_paths[j], end) and not is_on(paths[j], moved) { return end }
+        if passes_through(old_paths[j], end) and not passes_through(paths[j], moved) { return end }
         if is_near(other.from, end) and not is_near(now[j].from, moved) { return end }
         if is_near(other.to, end) and not is_near(now[j].to, moved) { return end }
       }
@@ -131,7 +131,9 @@ fn opened_joint(before: Design, after: Design) -> Point? {
 
 fn is_near(one: Point, other: Point) -> Bool { distance(one, other) < weld_distance }
 
-fn is_on(path: [Segment], spot: Point) -> Bool { distance_to_any(path, spot) < weld_distance }
+fn passes_through(path: [Segment], spot: Point) -> Bool {
+  distance_to_any(path, spot) < weld_distance
+}
 
 fn pass_on_labels(before: Panel, edit after: Panel) {
   claim if succeeds {
@@ -189,7 +191,10 @@ fn meet_at_a_weld(window: Panel, one: Number, other: Number) -> Bool {
     outline(window, one).filter(side => far_sides.has(Segment { from: side.to, to: side.from }))
   paths = window.design.lead_lines().map(line => line.segments())
   sides.sum(side => side.length()) < longest_weld
-    and sides.all(side => paths.count(path => is_on(path, side.from) and is_on(path, side.to)) >= 2)
+    and sides.all(
+      side => paths.count(path => passes_through(path, side.from) and passes_through(path, side.to))
+        >= 2
+    )
 }
 
 fn outline(window: Panel, number: Number) -> [Segment] {

@@ -44,8 +44,8 @@ test "a loose end isn't closed, even where that would make no piece" {
   lines = [drawn(0, 50, 100, 50), between(30.0, 20.0, 30.0, 49.5)]
   expect refusal(lines, 100, 10) == "The loose end at 30, 50 would meet other lead."
 
-  twins = [drawn(0, 50, 50, 50), between(50.0, 50.5, 90.0, 90.0)]
-  expect refusal(twins, 100, 10) == "The loose end at 50, 50 would meet other lead."
+  tips = [drawn(0, 50, 50, 50), between(50.0, 50.5, 90.0, 90.0)]
+  expect refusal(tips, 100, 10) == "The loose end at 50, 50 would meet other lead."
 }
 
 test "a tip that would be welded into a loose end is refused" {

@@ -82,7 +82,7 @@ fn Nearby.joints(self, design: Design, mesh: Mesh) -> List<Point> {
 fn is_same_joint(node: Point, crossing: Point, design: Design) -> Bool {
   lines = design.lead_lines().filter(line => line.distance_to(node) < weld_drift)
   lines.size >= 2 and lines.all(line => {
-    mirror.find_twin(line, lines, design.frame) is not none
+    mirror.find_image(line, lines, design.frame) is not none
       and line.distance_to(crossing) < weld_distance
       and line.distance_to(node.mix(crossing, 0.5)) < weld_drift
   })

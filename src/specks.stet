@@ -44,7 +44,7 @@ fn is_speck(region: Shape, lines: [Line]) -> Bool {
   mean_width = 2.0 * region.area / region.sides.sum(side => side.length())
   if mean_width > widest_speck or region.rings.size > 1 { return false }
 
-  (corners, around) = (region.rings[0], lines.filter(line => runs_along(line, region)))
+  (corners, around) = (region.rings[0], lines.filter(line => borders(line, region)))
   joints = around
     .flat_map(line => [line.from, line.to])
     .filter(end => around.all(line => is_beside(end, line)))
@@ -58,7 +58,7 @@ fn is_speck(region: Shape, lines: [Line]) -> Bool {
   ends.any(end => only_draw_apart(around, corners, end))
 }
 
-fn runs_along(line: Line, region: Shape) -> Bool {
+fn borders(line: Line, region: Shape) -> Bool {
   center = region.bounds.center()
   line.distance_to(center) < distance(region.bounds.low, center) + weld_drift
     and region.sides.any(side => is_beside(side.from, line) and is_beside(side.to, line))

@@ -9,7 +9,7 @@ import ./design { Design, Frame }
 import ./geometry { Point, Segment, distance, distance_to_any }
 import ./line { Curve, Line }
 import ./mesh { weld_distance }
-import ./mirror { Twin }
+import ./mirror { Match }
 
 // Unless it `uses_trim`, bends are rounded to whole numbers.
 pub data Stretch { from: Frame, to: Frame, uses_trim: Bool = false }
@@ -52,17 +52,17 @@ pub fn Stretch.lines_of(self, design: Design) -> List<Line> {
   for line in lead {
     (from, to) = (join(edit joints, line.from, paths), join(edit joints, line.to, paths))
     spans.push(Span { from, to, curve: @curve_of(line) })
-    if mirror.is_on(line.from, @from) { joints[from].is_on_mirror = true }
-    if mirror.is_on(line.to, @from) { joints[to].is_on_mirror = true }
+    if mirror.is_own_image(line.from, @from) { joints[from].is_on_mirror = true }
+    if mirror.is_own_image(line.to, @from) { joints[to].is_on_mirror = true }
   }
 
   for index, span in spans {
     for end in [span.from, span.to] { joints[end].hosts.retain(host => host != index) }
   }
 
-  twins = lead.map(line => mirror.find_twin(line, lead, @from))
-  for index, twin in twins {
-    if twin is some(found) { follow_twin(index, found, edit spans, edit joints) }
+  images = lead.map(line => mirror.find_image(line, lead, @from))
+  for index, image in images {
+    if image is some(found) { follow_image(index, found, edit spans, edit joints) }
   }
 
   // Moving a joint moves the lines that end there, and so the joints on those.
@@ -70,7 +70,7 @@ pub fn Stretch.lines_of(self, design: Design) -> List<Line> {
   for _ in 0..joints.size + spare_rounds {
     var is_settled = true
     for index in 0..joints.size {
-      place = @next_place(index, joints, spans, twins, places)
+      place = @next_place(index, joints, spans, images, places)
       if distance(place, places[index]) > settled { is_settled = false }
       places[index] = place
     }
@@ -81,12 +81,12 @@ pub fn Stretch.lines_of(self, design: Design) -> List<Line> {
   spans.last_items(design.lines.size).map(span => span.line(places, @to))
 }
 
-// Bends the span at `index` as its twin is bent, and pairs their joints.
-fn follow_twin(index: Size, twin: Twin, edit spans: List<Span>, edit joints: List<Joint>) {
-  other = if twin.is_reversed { spans[twin.index].reversed() } else { spans[twin.index] }
+// Bends the span at `index` as its image is bent, and pairs their joints.
+fn follow_image(index: Size, image: Match, edit spans: List<Span>, edit joints: List<Joint>) {
+  other = if image.is_reversed { spans[image.index].reversed() } else { spans[image.index] }
 
   // A line that lies along the mirror is its own image only as long as it's straight.
-  is_straight = twin.index == index and not twin.is_reversed
+  is_straight = image.index == index and not image.is_reversed
   edit span = spans[index]
   span.curve = if is_straight { Curve {} } else { other.curve.flipped() }
   joints[span.from].opposite = other.from
@@ -99,7 +99,7 @@ fn Stretch.next_place(
   index: Size,
   joints: [Joint],
   spans: [Span],
-  twins: [Twin?],
+  images: [Match?],
   places: [Point],
 ) -> Point {
   joint = joints[index]
@@ -112,7 +112,7 @@ fn Stretch.next_place(
 
     // The joint that follows this one may be on a line that this side lacks.
     for host in joints[other].hosts {
-      if twins[host] is some(twin) and joint.hosts.has(twin.index) { continue }
+      if images[host] is some(image) and joint.hosts.has(image.index) { continue }
       paths.push(mirror.image(spans[host].line(places, @to), @to).segments())
     }
   }
