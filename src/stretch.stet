@@ -31,110 +31,130 @@ fn Stretch.curve_of(self, line: Line) -> Curve {
   Curve { bend: whole, trim: if @uses_trim { exact - F64(whole) } else { none } }
 }
 
-// A place where lines end, with the indexes of those that run on through it. If one of its lines
-// has a mirror image, `opposite` is the joint at the same end of that.
-data Joint { at: Point, hosts: List<Size> = [], opposite: Size? = none, is_on_mirror: Bool = false }
+// The design's lines in the new frame, in the same order. They may not enclose the same pieces.
+pub fn Stretch.lines_of(self, design: Design) -> List<Line> {
+  lead = design.lead_lines()
+  var linkage = Linkage.new(lead, self)
+  linkage.pair_images(lead)
+  linkage.settle()
+  linkage.spans.last_items(design.lines.size).map(span => linkage.line_of(span))
+}
 
-// A line between two joints, which are given by their indexes.
-data Span { from: Size, to: Size, curve: Curve }
+// The lead as lines that hang on joints, so that they go where the joints do. Joints and spans
+// refer to one another by their indexes, and there's a span for each line of the lead, in the same
+// order.
+data Linkage { stretch: Stretch, joints: List<Joint> = [], spans: List<Span> = [] }
 
-fn Span.reversed(self) -> Span { Span { from: @to, to: @from, curve: @curve.flipped() } }
+// A place where lines end.
+data Joint {
+  was: Point,              // In the old frame.
+  at: Point,               // In the new frame.
+  hosts: List<Size> = [],  // The spans that run on through it.
+  opposite: Size? = none,  // The joint at the same end of the mirror image of one of its lines.
+  is_on_mirror: Bool = false,
+}
+
+// A line between two joints. `image` is the span that's its mirror image.
+data Span { from: Size, to: Size, curve: Curve, image: Size? = none }
+
+fn Span.reversed(self) -> Span {
+  Span { ..self, from: @to, to: @from, curve: @curve.flipped() }
+}
+
+// Each joint starts at its stretched place.
+fn Linkage.new(lead: [Line], stretch: Stretch) -> Linkage {
+  var linkage = Linkage { stretch }
+  paths = lead.map(line => line.segments())
+  for line in lead {
+    (from, to) = (linkage.join(line.from, paths), linkage.join(line.to, paths))
+    linkage.spans.push(Span { from, to, curve: stretch.curve_of(line) })
+  }
+
+  for index, span in linkage.spans {
+    for end in [span.from, span.to] { linkage.joints[end].hosts.retain(host => host != index) }
+  }
+
+  linkage
+}
+
+// Returns the index of the joint that an end is at, after adding it if there's none.
+fn Linkage.join(edit self, end: Point, paths: [List<Segment>]) -> Size {
+  index = @joints.find_where(joint => distance(joint.was, end) < weld_distance) else @joints.size
+  if index == @joints.size { @joints.push(Joint { was: end, at: @stretch.place_of(end) }) }
+  for host, path in paths {
+    if distance_to_any(path, end) < weld_distance { @joints[index].hosts.push_unique(host) }
+  }
+
+  index
+}
+
+// Finds the joints that are on the mirror, and the lines that are mirror images.
+fn Linkage.pair_images(edit self, lead: [Line]) {
+  frame = @stretch.from
+  for index, line in lead {
+    span = @spans[index]
+    if mirror.is_own_image(line.from, frame) { @joints[span.from].is_on_mirror = true }
+    if mirror.is_own_image(line.to, frame) { @joints[span.to].is_on_mirror = true }
+    if mirror.find_image(line, lead, frame) is some(image) { @follow_image(index, image) }
+  }
+}
+
+// Bends the span at `index` as its image is bent, and pairs their joints.
+fn Linkage.follow_image(edit self, index: Size, image: Match) {
+  other = if image.is_reversed { @spans[image.index].reversed() } else { @spans[image.index] }
+
+  // A line that lies along the mirror is its own image only as long as it's straight.
+  is_straight = image.index == index and not image.is_reversed
+  edit span = @spans[index]
+  span.curve = if is_straight { Curve {} } else { other.curve.flipped() }
+  span.image = image.index
+  @joints[span.from].opposite = other.from
+  @joints[span.to].opposite = other.to
+}
 
 // Lines that end on one another in a ring never quite come to rest, but they soon come this close.
 const settled = 1e-6
 const spare_rounds = 100
 
-// The design's lines in the new frame, in the same order. They may not enclose the same pieces.
-pub fn Stretch.lines_of(self, design: Design) -> List<Line> {
-  lead = design.lead_lines()
-  var joints = List<Joint>(), spans = List<Span>()
-  paths = lead.map(line => line.segments())
-  for line in lead {
-    (from, to) = (join(edit joints, line.from, paths), join(edit joints, line.to, paths))
-    spans.push(Span { from, to, curve: @curve_of(line) })
-    if mirror.is_own_image(line.from, @from) { joints[from].is_on_mirror = true }
-    if mirror.is_own_image(line.to, @from) { joints[to].is_on_mirror = true }
-  }
-
-  for index, span in spans {
-    for end in [span.from, span.to] { joints[end].hosts.retain(host => host != index) }
-  }
-
-  images = lead.map(line => mirror.find_image(line, lead, @from))
-  for index, image in images {
-    if image is some(found) { follow_image(index, found, edit spans, edit joints) }
-  }
-
-  // Moving a joint moves the lines that end there, and so the joints on those.
-  var places = joints.map(joint => @place_of(joint.at))
-  for _ in 0..joints.size + spare_rounds {
+// Moving a joint moves the lines that end there, and so the joints on those.
+fn Linkage.settle(edit self) {
+  for _ in 0..@joints.size + spare_rounds {
     var is_settled = true
-    for index in 0..joints.size {
-      place = @next_place(index, joints, spans, images, places)
-      if distance(place, places[index]) > settled { is_settled = false }
-      places[index] = place
+    for index in 0..@joints.size {
+      place = @next_place(index)
+      if distance(place, @joints[index].at) > settled { is_settled = false }
+      @joints[index].at = place
     }
 
-    if is_settled { break }
+    if is_settled { return }
   }
-
-  spans.last_items(design.lines.size).map(span => span.line(places, @to))
 }
 
-// Bends the span at `index` as its image is bent, and pairs their joints.
-fn follow_image(index: Size, image: Match, edit spans: List<Span>, edit joints: List<Joint>) {
-  other = if image.is_reversed { spans[image.index].reversed() } else { spans[image.index] }
-
-  // A line that lies along the mirror is its own image only as long as it's straight.
-  is_straight = image.index == index and not image.is_reversed
-  edit span = spans[index]
-  span.curve = if is_straight { Curve {} } else { other.curve.flipped() }
-  joints[span.from].opposite = other.from
-  joints[span.to].opposite = other.to
-}
-
-// Where the joint at `index` belongs, while the others are at their `places`.
-fn Stretch.next_place(
-  self,
-  index: Size,
-  joints: [Joint],
-  spans: [Span],
-  images: [Match?],
-  places: [Point],
-) -> Point {
-  joint = joints[index]
-  spot = @place_of(joint.at)
-  var paths = joint.hosts.map(host => spans[host].line(places, @to).segments())
-  if joint.is_on_mirror { return meeting_on_mirror(spot, paths, @to) }
+// Where the joint at `index` belongs, while the others are where they are.
+fn Linkage.next_place(self, index: Size) -> Point {
+  joint = @joints[index]
+  frame = @stretch.to
+  spot = @stretch.place_of(joint.was)
+  var paths = joint.hosts.map(host => @line_of(@spans[host]).segments())
+  if joint.is_on_mirror { return meeting_on_mirror(spot, paths, frame) }
 
   if joint.opposite is some(other) {
-    if other < index { return mirror.opposite(places[other], @to) }
+    if other < index { return mirror.opposite(@joints[other].at, frame) }
 
     // The joint that follows this one may be on a line that this side lacks.
-    for host in joints[other].hosts {
-      if images[host] is some(image) and joint.hosts.has(image.index) { continue }
-      paths.push(mirror.image(spans[host].line(places, @to), @to).segments())
+    for host in @joints[other].hosts {
+      if @spans[host].image is some(image) and joint.hosts.has(image) { continue }
+      paths.push(mirror.image(@line_of(@spans[host]), frame).segments())
     }
   }
 
   meeting_near(spot, paths)
 }
 
-// Returns the index of the joint that an end is at, after adding it if there's none.
-fn join(edit joints: List<Joint>, end: Point, paths: [List<Segment>]) -> Size {
-  index = joints.find_where(joint => distance(joint.at, end) < weld_distance) else joints.size
-  if index == joints.size { joints.push(Joint { at: end }) }
-  for host, path in paths {
-    if distance_to_any(path, end) < weld_distance { joints[index].hosts.push_unique(host) }
-  }
-
-  index
-}
-
 // An arc that would leave the frame is flattened until it doesn't.
-fn Span.line(self, places: [Point], frame: Frame) -> Line {
-  var line = @curve.between(places[@from], places[@to])
-  while line.bend.abs() > 1 and frame.refusal(line) is some(:leaves_frame) {
+fn Linkage.line_of(self, span: Span) -> Line {
+  var line = span.curve.between(@joints[span.from].at, @joints[span.to].at)
+  while line.bend.abs() > 1 and @stretch.to.refusal(line) is some(:leaves_frame) {
     line.bend -= line.bend.sign()
   }
 
