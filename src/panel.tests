@@ -121,7 +121,7 @@ test "pieces that an edit doesn't touch keep their numbers and colors" (edits: E
   for change in edits {
     before = copy panel
     var lines = copy panel.design.lines
-    var erased: Line? = none, added: Line? = none
+    var erased: Line? = none, added: Line? = none, move: Move? = none
     match change {
       :draw(stroke) => {
         lines.push(lines_of([stroke]).first() else continue)
@@ -133,6 +133,7 @@ test "pieces that an edit doesn't touch keep their numbers and colors" (edits: E
         index = choice % lines.size
         moved = Line { from: lines[index].from, to: to.point(), bend: bow * 25 }
         if panel.design.frame.refusal(moved) is not none { continue }
+        move = Move { before: lines[index], after: moved }
         erased = replace(edit lines[index], moved)
         added = moved
       }
@@ -146,7 +147,7 @@ test "pieces that an edit doesn't touch keep their numbers and colors" (edits: E
       }
     }
 
-    panel = panel.with_lines(lines)
+    panel = panel.with_lines(lines, move)
     for piece in before.pieces {
       if erased is some(line) and not is_untouched(piece, line, true, before) { continue }
       if added is some(line) and not is_untouched(piece, line, false, before) { continue }
