@@ -1,34 +1,14 @@
-// A Session runs the view with no terminal.
-import ./design { Design, Frame }
+// What the screen shows, and what each key does.
+import ./design { Design }
 import ./export
 import ./geometry { point }
 import ./line { Line }
 import ./pieces { label, label_at }
 import ./printed
+import ./sessions { app_after, app_in, bite, cross, lines_after, new_app, press, screen_after }
 import ./sketches { drawn }
 import ./snap { Snap }
 import ./windows { tulip }
-
-fn new_app() -> App {
-  App.new(Panel.new(Design { frame: Frame { width: 300, height: 400 } }))
-}
-
-fn press(edit app: App, keys: Str, size: (Int, Int) = (80, 24)) -> tui.Frame {
-  var session = ui.Session.new(size)
-  session.send_keys(keys, uses_alt: false)
-  session.render((edit provider) => with ui.View = edit provider { show(edit app) })
-}
-
-fn app_after(keys: Str) -> App {
-  var app = new_app()
-  _ = press(edit app, keys)
-  app
-}
-
-fn screen_after(keys: Str) -> Text {
-  var app = new_app()
-  press(edit app, keys).text()
-}
 
 test "arrows and letters move the cursor, and Shift moves it five times as far" {
   expect app_after("\x1b[C\x1b[B\x1b[B").cursor == point(10.0, 20.0)
@@ -64,8 +44,6 @@ test "a screen of any size can be drawn" (columns: u8, rows: u8) {
   var app = new_app()
   _ = press(edit app, "LJ+", (Int(columns), Int(rows)))
 }
-
-fn lines_after(keys: Str) -> List<Line> { app_after(keys).panel.design.lines }
 
 test "Space starts and finishes a line, brackets bend it, and Esc drops it" {
   (from, to) = (point(50.0, 50.0), point(150.0, 50.0))
@@ -119,9 +97,6 @@ test "a digit colors the piece under the cursor, and no other" {
   expect (F64(blue) / F64(yellow)).is_near(3.0, 0.4)
 }
 
-// Two lines that cross at 150, 100. The cursor ends at the bottom of the upright one.
-const cross = "JJ LLLLLL HHHKK JJJJJJJJ "
-
 test "x erases the line at the cursor" {
   expect lines_after("{cross}Kx") == lines_after(cross)[..1]
   expect lines_after("{cross}KKKKKKHx") == lines_after(cross)[1..]
@@ -169,9 +144,6 @@ test "undo and redo go through every change, with its numbers and colors" {
   expect press(edit app, "u1r").text().contains("nothing to redo")
   expect screen_after("0u").contains("nothing to undo")
 }
-
-// A half circle that hangs from the top of the frame.
-const bite = "L LLLL]]]]]]]]]] "
 
 fn is_red(style: tui.Style) -> Bool {
   style.color is :numbered(160) or style.background is :numbered(160)
@@ -433,8 +405,7 @@ test "the lead doesn't shrink with the frame, so a strip becomes a sliver" {
 }
 
 test "a resize that would lose a strip is refused, and is no step of undo" {
-  var app = App.new(Panel.new(Design { frame: Frame { width: 300, height: 4000 } }))
-  _ = press(edit app, strip)
+  var app = app_in(300, 4000, strip)
   before = app.panel
   expect press(edit app, "s300\t20\r").text().contains("Not resized. Piece 3 would disappear.")
   expect app.mode is :sizing(_)
@@ -554,7 +525,7 @@ test "a line has a twin if the mirror is on when it's finished" {
 }
 
 test "twins follow the present frame, even if its width is odd" {
-  var odd = App.new(Panel.new(Design { frame: Frame { width: 305, height: 400 } }))
+  var odd = new_app(305, 400)
   expect press(edit odd, "wJJ KKLL ").text().contains("1,693 mm")
   expect odd.panel.design.lines[1] == drawn(305, 100, 205, 0)
 
@@ -620,12 +591,6 @@ test "where the sides differ, a line is offered even if its twin ends in open gl
 
 test "if no line helps with the mirror on, the notice suggests turning it off" {
   expect screen_after("gl JJh wnf").contains("Try it with the mirror off")
-}
-
-fn app_in(width: Int, height: Int, keys: Str) -> App {
-  var app = App.new(Panel.new(Design { frame: Frame { width, height } }))
-  _ = press(edit app, keys)
-  app
 }
 
 test "an arch inside an arch makes three pieces, and can be resized" {
