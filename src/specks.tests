@@ -5,6 +5,7 @@ import ./design { Design, Frame }
 import ./geometry { Point, point, rotated }
 import ./line { Bend, Line }
 import ./panel { Panel }
+import ./sessions { app_in, press }
 import ./sketches { drawn, regions_of }
 import ./windows { any_bend }
 
@@ -97,4 +98,22 @@ test "a line across two arches encloses one piece between them and their joint" 
   window = arches(width, [width, width / 2])
   across = Line { from: point(F64(width) - 1.0, y), to: point(F64(width), y) }
   expect window.with_lines(window.design.lines + [across]).pieces.size == 5
+}
+
+test "an arch inside an arch makes three pieces, and can be resized" {
+  (width, keys, frame) = each(
+    (400, "JJJJJJJJ LLLLLLLL[[[[[[[[[[  HHHH]]]]]]]]]] ", Frame { width: 390, height: 390 }),
+    (300, "JJJJJJJJ LLLLLL[[[[[[[[[[  HHH]]]]]]]]]] ", Frame { width: 450, height: 600 }),
+  )
+
+  var app = app_in(width, 400, keys)
+  expect app.panel.pieces.size == 3
+
+  _ = press(edit app, "s{frame.width}\t{frame.height}\r")
+  expect app.panel.design.frame == frame and app.panel.pieces.size == 3
+}
+
+test "a yin-yang has six pieces" {
+  keys = "JJJJ LLLLLLLL[[[[[[[[[[  HHHHHHHH[[[[[[[[[[  LLLL[[[[[[[[[[  LLLL]]]]]]]]]] "
+  expect app_in(400, 400, keys).panel.pieces.size == 6
 }
