@@ -41,6 +41,95 @@ const two_pieces = "JJ LLLLLL HJ7"
 // A line across a new window, and one from its side that ends in open glass.
 const level_and_stray = "JJ LLLLLL JJ HH "
 
+// Starts a window called win, and waits until its first line has been saved.
+fn start_with_a_line() -> HostProcess {
+  program = start("win")
+  press(program, "JJ KKLL ", "2 pieces")
+  expect becomes_true(2s, () => (read_file("win/pattern.json") else "").contains("bend"))
+  program
+}
+
+// Starting and ending.
+
+test "it says so if there's no terminal" with scenarios {
+  scenarios.run(main, autostart: false, () => {
+    result = run_command("rose")
+    expect result.exit_code == 1 and result.stderr.contains("can't use the terminal")
+  })
+}
+
+test "the terminal is put back after q, and after SIGTERM"
+    with Env = FakeEnv { vars: Map(), arguments: ["rose"] },
+      Fs, Disk, FileInfo, FileControl = FakeDisk.new(),
+      Log = FakeLog.new(),
+      Signals = FakeSignals.new(),
+      Stdin = FakeStdin { input: [], stays_open: true },
+      Stdout, Console = FakeStdout.new(),
+      Terminal = FakeTerminal.new() {
+  run_as_written()  // If the key or the signal were lost, the program would rightly keep running.
+  Stdin.after(1s, "q")
+  expect main() == 0 and Terminal.mode is :normal
+
+  Signals.after(1s, :term)
+  _ = main()
+  expect Terminal.mode is :normal and Signals.exit_signal == :term
+}
+
+test "a key that closes the list of keys doesn't end the program" with scenarios {
+  scenarios.run(main, autostart: false, () => {
+    program = start("rose")
+    press(program, "?", "Keys (Esc closes this)")
+    press(program, "{each("?", " ", "\r", "q")}L", "At 50, 0")
+    expect quit(program) == 0
+  })
+}
+
+test "a window can't be open twice at once" with scenarios {
+  scenarios.run(main, autostart: false, () => {
+    first = start("rose")
+    second = run_command("rose")
+    expect second.exit_code == 1 and second.stderr.contains("already open")
+    expect quit(first) == 0
+  })
+}
+
+test "a file that isn't a pattern is left alone" with scenarios {
+  scenarios.run(main, autostart: false, () => {
+    write_file("rose/pattern.json", "shopping list")
+    program = start_command("rose", has_terminal: true)
+    expect program.wait_for_exit(2s) == 1 and read_file("rose/pattern.json") == "shopping list"
+  })
+}
+
+test "a saved window's lead can be changed, but not its frame from the command line"
+    with scenarios {
+  scenarios.run(main, autostart: false, () => {
+    expect quit(start("rose --width 100 --height 50")) == 0
+    thicker = start("rose --lead 2")
+    press(thicker, "", "Glass 98.0 × 48.0 mm")
+    expect quit(thicker) == 0
+
+    resized = run_command("rose --width 200")
+    expect resized.exit_code == 1 and resized.stderr.contains("100 by 50 mm")
+    expect resized.stderr.contains("press s")
+    expect run_command("tulip --width 9").exit_code == 2
+  })
+}
+
+test "a saved window opens if the command line gives its own size, and no other" with scenarios {
+  scenarios.run(main, autostart: false, () => {
+    expect quit(start("rose"), "{level_and_stray}q") == 0
+    program = start("rose --width 300 --height 400")
+    press(program, "", "2 pieces, 1,800 mm lead")
+    expect quit(program) == 0
+
+    taller = run_command("rose --height 401")
+    expect taller.exit_code == 1 and taller.stderr.contains("that window is 300 by 400 mm")
+  })
+}
+
+// Saving, and opening again.
+
 test "a window is as it was left, however the program ended" with scenarios {
   scenarios.run(main, autostart: false, () => {
     first = start("rose --height 200")
@@ -74,59 +163,6 @@ test "a window whose horizon was bent opens with the labels that it had before" 
     press(program, "LLLJ", "Piece 1, sky")
     press(program, "JJ", "Piece 2, blue")
     expect quit(program) == 0
-  })
-}
-
-test "a saved window's lead can be changed, but not its frame from the command line"
-    with scenarios {
-  scenarios.run(main, autostart: false, () => {
-    expect quit(start("rose --width 100 --height 50")) == 0
-    thicker = start("rose --lead 2")
-    press(thicker, "", "Glass 98.0 × 48.0 mm")
-    expect quit(thicker) == 0
-
-    resized = run_command("rose --width 200")
-    expect resized.exit_code == 1 and resized.stderr.contains("100 by 50 mm")
-    expect resized.stderr.contains("press s")
-    expect run_command("tulip --width 9").exit_code == 2
-  })
-}
-
-test "a saved window opens if the command line gives its own size, and no other" with scenarios {
-  scenarios.run(main, autostart: false, () => {
-    expect quit(start("rose"), "{level_and_stray}q") == 0
-    program = start("rose --width 300 --height 400")
-    press(program, "", "2 pieces, 1,800 mm lead")
-    expect quit(program) == 0
-
-    taller = run_command("rose --height 401")
-    expect taller.exit_code == 1 and taller.stderr.contains("that window is 300 by 400 mm")
-  })
-}
-
-test "a key that closes the list of keys doesn't end the program" with scenarios {
-  scenarios.run(main, autostart: false, () => {
-    program = start("rose")
-    press(program, "?", "Keys (Esc closes this)")
-    press(program, "{each("?", " ", "\r", "q")}L", "At 50, 0")
-    expect quit(program) == 0
-  })
-}
-
-test "a window can't be open twice at once" with scenarios {
-  scenarios.run(main, autostart: false, () => {
-    first = start("rose")
-    second = run_command("rose")
-    expect second.exit_code == 1 and second.stderr.contains("already open")
-    expect quit(first) == 0
-  })
-}
-
-test "a file that isn't a pattern is left alone" with scenarios {
-  scenarios.run(main, autostart: false, () => {
-    write_file("rose/pattern.json", "shopping list")
-    program = start_command("rose", has_terminal: true)
-    expect program.wait_for_exit(2s) == 1 and read_file("rose/pattern.json") == "shopping list"
   })
 }
 
@@ -185,29 +221,7 @@ test "whichever saves fail, a window that counts as saved is the one on disk" (s
   }
 }
 
-test "it says so if there's no terminal" with scenarios {
-  scenarios.run(main, autostart: false, () => {
-    result = run_command("rose")
-    expect result.exit_code == 1 and result.stderr.contains("can't use the terminal")
-  })
-}
-
-test "the terminal is put back after q, and after SIGTERM"
-    with Env = FakeEnv { vars: Map(), arguments: ["rose"] },
-      Fs, Disk, FileInfo, FileControl = FakeDisk.new(),
-      Log = FakeLog.new(),
-      Signals = FakeSignals.new(),
-      Stdin = FakeStdin { input: [], stays_open: true },
-      Stdout, Console = FakeStdout.new(),
-      Terminal = FakeTerminal.new() {
-  run_as_written()  // If the key or the signal were lost, the program would rightly keep running.
-  Stdin.after(1s, "q")
-  expect main() == 0 and Terminal.mode is :normal
-
-  Signals.after(1s, :term)
-  _ = main()
-  expect Terminal.mode is :normal and Signals.exit_signal == :term
-}
+// Exporting.
 
 test "e exports the templates and the window, or says why it can't" with scenarios {
   scenarios.run(main, autostart: false, () => {
@@ -311,13 +325,7 @@ test "twins are saved, but the mirror is neither saved nor exported" with scenar
   })
 }
 
-// Starts a window called win, and waits until its first line has been saved.
-fn start_with_a_line() -> HostProcess {
-  program = start("win")
-  press(program, "JJ KKLL ", "2 pieces")
-  expect becomes_true(2s, () => (read_file("win/pattern.json") else "").contains("bend"))
-  program
-}
+// A pattern that something else changes.
 
 const changed = "pattern was changed by something else"
 
