@@ -52,7 +52,9 @@ fn draw_a_sunrise() {
     ("JJJJJ LLLLLL ", "2 pieces"),
     ("H HHHH]]]]]]]]]] ", "1 hard to cut"),
     ("nf", "would leave 2 easy and 0 hard"),
-    (" e", "Exported"),
+    (" ", "4 pieces"),
+    ("6", ", sky"),
+    ("e", "Exported"),
   ])
 
   expect_exported("sunrise", "Between 2 and 3: 200 mm")
